@@ -1,0 +1,35 @@
+// Small drawings, worked out by hand. helpers.tests explains the notation.
+
+import branch_lanes { Gutter }
+import ./helpers { rows_of, sketch }
+
+test "a chain stays in one lane" {
+  expect sketch("a>b b>c c") == ["*0 *>0", "*0 >* *>0", "*0 >*"]
+}
+
+test "a second link opens a lane, and links to one target join" {
+  expect sketch("a>b,c b>d c>d d") == ["*0 *>0 *>1", "*0 >* 1>1 *>0", "*1 0>0 >* *>0", "*0 >*"]
+}
+
+test "a row that nothing links to gets a lane of its own" {
+  expect sketch("a>c b c") == ["*0 *>0", "*1 0>0", "*0 >*"]
+}
+
+test "a lane is used again once it's free" {
+  expect sketch("a>b b c>d d") == ["*0 *>0", "*0 >*", "*0 *>0", "*0 >*"]
+}
+
+test "a link that's listed twice has one lane" {
+  expect sketch("a>b,b b") == ["*0 *>0 *>0", "*0 >*"]
+}
+
+test "a link leads to the next row with its id" {
+  expect sketch("a>a a>a a") == ["*0 *>0", "*0 >* *>0", "*0 >*"]
+}
+
+test "a branch keeps its color along first links" {
+  var gutter = Gutter<Text>.new()
+  drawn = rows_of("a>b,c b>e c>d d>e e").map(row => gutter.add(row))
+  expect drawn.map(row => row.color) == [1, 1, 2, 2, 1]
+  expect drawn.map(row => row.width) == [2, 2, 2, 2, 1]
+}
