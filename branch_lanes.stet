@@ -22,7 +22,7 @@ pub fn Row.new(take id: Id, targets: [Id]) -> Row<Id> {
 pub type Segment =
   // From the top edge straight down to the dot.
   | arrives(color: Size)
-  // From the top edge to the bottom edge, past the dot.
+  // From the top edge straight down to the level of the dot, and then to the bottom edge.
   | passes(from: Size, to: Size, color: Size)
   // The row's link at index `link`, from the dot to the bottom edge.
   | leaves(link: Size, to: Size, color: Size)

@@ -20,6 +20,10 @@ pub fn lane_to<Id: Key + Owned + Copy>(lanes: [Line<Id>?], target: Id) -> Size? 
   lanes.find_where(lane => lane is some(line) and line.target == target)
 }
 
+pub fn leads_to<Id: Key + Owned + Copy>(lanes: [Line<Id>?], lane: Int, target: Id) -> Bool {
+  0 <= lane < lanes.size and lanes[lane] is some(line) and line.target == target
+}
+
 // Moves past one row, and returns its dot.
 pub fn Layout.advance(edit self, row: Row<Id>) -> Dot {
   dot = @place_dot(row.id)
@@ -31,7 +35,7 @@ pub fn Layout.advance(edit self, row: Row<Id>) -> Dot {
     @lanes[lane] = Line { target: link.target, color }
   }
 
-  @trim()
+  @close_gaps()
   dot
 }
 
@@ -56,8 +60,13 @@ fn Layout.new_color(edit self) -> Size {
   @last_color
 }
 
-// Drops the empty lanes at the far side.
-fn Layout.trim(edit self) {
+// Shifts each line that's beyond a gap by one lane, so that slopes stay gentle, and drops the empty
+// lanes at the far side.
+fn Layout.close_gaps(edit self) {
+  for lane in 1..@lanes.size {
+    if @lanes[lane - 1] is none { @lanes.swap(lane - 1, lane) }
+  }
+
   last = @lanes.find_last_where(lane => lane is not none) else -1
   @lanes.truncate(last + 1)
 }

@@ -1,7 +1,7 @@
 // Works out a row's segments from the lanes above and below it.
 
 import ./branch_lanes { Row, Segment }
-import ./layout { Dot, Line, lane_to }
+import ./layout { Dot, Line, lane_to, leads_to }
 
 pub fn between<Id: Key + Owned + Copy>(
   above: [Line<Id>?],
@@ -12,9 +12,12 @@ pub fn between<Id: Key + Owned + Copy>(
   var segments = List<Segment>()
   for from, lane in above {
     line = lane else continue
-    segments.push(
-      if line.target == row.id { :arrives(line.color) } else { :passes(from, from, line.color) }
-    )
+    if line.target == row.id {
+      segments.push(:arrives(line.color))
+    } else {
+      to = lane_below(below, from, line.target) else panic("every line goes on")
+      segments.push(:passes(from, to, line.color))
+    }
   }
 
   for index, link in row.links {
@@ -24,4 +27,12 @@ pub fn between<Id: Key + Owned + Copy>(
   }
 
   segments
+}
+
+// Where the line in lane `from` goes on. It can only have stayed, or shifted by one lane, and
+// trying just those keeps a wide gutter fast.
+fn lane_below<Id: Key + Owned + Copy>(below: [Line<Id>?], from: Size, target: Id) -> Size? {
+  if leads_to(below, from, target) { return from }
+  if leads_to(below, from - 1, target) { return from - 1 }
+  none
 }

@@ -19,6 +19,20 @@ test "a lane is used again once it's free" {
   expect sketch("a>b b c>d d") == ["*0 *>0", "*0 >*", "*0 *>0", "*0 >*"]
 }
 
+test "lines shift to close a gap" {
+  expect sketch("a>b,c,d b c d") == ["*0 *>0 *>1 *>2", "*0 >* 1>0 2>1", "*0 >* 1>0", "*0 >*"]
+}
+
+test "a line shifts by one lane in each row" {
+  expect sketch("a>b,c,d,e c>b d>b b>e e") == [
+    "*0 *>0 *>1 *>2 *>3",
+    "*1 0>0 >* 2>1 3>2 *>0",
+    "*1 0>0 >* 2>1 *>0",
+    "*0 >* 1>0 *>0",
+    "*0 >*",
+  ]
+}
+
 test "a link that's listed twice has one lane" {
   expect sketch("a>b,b b") == ["*0 *>0 *>0", "*0 >*"]
 }

@@ -24,6 +24,7 @@ pub fn Reader.read(edit self, row: Row<u8>, drawn: DrawnRow) {
       }
       :passes(from, to, _) => {
         expect from != drawn.dot and from < drawn.width and to < drawn.width
+        expect to == from or to == from - 1
         strands = above.swap_remove(from) else panic("a line passes from nowhere")
         expect strands.all(strand => strand.target != row.id)
         @lanes.get_or_insert(to, []).extend(strands)
