@@ -7,9 +7,14 @@ pub module
 
 import ./layout { Layout }
 import ./segments
+import ./stubs { Stubs }
 
-// A link to the next later row whose id is `target`.
-pub data Link<Id: Key + Owned + Copy> { target: Id }
+// The most lanes that a gutter may have.
+pub type LaneLimit = Int where it >= 1
+
+// A link to the next later row whose id is `target`. When room runs out, the link with the lowest
+// importance is cut first.
+pub data Link<Id: Key + Owned + Copy> { target: Id, importance: Int = 0 }
 
 pub data Row<Id: Key + Owned + Copy> { id: Id, links: List<Link<Id>> = [] }
 
@@ -19,31 +24,45 @@ pub fn Row.new(take id: Id, targets: [Id]) -> Row<Id> {
 }
 
 // A piece of a line, within one row. A color is a number that stays the same along a branch.
-pub type Segment =
+// Stubs that match have the same label, which no other target ever gets.
+pub type Segment<Id: Key + Owned + Copy> =
   // From the top edge straight down to the dot.
   | arrives(color: Size)
   // From the top edge straight down to the level of the dot, and then to the bottom edge.
   | passes(from: Size, to: Size, color: Size)
   // The row's link at index `link`, from the dot to the bottom edge.
   | leaves(link: Size, to: Size, color: Size)
+  // A stub from the top edge, where a line ends because its lane is needed.
+  | cut_line(from: Size, label: Size, target: Id, color: Size)
+  // A stub from the dot, for a link that got no lane.
+  | cut_link(link: Size, label: Size, target: Id)
+  // A stub into the dot, which continues all the earlier stubs with its label.
+  | resumes(label: Size)
 
 // What to draw beside one row. `dot` is the lane of its dot, and `width` is how many lanes it
 // needs.
-pub data DrawnRow { dot: Size, color: Size, width: Size, segments: List<Segment> }
+pub data DrawnRow<Id: Key + Owned + Copy> {
+  dot: Size,
+  color: Size,
+  width: Size,
+  segments: List<Segment<Id>>,
+}
 
 // The state of a drawing after some rows.
-pub type Gutter<Id: Key + Owned + Copy> { layout: Layout<Id> }
+pub type Gutter<Id: Key + Owned + Copy> { layout: Layout<Id>, stubs: Stubs<Id> }
 
-pub fn Gutter.new() -> Gutter<Id> { Gutter { layout: Layout.new() } }
+pub fn Gutter.new(max_lanes: LaneLimit) -> Gutter<Id> {
+  Gutter { layout: Layout.new(max_lanes), stubs: Stubs.new() }
+}
 
 // Draws the next row.
-pub fn Gutter.add(edit self, row: Row<Id>) -> DrawnRow {
+pub fn Gutter.add(edit self, row: Row<Id>) -> DrawnRow<Id> {
   above = copy @layout.lanes
   dot = @layout.advance(row)
   DrawnRow {
     dot: dot.lane,
     color: dot.color,
     width: max(dot.lane + 1, max(above.size, @layout.lanes.size)),
-    segments: segments.between(above, @layout.lanes, row, dot),
+    segments: segments.between(above, @layout.lanes, row, dot, edit @stubs),
   }
 }

@@ -42,8 +42,47 @@ test "a link leads to the next row with its id" {
 }
 
 test "a branch keeps its color along first links" {
-  var gutter = Gutter<Text>.new()
+  var gutter = Gutter<Text>.new(9)
   drawn = rows_of("a>b,c b>e c>d d>e e").map(row => gutter.add(row))
   expect drawn.map(row => row.color) == [1, 1, 2, 2, 1]
   expect drawn.map(row => row.width) == [2, 2, 2, 2, 1]
+}
+
+test "a gutter that's just full cuts nothing" {
+  expect sketch("a>b,c b>c c", 2) == ["*0 *>0 *>1", "*0 >* 1>0 *>0", "*0 >*"]
+}
+
+test "the least important link is cut" {
+  expect sketch("a>b!,c,d! b c d", 2) == ["*0 *>0 *>(1) *>1", "*0 >* 1>0", "*1 (1)>* 0>0", "*0 >*"]
+}
+
+test "among equals, the line that has run the longest is cut" {
+  expect sketch("a>b,z b>c,d c d z", 2)
+    == ["*0 *>0 *>1", "*0 >* 1>(1) *>0 *>1", "*0 >* 1>0", "*0 >*", "*0 (1)>*"]
+}
+
+test "an important line outlasts newer links" {
+  expect sketch("a>b,z! b>c,d", 2) == ["*0 *>0 *>1", "*0 >* 1>1 *>0 *>(1)"]
+}
+
+test "a line is as important as any link that joins it, even one that's listed last" {
+  expect sketch("a>b,z b>c!,d!,z!!", 2) == ["*0 *>0 *>1", "*0 >* 1>1 *>0 *>(1) *>1"]
+}
+
+test "a dot displaces even an important line" {
+  expect sketch("a>c!!! b c", 1) == ["*0 *>0", "*0 0>(1)", "*0 (1)>*"]
+}
+
+test "a line doesn't pass through a dot that links to the same row" {
+  expect sketch("a>c b>c c", 1) == ["*0 *>0", "*0 0>(1) *>0", "*0 (1)>* >*"]
+}
+
+test "cut links share a label only if they share a target" {
+  expect sketch("a>b,y,z b>c,z c y z", 1) == [
+    "*0 *>0 *>(1) *>(2)",
+    "*0 >* *>0 *>(2)",
+    "*0 >*",
+    "*0 (1)>*",
+    "*0 (2)>*",
+  ]
 }

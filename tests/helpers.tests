@@ -1,27 +1,35 @@
-import branch_lanes { DrawnRow, Gutter, Row, Segment }
+import branch_lanes { Gutter, LaneLimit, Link, Row, Segment }
 
-// Reads rows such as "a>b,c b c".
+// Reads rows such as "a>b,c! b c". Each ! after a target adds one to the link's importance.
 pub fn rows_of(text: Str) -> List<Row<Text>> {
   text.words().map(word => {
     (id, targets) = word.cut('>')
-    Row<Text>(id, if targets is some(list) { list.split(',').map(name => copy name) } else { [] })
+    Row<Text> { id, links: if targets is some(list) { list.split(',').map(link_of) } else { [] } }
   })
 }
 
+fn link_of(text: Str) -> Link<Text> {
+  Link { target: text.replace("!", ""), importance: text.count("!") }
+}
+
 // Describes each row in a line. The dot in lane 1 is "*1", a line that arrives at it is ">*", a
-// link from it to lane 2 is "*>2", and a line that passes from lane 2 to lane 1 is "2>1".
-pub fn sketch(text: Str) -> List<Text> {
-  var gutter = Gutter<Text>.new()
+// link from it to lane 2 is "*>2", and a line that passes from lane 2 to lane 1 is "2>1". A stub
+// has its label in parentheses in place of a lane.
+pub fn sketch(text: Str, max_lanes: LaneLimit = 9) -> List<Text> {
+  var gutter = Gutter<Text>.new(max_lanes)
   rows_of(text).map(row => {
     drawn = gutter.add(row)
     (["*{drawn.dot}"] + drawn.segments.map(describe)).join(" ")
   })
 }
 
-fn describe(segment: Segment) -> Text {
+fn describe(segment: Segment<Text>) -> Text {
   match segment {
     :arrives(_) => ">*"
     :passes(from, to, _) => "{from}>{to}"
     :leaves(_, to, _) => "*>{to}"
+    :cut_line(from, label, _, _) => "{from}>({label})"
+    :cut_link(_, label, _) => "*>({label})"
+    :resumes(label) => "({label})>*"
   }
 }

@@ -4,18 +4,28 @@
 import branch_lanes { DrawnRow, Row }
 
 // One link of the input.
-type Strand { target: u8 }
+type Strand { target: u8, importance: Int, row: Int }
 
 pub type Reader {
+  max_lanes: Int,
+  row_count: Int = 0,
+
   // The links that have been followed as far as each lane of the latest bottom edge.
   lanes: Map<Int, List<Strand>> = Map(),
+
+  // The target of the stubs with each label, until their match is found.
+  open_stubs: Map<Int, u8> = Map(),
+  matched_labels: Set<Int> = Set(),
 }
 
-pub fn Reader.new() -> Reader { Reader {} }
+pub fn Reader.new(max_lanes: Int) -> Reader { Reader { max_lanes } }
 
-pub fn Reader.read(edit self, row: Row<u8>, drawn: DrawnRow) {
-  var above = replace(edit @lanes, Map()), links_seen = List<Int>()
-  expect drawn.dot < drawn.width
+pub fn Reader.read(edit self, row: Row<u8>, drawn: DrawnRow<u8>) {
+  expect drawn.dot < drawn.width <= @max_lanes
+
+  before = replace(edit @lanes, Map())
+  var above = copy before, links_seen = List<Int>(), cut_for_links = List<Strand>()
+  var is_owed_a_stub = @open_stubs.any((_, target) => target == row.id)
   for segment in drawn.segments {
     match segment {
       :arrives(_) => {
@@ -32,13 +42,35 @@ pub fn Reader.read(edit self, row: Row<u8>, drawn: DrawnRow) {
       :leaves(link, to, _) => {
         expect to < drawn.width
         links_seen.push(link)
-        @lanes.get_or_insert(to, []).push(Strand { target: row.links[link].target })
+        @lanes.get_or_insert(to, []).push(@strand(row, link))
+      }
+      :cut_line(from, label, target, _) => {
+        strands = above.swap_remove(from) else panic("a stub comes from nowhere")
+        expect from < drawn.width and target != row.id
+        expect strands.all(strand => strand.target == target)
+        @open_stub(label, target)
+        if from == drawn.dot {
+          @check_cut_for_dot(strands, before)
+        } else {
+          cut_for_links.extend(strands)
+        }
+      }
+      :cut_link(link, label, target) => {
+        expect target == row.links[link].target
+        links_seen.push(link)
+        @open_stub(label, target)
+        cut_for_links.push(@strand(row, link))
+      }
+      :resumes(label) => {
+        expect @open_stubs.swap_remove(label) == row.id
+        @matched_labels.add(label)
+        is_owed_a_stub = false
       }
     }
   }
 
-  // No line just stops, and each link is drawn once.
-  expect above.is_empty()
+  // No line just stops, no stub goes unanswered, and each link is drawn once.
+  expect above.is_empty() and not is_owed_a_stub
   expect links_seen == List.filled_by(row.links.size, index => Int(index))
 
   // A line leads to one row, and a row has one line that leads to it.
@@ -47,4 +79,30 @@ pub fn Reader.read(edit self, row: Row<u8>, drawn: DrawnRow) {
   }
 
   expect Set.of(@lanes.map((_, strands) => strands[0].target)).size == @lanes.size
+
+  for strand in cut_for_links { @check_cut(strand, @lanes) }
+  @row_count += 1
+}
+
+fn Reader.strand(self, row: Row<u8>, link: Int) -> Strand {
+  Strand { target: row.links[link].target, importance: row.links[link].importance, row: @row_count }
+}
+
+// A label stands for one row, and a row has one label.
+fn Reader.open_stub(edit self, label: Int, target: u8) {
+  expect not @matched_labels.has(label)
+  expect @open_stubs.all((other, its_target) => (other == label) == (its_target == target))
+  @open_stubs[label] = target
+}
+
+fn Reader.check_cut_for_dot(self, strands: [Strand], lanes: Map<Int, List<Strand>>) {
+  for strand in strands { @check_cut(strand, lanes) }
+}
+
+// A link may be cut only if every lane is in use, and has a link that deserves it at least as much.
+fn Reader.check_cut(self, cut: Strand, lanes: Map<Int, List<Strand>>) {
+  expect lanes.size == @max_lanes
+  for _, strands in lanes {
+    expect strands.any(kept => (kept.importance, kept.row) >= (cut.importance, cut.row))
+  }
 }
