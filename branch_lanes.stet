@@ -12,6 +12,9 @@ import ./stubs { Stubs }
 // The most lanes that a gutter may have.
 pub type LaneLimit = Int where it >= 1
 
+// The color of the main line, which nothing else has.
+pub const main_color = 0
+
 // A link to the next later row whose id is `target`. When room runs out, the link with the lowest
 // importance is cut first.
 pub data Link<Id: Key + Owned + Copy> { target: Id, importance: Int = 0 }
@@ -51,8 +54,10 @@ pub data DrawnRow<Id: Key + Owned + Copy> {
 // The state of a drawing after some rows.
 pub type Gutter<Id: Key + Owned + Copy> { layout: Layout<Id>, stubs: Stubs<Id> }
 
-pub fn Gutter.new(max_lanes: LaneLimit) -> Gutter<Id> {
-  Gutter { layout: Layout.new(max_lanes), stubs: Stubs.new() }
+// `main` is the id of the main line's first row. From there, the line follows each row's first
+// link.
+pub fn Gutter.new(max_lanes: LaneLimit, take main: Id? = none) -> Gutter<Id> {
+  Gutter { layout: Layout.new(max_lanes, main), stubs: Stubs.new() }
 }
 
 // Draws the next row.

@@ -1,7 +1,7 @@
 // Decides which line has which lane. It draws nothing: segments.stet works out the drawing from the
 // lanes above and below a row.
 
-import ./branch_lanes { LaneLimit, Link, Row }
+import ./branch_lanes { LaneLimit, Link, Row, main_color }
 
 // How much a link deserves a lane. Among links of equal importance, the one from the earliest row
 // has run the longest, and weighs the least.
@@ -18,11 +18,14 @@ pub type Layout<Id: Key + Owned + Copy> {
 
   // The lines that cross the bottom edge of the latest row, by lane.
   pub readonly lanes: List<Line<Id>?> = [],
+
+  // The id of the main line's next row. The line that leads there is always in lane 0.
+  pub readonly main: Id?,
   row_count: Size = 0,
-  last_color: Size = 0,
+  last_color: Size = main_color,
 }
 
-pub fn Layout.new(max_lanes: LaneLimit) -> Layout<Id> { Layout { max_lanes } }
+pub fn Layout.new(max_lanes: LaneLimit, take main: Id?) -> Layout<Id> { Layout { max_lanes, main } }
 
 pub fn lane_to<Id: Key + Owned + Copy>(lanes: [Line<Id>?], target: Id) -> Size? {
   lanes.find_where(lane => lane is some(line) and line.target == target)
@@ -34,12 +37,17 @@ pub fn leads_to<Id: Key + Owned + Copy>(lanes: [Line<Id>?], lane: Int, target: I
 
 // Moves past one row, and returns its dot.
 pub fn Layout.advance(edit self, row: Row<Id>) -> Dot {
-  dot = @place_dot(row.id)
+  dot = if @main == row.id { @follow_main(row) } else { @place_dot(row.id) }
 
   // Joins come first, so that no line is cut before it has the weight that this row gives it.
   for link in row.links { _ = @join(link) }
   for index, link in row.links {
-    if not @join(link) { @open_line(link, dot, is_first: index == 0) }
+    if @join(link) { continue }
+    if @main == link.target {
+      @open_main_line(link)
+    } else {
+      @open_line(link, dot, is_first: index == 0)
+    }
   }
 
   @close_gaps()
@@ -47,13 +55,28 @@ pub fn Layout.advance(edit self, row: Row<Id>) -> Dot {
   dot
 }
 
-// Chooses the dot's lane, and empties it. A dot has to be drawn, so it can displace any line.
+// Puts a row of the main line in lane 0, and carries the line on by the row's first link.
+fn Layout.follow_main(edit self, row: Row<Id>) -> Dot {
+  @main = row.links.first()?.target
+  @lanes.grow_to(1, none)
+  @lanes[0] = none
+  if row.links.first() is some(link) {
+    // A branch that was already heading there joins the main line, so that it needn't bend.
+    if lane_to(@lanes, link.target) is some(lane) { @lanes[lane] = none }
+    @open_main_line(link)
+  }
+
+  Dot { lane: 0, color: main_color }
+}
+
+// Chooses the dot's lane, and empties it. A dot has to be drawn, so it can displace any line, and
+// even the main line if there's only one lane.
 fn Layout.place_dot(edit self, id: Id) -> Dot {
   if lane_to(@lanes, id) is some(lane) and @lanes[lane].take() is some(line) {
     return Dot { lane, color: line.color }
   }
 
-  lane = @free_lane() else @lightest_lane() else panic("a full gutter has a line")
+  lane = @free_lane() else @lightest_lane() else 0
   @lanes[lane] = none
   Dot { lane, color: @new_color() }
 }
@@ -64,6 +87,10 @@ fn Layout.join(edit self, link: Link<Id>) -> Bool {
   weight = @weight_of(link)
   if edit @lanes[lane] is some(line) and line.weight < weight { line.weight = weight }
   true
+}
+
+fn Layout.open_main_line(edit self, link: Link<Id>) {
+  @lanes[0] = Line { target: link.target, color: main_color, weight: @weight_of(link) }
 }
 
 // Gives the link a line of its own, if there's room or it outweighs another line.
@@ -84,19 +111,27 @@ fn Layout.weight_of(self, link: Link<Id>) -> Weight {
   Weight { importance: link.importance, row: @row_count }
 }
 
-// Returns the first empty lane, and adds one if they're all in use and the limit allows it.
-fn Layout.free_lane(edit self) -> Size? {
-  if @lanes.find_where(lane => lane is none) is some(lane) { return lane }
-  if @lanes.size >= @max_lanes { return none }
-  @lanes.push(none)
-  @lanes.size - 1
+// Lane 0 is kept for the main line until it ends, unless there's no other.
+fn Layout.first_side_lane(self) -> Size {
+  if @main is not none and @max_lanes > 1 { 1 } else { 0 }
 }
 
-// The lane whose line is the next to be cut. In a tie it's the outermost.
+// Returns the first empty side lane, and adds one if they're all in use and the limit allows it.
+fn Layout.free_lane(edit self) -> Size? {
+  var lane = @first_side_lane()
+  while lane < @lanes.size and @lanes[lane] is not none { lane += 1 }
+  if lane >= @max_lanes { return none }
+  @lanes.grow_to(lane + 1, none)
+  lane
+}
+
+// The lane whose line is the next to be cut, which isn't the main line. In a tie it's the
+// outermost.
 fn Layout.lightest_lane(self) -> Size? {
   var lightest: (Size, Weight)? = none
   for lane, slot in @lanes {
     line = slot else continue
+    if @main == line.target { continue }
     if lightest is some((_, weight)) and weight < line.weight { continue }
     lightest = (lane, line.weight)
   }
@@ -112,7 +147,7 @@ fn Layout.new_color(edit self) -> Size {
 // Shifts each line that's beyond a gap by one lane, so that slopes stay gentle, and drops the empty
 // lanes at the far side.
 fn Layout.close_gaps(edit self) {
-  for lane in 1..@lanes.size {
+  for lane in @first_side_lane() + 1..@lanes.size {
     if @lanes[lane - 1] is none { @lanes.swap(lane - 1, lane) }
   }
 

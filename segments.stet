@@ -36,10 +36,11 @@ pub fn between<Id: Key + Owned + Copy>(
   segments
 }
 
-// Where the line in lane `from` goes on. It can only have stayed, or shifted by one lane, and
-// trying just those keeps a wide gutter fast.
+// Where the line in lane `from` goes on. It can only have stayed, shifted by one lane or joined the
+// main line, and trying just those keeps a wide gutter fast.
 fn lane_below<Id: Key + Owned + Copy>(below: [Line<Id>?], from: Size, target: Id) -> Size? {
   if leads_to(below, from, target) { return from }
   if leads_to(below, from - 1, target) { return from - 1 }
+  if leads_to(below, 0, target) { return 0 }
   none
 }

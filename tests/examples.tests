@@ -1,6 +1,6 @@
 // Small drawings, worked out by hand. helpers.tests explains the notation.
 
-import branch_lanes { Gutter }
+import branch_lanes { Gutter, main_color }
 import ./helpers { rows_of, sketch }
 
 test "a chain stays in one lane" {
@@ -85,4 +85,41 @@ test "cut links share a label only if they share a target" {
     "*0 (1)>*",
     "*0 (2)>*",
   ]
+}
+
+test "lane 0 waits for a main line that starts further down" {
+  expect sketch("x>y m>n y>n n", main: "m") == ["*1 *>1", "*0 1>1 *>0", "*1 0>0 >* *>0", "*0 >*"]
+}
+
+test "a link to the main line's first row takes lane 0" {
+  expect sketch("x>m m", main: "m") == ["*1 *>0", "*0 >*"]
+}
+
+test "a branch bends to join the main line, and its lane is free at once" {
+  expect sketch("m>n,p n>p,q p q", 2, main: "m") == [
+    "*0 *>0 *>1",
+    "*0 >* 1>0 *>0 *>1",
+    "*0 >* 1>0",
+    "*0 >*",
+  ]
+}
+
+test "the main line outlasts any other link" {
+  expect sketch("m>n,x!,y!! z", 2, main: "m") == ["*0 *>0 *>(1) *>1", "*1 0>0 1>(2)"]
+}
+
+test "with one lane, the main line is cut for a dot and then goes on" {
+  expect sketch("m>n x>y y n>o,z! o", 1, main: "m") == [
+    "*0 *>0",
+    "*0 0>(1) *>0",
+    "*0 >*",
+    "*0 (1)>* *>0 *>(2)",
+    "*0 >*",
+  ]
+}
+
+test "only the main line has the main color" {
+  var gutter = Gutter<Text>.new(3, main: "m")
+  drawn = rows_of("x>n m>n,y y>n n z").map(row => gutter.add(row))
+  expect drawn.map(row => row.color == main_color) == [false, true, false, true, false]
 }

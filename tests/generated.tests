@@ -13,7 +13,7 @@ fn Sample.row(self) -> Row<u8> {
   Row { id: @id, links: @links.map(((target, importance)) => Link<u8> { target, importance }) }
 }
 
-test "every link can be followed" (samples: List<Sample>, max_lanes: Limit) {
-  var gutter = Gutter<u8>.new(max_lanes), reader = Reader.new(max_lanes)
+test "every link can be followed" (samples: List<Sample>, max_lanes: Limit, main: Id?) {
+  var gutter = Gutter<u8>.new(max_lanes, main), reader = Reader.new(max_lanes, main)
   for sample in samples { reader.read(sample.row(), gutter.add(sample.row())) }
 }

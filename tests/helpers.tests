@@ -15,8 +15,8 @@ fn link_of(text: Str) -> Link<Text> {
 // Describes each row in a line. The dot in lane 1 is "*1", a line that arrives at it is ">*", a
 // link from it to lane 2 is "*>2", and a line that passes from lane 2 to lane 1 is "2>1". A stub
 // has its label in parentheses in place of a lane.
-pub fn sketch(text: Str, max_lanes: LaneLimit = 9) -> List<Text> {
-  var gutter = Gutter<Text>.new(max_lanes)
+pub fn sketch(text: Str, max_lanes: LaneLimit = 9, main: Text? = none) -> List<Text> {
+  var gutter = Gutter<Text>.new(max_lanes, main)
   rows_of(text).map(row => {
     drawn = gutter.add(row)
     (["*{drawn.dot}"] + drawn.segments.map(describe)).join(" ")

@@ -1,13 +1,16 @@
 // Reads a drawing as a person would, by following its segments, and checks it against the rows. It
 // uses nothing of the package's but its types.
 
-import branch_lanes { DrawnRow, Row }
+import branch_lanes { DrawnRow, Row, main_color }
 
 // One link of the input.
 type Strand { target: u8, importance: Int, row: Int }
 
 pub type Reader {
   max_lanes: Int,
+
+  // The id of the main line's next row.
+  main: u8?,
   row_count: Int = 0,
 
   // The links that have been followed as far as each lane of the latest bottom edge.
@@ -18,13 +21,25 @@ pub type Reader {
   matched_labels: Set<Int> = Set(),
 }
 
-pub fn Reader.new(max_lanes: Int) -> Reader { Reader { max_lanes } }
+pub fn Reader.new(max_lanes: Int, main: u8?) -> Reader { Reader { max_lanes, main } }
 
 pub fn Reader.read(edit self, row: Row<u8>, drawn: DrawnRow<u8>) {
   expect drawn.dot < drawn.width <= @max_lanes
 
-  before = replace(edit @lanes, Map())
-  var above = copy before, links_seen = List<Int>(), cut_for_links = List<Strand>()
+  is_main = @main == row.id
+  expect (drawn.color == main_color) == is_main
+  if is_main { expect drawn.dot == 0 }
+
+  // With one lane, a dot has no choice of what to displace.
+  for segment in drawn.segments {
+    if segment is :cut_line(from, _, _, _) and from == drawn.dot and @max_lanes > 1 {
+      for strand in @lanes[from] { @check_cut(strand) }
+    }
+  }
+
+  if is_main { @main = row.links.first()?.target }
+
+  var above = replace(edit @lanes, Map()), links_seen = List<Int>(), cut_for_links = List<Strand>()
   var is_owed_a_stub = @open_stubs.any((_, target) => target == row.id)
   for segment in drawn.segments {
     match segment {
@@ -34,7 +49,7 @@ pub fn Reader.read(edit self, row: Row<u8>, drawn: DrawnRow<u8>) {
       }
       :passes(from, to, _) => {
         expect from != drawn.dot and from < drawn.width and to < drawn.width
-        expect to == from or to == from - 1
+        expect to == from or to == from - 1 or (to == 0 and is_main)
         strands = above.swap_remove(from) else panic("a line passes from nowhere")
         expect strands.all(strand => strand.target != row.id)
         @lanes.get_or_insert(to, []).extend(strands)
@@ -49,11 +64,7 @@ pub fn Reader.read(edit self, row: Row<u8>, drawn: DrawnRow<u8>) {
         expect from < drawn.width and target != row.id
         expect strands.all(strand => strand.target == target)
         @open_stub(label, target)
-        if from == drawn.dot {
-          @check_cut_for_dot(strands, before)
-        } else {
-          cut_for_links.extend(strands)
-        }
+        if from != drawn.dot { cut_for_links.extend(strands) }
       }
       :cut_link(link, label, target) => {
         expect target == row.links[link].target
@@ -80,7 +91,11 @@ pub fn Reader.read(edit self, row: Row<u8>, drawn: DrawnRow<u8>) {
 
   expect Set.of(@lanes.map((_, strands) => strands[0].target)).size == @lanes.size
 
-  for strand in cut_for_links { @check_cut(strand, @lanes) }
+  for lane, strands in @lanes {
+    if @main == strands[0].target { expect lane == 0 }
+  }
+
+  for strand in cut_for_links { @check_cut(strand) }
   @row_count += 1
 }
 
@@ -95,14 +110,14 @@ fn Reader.open_stub(edit self, label: Int, target: u8) {
   @open_stubs[label] = target
 }
 
-fn Reader.check_cut_for_dot(self, strands: [Strand], lanes: Map<Int, List<Strand>>) {
-  for strand in strands { @check_cut(strand, lanes) }
-}
-
-// A link may be cut only if every lane is in use, and has a link that deserves it at least as much.
-fn Reader.check_cut(self, cut: Strand, lanes: Map<Int, List<Strand>>) {
-  expect lanes.size == @max_lanes
-  for _, strands in lanes {
-    expect strands.any(kept => (kept.importance, kept.row) >= (cut.importance, cut.row))
+// A link may be cut only if each lane is the main line's, or has a link that deserves it as much.
+fn Reader.check_cut(self, cut: Strand) {
+  expect @main != cut.target
+  for lane in 0..@max_lanes {
+    if lane == 0 and @main is not none and @max_lanes > 1 { continue }
+    strands = @lanes.get(lane) else panic("a link was cut though lane {lane} is free")
+    expect strands.any(
+      kept => @main == kept.target or (kept.importance, kept.row) >= (cut.importance, cut.row)
+    )
   }
 }
