@@ -51,7 +51,7 @@ pub data DrawnRow<Id: Key + Owned + Copy> {
   segments: List<Segment<Id>>,
 }
 
-// The state of a drawing after some rows.
+// The state of a drawing after some rows. Keep it, or a copy of it, to go on with the next page.
 pub type Gutter<Id: Key + Owned + Copy> { layout: Layout<Id>, stubs: Stubs<Id> }
 
 // `main` is the id of the main line's first row. From there, the line follows each row's first
@@ -70,4 +70,54 @@ pub fn Gutter.add(edit self, row: Row<Id>) -> DrawnRow<Id> {
     width: max(dot.lane + 1, max(above.size, @layout.lanes.size)),
     segments: segments.between(above, @layout.lanes, row, dot, edit @stubs),
   }
+}
+
+// Draws the next page, which may have any number of rows.
+pub fn Gutter.add_page(edit self, rows: [Row<Id>]) -> List<DrawnRow<Id>> {
+  var drawn = List<DrawnRow<Id>>()
+  for row in rows { drawn.push(@add(row)) }
+  drawn
+}
+
+// The ids that rows have linked to, and that haven't come yet. After the last page, these are the
+// links that lead nowhere.
+pub fn Gutter.missing_targets(self) -> Set<Id> {
+  var targets = Set.of(@layout.lanes.filter_map(lane => lane?.target))
+  targets.extend(@stubs.labels.keys())
+  targets
+}
+
+// Why a whole list can't be drawn. `row` and `link` are indexes.
+pub type Problem = missing_target(row: Size, link: Size) | missing_main
+
+Problem is Shown {
+  fn text(self) -> Text {
+    match self {
+      :missing_target(row, link) => "rows[{row}].links[{link}] doesn't lead to a later row"
+      :missing_main => "no row has the main line's id"
+    }
+  }
+}
+
+// Draws a whole list. A link that leads to no later row is refused, since it would run off the
+// bottom or leave a stub with no match. For a list that's cut short on purpose, use a Gutter.
+pub fn draw<Id: Key + Owned + Copy>(
+  rows: [Row<Id>],
+  max_lanes: LaneLimit,
+  main: Id? = none,
+) -> List<DrawnRow<Id>> fails Problem {
+  if main is some(id) and not rows.any(row => row.id == id) { fail :missing_main }
+
+  var gutter = Gutter<Id>.new(max_lanes, main)
+  drawn = gutter.add_page(rows)
+  missing = gutter.missing_targets()
+
+  // An id can come up twice, so only the last link to a missing target is sure to lead nowhere.
+  for index, row in reverse rows {
+    if row.links.find_where(link => missing.has(link.target)) is some(link) {
+      fail :missing_target(index, link)
+    }
+  }
+
+  drawn
 }

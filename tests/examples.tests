@@ -1,6 +1,6 @@
 // Small drawings, worked out by hand. helpers.tests explains the notation.
 
-import branch_lanes { Gutter, main_color }
+import branch_lanes { Gutter, Problem, draw, main_color }
 import ./helpers { rows_of, sketch }
 
 test "a chain stays in one lane" {
@@ -122,4 +122,26 @@ test "only the main line has the main color" {
   var gutter = Gutter<Text>.new(3, main: "m")
   drawn = rows_of("x>n m>n,y y>n n z").map(row => gutter.add(row))
   expect drawn.map(row => row.color == main_color) == [false, true, false, true, false]
+}
+
+test "a gutter says which targets haven't come, whether their links are lines or stubs" {
+  var gutter = Gutter<Text>.new(1)
+  _ = gutter.add_page(rows_of("a>b,y b>c,z"))
+  expect gutter.missing_targets() == Set<Text>.of(["c", "y", "z"])
+  _ = gutter.add_page(rows_of("c y z"))
+  expect gutter.missing_targets().is_empty()
+}
+
+test "a whole list may be empty" { expect draw(rows_of(""), 1).is_empty() }
+
+test "a whole list is refused if a link leads to no later row" {
+  max_lanes = each(1, 2)
+  expect draw(rows_of("a>b,z b"), max_lanes) fails :missing_target(0, 1)
+  expect draw(rows_of("a>b b>a"), max_lanes) fails :missing_target(1, 0)
+  expect draw(rows_of("a>b b>b"), max_lanes) fails :missing_target(1, 0)
+  expect "{Problem.missing_target(1, 0)}" == "rows[1].links[0] doesn't lead to a later row"
+}
+
+test "a whole list is refused if it lacks the main line's first row" {
+  expect draw(rows_of("a>b b"), 2, main: "m") fails :missing_main
 }

@@ -1,6 +1,7 @@
 // Checks the rules of NOTES.md on lists that are generated.
 
-import branch_lanes { Gutter, Link, Row }
+import branch_lanes { DrawnRow, Gutter, Link, Row, draw }
+import random
 import ./reader { Reader }
 
 // With few values, links often share a target or tie in importance, and ids come up again.
@@ -15,5 +16,67 @@ fn Sample.row(self) -> Row<u8> {
 
 test "every link can be followed" (samples: List<Sample>, max_lanes: Limit, main: Id?) {
   var gutter = Gutter<u8>.new(max_lanes, main), reader = Reader.new(max_lanes, main)
-  for sample in samples { reader.read(sample.row(), gutter.add(sample.row())) }
+  for sample in samples {
+    reader.read(sample.row(), gutter.add(sample.row()))
+    expect gutter.missing_targets() == reader.open_targets()
+  }
+}
+
+test "pages give the same drawing as one row at a time" (
+  pages: List<List<Sample>>,
+  max_lanes: Limit,
+  main: Id?,
+) {
+  var paged = Gutter<u8>.new(max_lanes, main), single = Gutter<u8>.new(max_lanes, main)
+  for page in pages {
+    rows = page.map(sample => sample.row())
+    expect paged.add_page(rows) == rows.map(row => single.add(row))
+  }
+}
+
+test "a whole list is refused just if something is missing" (
+  samples: List<Sample>,
+  max_lanes: Limit,
+  main: Id?,
+) {
+  rows = samples.map(sample => sample.row())
+  var dangling = List<(Size, Size)>()
+  for index, row in rows {
+    for at, link in row.links {
+      if not rows[index + 1..].any(later => later.id == link.target) { dangling.push((index, at)) }
+    }
+  }
+
+  has_main = main is none or rows.any(row => main == row.id)
+  drawn = draw(rows, max_lanes, main) catch e {
+    match e {
+      :missing_main => expect not has_main
+      :missing_target(row, link) => expect dangling.has((row, link))
+    }
+
+    return
+  }
+
+  var gutter = Gutter<u8>.new(max_lanes, main)
+  expect has_main and dangling.is_empty() and drawn == gutter.add_page(rows)
+}
+
+// Generated lists are short, so this has long ones, in which every link has its target.
+test "a long list can be followed to its end" {
+  max_lanes = each(1, 2, 3, 8, 200)
+  reach = each(2, 10, 100)
+  var rng = random.new(u64(reach)), rows = List<Row<u8>>()
+  for id in 0..250 {
+    links = List.filled_by(1 + rng.below(3), _ => Link {
+      target: u8(min(id + 1 + rng.below(reach), 250)),
+      importance: rng.below(3),
+    })
+
+    rows.push(Row { id: u8(id), links })
+  }
+
+  rows.push(Row { id: 250 })
+  var reader = Reader.new(max_lanes, 5)
+  for index, drawn in draw(rows, max_lanes, main: 5) { reader.read(rows[index], drawn) }
+  expect reader.open_targets().is_empty()
 }

@@ -99,6 +99,11 @@ pub fn Reader.read(edit self, row: Row<u8>, drawn: DrawnRow<u8>) {
   @row_count += 1
 }
 
+// The targets of the links that haven't been followed to their end.
+pub fn Reader.open_targets(self) -> Set<u8> {
+  Set.of(@lanes.map((_, strands) => strands[0].target) + @open_stubs.values())
+}
+
 fn Reader.strand(self, row: Row<u8>, link: Int) -> Strand {
   Strand { target: row.links[link].target, importance: row.links[link].importance, row: @row_count }
 }
