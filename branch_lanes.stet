@@ -60,8 +60,13 @@ pub fn Gutter.new(max_lanes: LaneLimit, take main: Id? = none) -> Gutter<Id> {
   Gutter { layout: Layout.new(max_lanes, main), stubs: Stubs.new() }
 }
 
+pub fn Gutter.max_lanes(self) -> LaneLimit { @layout.max_lanes }
+
 // Draws the next row.
 pub fn Gutter.add(edit self, row: Row<Id>) -> DrawnRow<Id> {
+  claim result.dot < result.width <= (old self).max_lanes()
+    and @max_lanes() == (old self).max_lanes()
+
   above = copy @layout.lanes
   dot = @layout.advance(row)
   DrawnRow {

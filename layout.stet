@@ -24,6 +24,30 @@ pub type Layout<Id: Key + Owned + Copy> {
   row_count: Size = 0,
   last_color: Size = main_color,
 }
+  claim @lanes.size <= @max_lanes, "has more lanes than its limit"
+  claim are_distinct(@lanes), "has two lines to one row"
+  claim keeps_lane_0(@lanes, @main, @max_lanes), "doesn't keep lane 0 for the main line"
+
+spec fn are_distinct<Id: Key + Owned + Copy>(lanes: [Line<Id>?]) -> Bool {
+  every i in 0..lanes.size {
+    every j in 0..lanes.size {
+      if lanes[i] is some(a) and lanes[j] is some(b) and a.target == b.target { i == j }
+    }
+  }
+}
+
+// The main line is nowhere but in lane 0, and nothing else is there unless it's the only lane.
+spec fn keeps_lane_0<Id: Key + Owned + Copy>(
+  lanes: [Line<Id>?],
+  main: Id?,
+  max_lanes: Int,
+) -> Bool {
+  every lane in 0..lanes.size {
+    if lanes[lane] is some(line) and main is some(id) {
+      max_lanes == 1 or (line.target == id) == (lane == 0)
+    }
+  }
+}
 
 pub fn Layout.new(max_lanes: LaneLimit, take main: Id?) -> Layout<Id> { Layout { max_lanes, main } }
 
@@ -35,13 +59,48 @@ pub fn leads_to<Id: Key + Owned + Copy>(lanes: [Line<Id>?], lane: Int, target: I
   0 <= lane < lanes.size and lanes[lane] is some(line) and line.target == target
 }
 
+pub spec fn Layout.has_main_line(self) -> Bool { @main is some(id) and leads_to(@lanes, 0, id) }
+
+// What the steps that follow placing the dot leave alone.
+spec fn Layout.goes_on_from(self, earlier: Layout<Id>) -> Bool {
+  @max_lanes == earlier.max_lanes
+    and @main == earlier.main
+    and (@has_main_line() or not earlier.has_main_line())
+}
+
 // Moves past one row, and returns its dot.
 pub fn Layout.advance(edit self, row: Row<Id>) -> Dot {
+  claim @max_lanes == old @max_lanes and result.lane < @max_lanes
+  claim every lane in 0..(old @lanes).size {
+    if leads_to(old @lanes, lane, row.id) { lane == result.lane }
+  }
+
+  claim if old @main == row.id {
+    result.lane == 0 and @main == row.links.first()?.target
+  } else {
+    @main == old @main
+  }
+
+  // The main line gets a lane, and with two lanes or more it keeps it.
+  claim if row.links.any(link => @main == link.target) { @has_main_line() }
+  claim if @max_lanes > 1 and old @main != row.id and (old self).has_main_line() {
+    result.lane != 0 and @has_main_line()
+  }
+
   dot = if @main == row.id { @follow_main(row) } else { @place_dot(row.id) }
+  spec placed = self
 
   // Joins come first, so that no line is cut before it has the weight that this row gives it.
-  for link in row.links { _ = @join(link) }
+  for link in row.links {
+    invariant @goes_on_from(placed) and @has_lane_for(dot)
+
+    _ = @join(link)
+  }
+
   for index, link in row.links {
+    invariant @goes_on_from(placed) and @has_lane_for(dot)
+    invariant if row.links[..index].any(done => @main == done.target) { @has_main_line() }
+
     if @join(link) { continue }
     if @main == link.target {
       @open_main_line(link)
@@ -72,6 +131,15 @@ fn Layout.follow_main(edit self, row: Row<Id>) -> Dot {
 // Chooses the dot's lane, and empties it. A dot has to be drawn, so it can displace any line, and
 // even the main line if there's only one lane.
 fn Layout.place_dot(edit self, id: Id) -> Dot {
+  proved require @main != id
+  claim @max_lanes == old @max_lanes and @main == old @main
+  claim @first_side_lane() <= result.lane < @lanes.size
+  claim every lane in 0..(old @lanes).size {
+    if leads_to(old @lanes, lane, id) { lane == result.lane }
+  }
+
+  claim if @max_lanes > 1 and (old self).has_main_line() { @has_main_line() }
+
   if lane_to(@lanes, id) is some(lane) and @lanes[lane].take() is some(line) {
     return Dot { lane, color: line.color }
   }
@@ -83,6 +151,10 @@ fn Layout.place_dot(edit self, id: Id) -> Dot {
 
 // Adds the link to the line that already leads to its target. Returns false if there's none.
 fn Layout.join(edit self, link: Link<Id>) -> Bool {
+  claim @goes_on_from(old self) and @lanes.size == (old @lanes).size
+  claim every lane in 0..@lanes.size { @lanes[lane]?.target == (old @lanes)[lane]?.target }
+  claim result == (lane_to(@lanes, link.target) is not none)
+
   lane = lane_to(@lanes, link.target) else return false
   weight = @weight_of(link)
   if edit @lanes[lane] is some(line) and line.weight < weight { line.weight = weight }
@@ -90,11 +162,17 @@ fn Layout.join(edit self, link: Link<Id>) -> Bool {
 }
 
 fn Layout.open_main_line(edit self, link: Link<Id>) {
+  proved require @main == link.target
+
   @lanes[0] = Line { target: link.target, color: main_color, weight: @weight_of(link) }
 }
 
 // Gives the link a line of its own, if there's room or it outweighs another line.
 fn Layout.open_line(edit self, link: Link<Id>, dot: Dot, is_first: Bool) {
+  proved require @main != link.target and lane_to(@lanes, link.target) is none
+  proved require @has_lane_for(dot)
+  claim @goes_on_from(old self) and @has_lane_for(dot)
+
   weight = @weight_of(link)
   lane = if @lanes[dot.lane] is none {
     dot.lane
@@ -105,6 +183,11 @@ fn Layout.open_line(edit self, link: Link<Id>, dot: Dot, is_first: Bool) {
   if @lanes[lane] is some(line) and line.weight >= weight { return }
   color = if is_first { dot.color } else { @new_color() }
   @lanes[lane] = Line { target: link.target, color, weight }
+}
+
+// The dot's lane exists, and if it's empty then any line may have it.
+spec fn Layout.has_lane_for(self, dot: Dot) -> Bool {
+  dot.lane < @lanes.size and (dot.lane >= @first_side_lane() or @lanes[dot.lane] is not none)
 }
 
 fn Layout.weight_of(self, link: Link<Id>) -> Weight {
@@ -118,6 +201,18 @@ fn Layout.first_side_lane(self) -> Size {
 
 // Returns the first empty side lane, and adds one if they're all in use and the limit allows it.
 fn Layout.free_lane(edit self) -> Size? {
+  claim @max_lanes == old @max_lanes and @main == old @main and @lanes.size >= (old @lanes).size
+  claim every lane in 0..@lanes.size {
+    if lane < (old @lanes).size { @lanes[lane] == (old @lanes)[lane] } else { @lanes[lane] is none }
+  }
+
+  claim if result is some(lane) {
+    @first_side_lane() <= lane < @lanes.size and @lanes[lane] is none
+  } else {
+    @lanes.size == @max_lanes
+      and every lane in @first_side_lane()..@max_lanes { @lanes[lane] is not none }
+  }
+
   var lane = @first_side_lane()
   while lane < @lanes.size and @lanes[lane] is not none { lane += 1 }
   if lane >= @max_lanes { return none }
@@ -128,6 +223,14 @@ fn Layout.free_lane(edit self) -> Size? {
 // The lane whose line is the next to be cut, which isn't the main line. In a tie it's the
 // outermost.
 fn Layout.lightest_lane(self) -> Size? {
+  claim if result is some(lane) {
+    lane < @lanes.size and @lanes[lane] is some(line) and @main != line.target
+  } else {
+    every slot in @lanes {
+      if slot is some(line) { @main == line.target }
+    }
+  }
+
   var lightest: (Size, Weight)? = none
   for lane, slot in @lanes {
     line = slot else continue
@@ -147,6 +250,8 @@ fn Layout.new_color(edit self) -> Size {
 // Shifts each line that's beyond a gap by one lane, so that slopes stay gentle, and drops the empty
 // lanes at the far side.
 fn Layout.close_gaps(edit self) {
+  claim @goes_on_from(old self)
+
   for lane in @first_side_lane() + 1..@lanes.size {
     if @lanes[lane - 1] is none { @lanes.swap(lane - 1, lane) }
   }
