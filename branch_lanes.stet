@@ -5,7 +5,7 @@
 
 pub module
 
-import ./layout { Layout }
+import ./layout { Layout, leads_to }
 import ./segments
 import ./stubs { Stubs }
 
@@ -42,6 +42,23 @@ pub type Segment<Id: Key + Owned + Copy> =
   // A stub into the dot, which continues all the earlier stubs with its label.
   | resumes(label: Size)
 
+// The lane in which a segment starts at the top edge, in a row whose dot is in lane `dot`.
+pub fn Segment.top_lane(self, dot: Size) -> Size? {
+  match self {
+    :arrives(_) => dot
+    :passes(from, _, _) | :cut_line(from, _, _, _) => from
+    :leaves(_, _, _) | :cut_link(_, _, _) | :resumes(_) => none
+  }
+}
+
+// The index of the row's link that a segment starts.
+pub fn Segment.link(self) -> Size? {
+  match self {
+    :leaves(link, _, _) | :cut_link(link, _, _) => link
+    :arrives(_) | :passes(_, _, _) | :cut_line(_, _, _, _) | :resumes(_) => none
+  }
+}
+
 // What to draw beside one row. `dot` is the lane of its dot, and `width` is how many lanes it
 // needs.
 pub data DrawnRow<Id: Key + Owned + Copy> {
@@ -64,8 +81,19 @@ pub fn Gutter.max_lanes(self) -> LaneLimit { @layout.max_lanes }
 
 // Draws the next row.
 pub fn Gutter.add(edit self, row: Row<Id>) -> DrawnRow<Id> {
-  claim result.dot < result.width <= (old self).max_lanes()
-    and @max_lanes() == (old self).max_lanes()
+  claim @max_lanes() == (old self).max_lanes() and result.dot < result.width <= @max_lanes()
+  claim every segment in result.segments { segment.fits(result.width) }
+
+  // Only a line that leads to this row touches its dot.
+  claim every segment in result.segments {
+    match segment {
+      :passes(from, _, _) => from != result.dot
+      :arrives(_) => (old self).has_line(result.dot, row.id)
+      :resumes(label) => (old self).has_stub(label, row.id)
+      :leaves(link, _, _) | :cut_link(link, _, _) => link < row.links.size
+      :cut_line(_, _, _, _) => true
+    }
+  }
 
   above = copy @layout.lanes
   dot = @layout.advance(row)
@@ -125,4 +153,22 @@ pub fn draw<Id: Key + Owned + Copy>(
   }
 
   drawn
+}
+
+// The claims are written in these terms.
+
+internal spec fn Gutter.has_line(self, lane: Int, target: Id) -> Bool {
+  leads_to(@layout.lanes, lane, target)
+}
+
+internal spec fn Gutter.has_stub(self, label: Int, target: Id) -> Bool {
+  @stubs.labels.get(target) == label
+}
+
+spec fn Segment.fits(self, width: Int) -> Bool {
+  match self {
+    :passes(from, to, _) => from < width and to < width
+    :leaves(_, lane, _) | :cut_line(lane, _, _, _) => lane < width
+    :arrives(_) | :cut_link(_, _, _) | :resumes(_) => true
+  }
 }

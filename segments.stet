@@ -11,10 +11,40 @@ pub fn between<Id: Key + Owned + Copy>(
   dot: Dot,
   edit stubs: Stubs<Id>,
 ) -> List<Segment<Id>> {
+  proved require every lane in 0..above.size {
+    if leads_to(above, lane, row.id) { lane == dot.lane }
+  }
+
+  claim every segment in result {
+    is_true(segment, above, below, row, dot.lane, (old stubs).labels.get(row.id), stubs.labels)
+  }
+
+  claim every lane in 0..above.size {
+    if above[lane] is not none { result.any(segment => segment.top_lane(dot.lane) == lane) }
+  }
+
+  claim every link in 0..row.links.size { result.any(segment => segment.link() == link) }
+  claim if (old stubs).labels.get(row.id) is some(label) { result.has(:resumes(label)) }
+  claim every id, label in (old stubs).labels { id == row.id or stubs.labels.get(id) == label }
+
   var segments = List<Segment<Id>>()
   if stubs.close(row.id) is some(label) { segments.push(:resumes(label)) }
 
+  spec owed = (old stubs).labels.get(row.id)
   for from, lane in above {
+    invariant every segment in segments {
+      is_true(segment, above, below, row, dot.lane, owed, stubs.labels)
+    }
+
+    invariant every done in 0..from {
+      if above[done] is not none { segments.any(segment => segment.top_lane(dot.lane) == done) }
+    }
+
+    invariant if owed is some(label) { segments.has(:resumes(label)) }
+    invariant every id, label in (old stubs).labels {
+      id == row.id or stubs.labels.get(id) == label
+    }
+
     line = lane else continue
     if line.target == row.id {
       segments.push(:arrives(line.color))
@@ -26,6 +56,20 @@ pub fn between<Id: Key + Owned + Copy>(
   }
 
   for index, link in row.links {
+    invariant every segment in segments {
+      is_true(segment, above, below, row, dot.lane, owed, stubs.labels)
+    }
+
+    invariant every done in 0..above.size {
+      if above[done] is not none { segments.any(segment => segment.top_lane(dot.lane) == done) }
+    }
+
+    invariant every done in 0..index { segments.any(segment => segment.link() == done) }
+    invariant if owed is some(label) { segments.has(:resumes(label)) }
+    invariant every id, label in (old stubs).labels {
+      id == row.id or stubs.labels.get(id) == label
+    }
+
     if lane_to(below, link.target) is some(to) and below[to] is some(line) {
       segments.push(:leaves(index, to, if index == 0 { dot.color } else { line.color }))
     } else {
@@ -43,4 +87,31 @@ fn lane_below<Id: Key + Owned + Copy>(below: [Line<Id>?], from: Size, target: Id
   if leads_to(below, from - 1, target) { return from - 1 }
   if leads_to(below, 0, target) { return 0 }
   none
+}
+
+// Whether both ends of a segment agree on where it leads. `owed` is the label of the stubs that
+// were waiting for this row, and `labels` has those that are waiting after it.
+pub spec fn is_true<Id: Key + Owned + Copy>(
+  segment: Segment<Id>,
+  above: [Line<Id>?],
+  below: [Line<Id>?],
+  row: Row<Id>,
+  dot: Int,
+  owed: Size?,
+  labels: Map<Id, Size>,
+) -> Bool {
+  match segment {
+    :arrives(_) => leads_to(above, dot, row.id)
+    :passes(from, to, _) => from != dot
+      and from < above.size
+      and above[from] is some(line)
+      and line.target != row.id
+      and leads_to(below, to, line.target)
+    :leaves(link, to, _) => link < row.links.size and leads_to(below, to, row.links[link].target)
+    :cut_line(from, label, target, _) =>
+      leads_to(above, from, target) and target != row.id and labels.get(target) == label
+    :cut_link(link, label, target) =>
+      link < row.links.size and row.links[link].target == target and labels.get(target) == label
+    :resumes(label) => owed == label
+  }
 }

@@ -1,0 +1,61 @@
+// The rules that span several rows. Each is a function that makes the real calls, from any state
+// that a Gutter can be in. The package's users can't import this file.
+
+import ./branch_lanes { DrawnRow, Gutter, Row, Segment }
+
+// Where a reader's finger is, between two rows.
+type Place = lane(Size) | stub(label: Size)
+
+// Someone who follows a link, by looking only at the segments, reaches its target's dot and touches
+// no other on the way.
+pub fn trace_link(
+  edit gutter: Gutter<Text>,
+  source: Row<Text>,
+  link: Size,
+  between: [Row<Text>],
+  target: Row<Text>,
+) -> Bool {
+  require link < source.links.size and source.links[link].target == target.id
+  require every row in between { row.id != target.id }
+  claim result
+
+  first =
+    gutter.add(source).segments.first_where(segment => segment.link() == link) else return false
+  var place = end_of(first) else return false
+  for row in between {
+    invariant match place {
+      :lane(lane) => gutter.has_line(lane, target.id)
+      :stub(label) => gutter.has_stub(label, target.id)
+    }
+
+    place = go_past(gutter.add(row), place) else return false
+  }
+
+  ends_at_dot(gutter.add(target), place)
+}
+
+fn end_of(segment: Segment<Text>) -> Place? {
+  match segment {
+    :passes(_, to, _) | :leaves(_, to, _) => :lane(to)
+    :cut_line(_, label, _, _) | :cut_link(_, label, _) => :stub(label)
+    :arrives(_) | :resumes(_) => none
+  }
+}
+
+// Returns none if the trail is lost, or runs into this row's dot.
+fn go_past(drawn: DrawnRow<Text>, place: Place) -> Place? {
+  match place {
+    :lane(lane) => {
+      segment = try drawn.segments.first_where(each => each.top_lane(drawn.dot) == lane)
+      if segment is :passes(_, _, _) and lane == drawn.dot { none } else { end_of(segment) }
+    }
+    :stub(label) => if drawn.segments.has(:resumes(label)) { none } else { place }
+  }
+}
+
+fn ends_at_dot(drawn: DrawnRow<Text>, place: Place) -> Bool {
+  match place {
+    :lane(lane) => lane == drawn.dot and drawn.segments.any(segment => segment is :arrives(_))
+    :stub(label) => drawn.segments.has(:resumes(label))
+  }
+}
