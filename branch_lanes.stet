@@ -74,6 +74,9 @@ pub type Gutter<Id: Key + Owned + Copy> { layout: Layout<Id>, stubs: Stubs<Id> }
 // `main` is the id of the main line's first row. From there, the line follows each row's first
 // link.
 pub fn Gutter.new(max_lanes: LaneLimit, take main: Id? = none) -> Gutter<Id> {
+  claim result.max_lanes() == max_lanes
+  claim if old main is some(id) { result.awaits_main(id) }
+
   Gutter { layout: Layout.new(max_lanes, main), stubs: Stubs.new() }
 }
 
@@ -164,6 +167,9 @@ internal spec fn Gutter.has_line(self, lane: Int, target: Id) -> Bool {
 internal spec fn Gutter.has_stub(self, label: Int, target: Id) -> Bool {
   @stubs.labels.get(target) == label
 }
+
+// Whether this is the id of the main line's next row.
+internal spec fn Gutter.awaits_main(self, id: Id) -> Bool { @layout.main == id }
 
 spec fn Segment.fits(self, width: Int) -> Bool {
   match self {

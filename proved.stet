@@ -59,3 +59,35 @@ fn ends_at_dot(drawn: DrawnRow<Text>, place: Place) -> Bool {
     :stub(label) => drawn.segments.has(:resumes(label))
   }
 }
+
+// With two lanes or more, the main line goes from one of its dots to the next in lane 0, without a
+// bend or a cut.
+pub fn trace_main_line(
+  edit gutter: Gutter<Text>,
+  source: Row<Text>,
+  between: [Row<Text>],
+  target: Row<Text>,
+) -> Bool {
+  proved require gutter.max_lanes() > 1 and gutter.awaits_main(source.id)
+  require source.links.first()?.target == target.id
+  require every row in between { row.id != target.id }
+  claim result
+
+  first = gutter.add(source)
+  if first.dot != 0 or not first.segments.any(segment => segment is :leaves(0, 0, _)) {
+    return false
+  }
+
+  for row in between {
+    invariant gutter.max_lanes() > 1
+      and gutter.awaits_main(target.id)
+      and gutter.has_line(0, target.id)
+
+    if not gutter.add(row).segments.any(segment => segment is :passes(0, 0, _)) { return false }
+  }
+
+  // So the target meets this function's requirements in its turn.
+  prove gutter.awaits_main(target.id)
+  last = gutter.add(target)
+  last.dot == 0 and ends_at_dot(last, :lane(0))
+}

@@ -23,6 +23,7 @@ pub fn between<Id: Key + Owned + Copy>(
     if above[lane] is not none { result.any(segment => segment.top_lane(dot.lane) == lane) }
   }
 
+  claim every segment in result { not is_needless_cut(segment, below, dot.lane) }
   claim every link in 0..row.links.size { result.any(segment => segment.link() == link) }
   claim if (old stubs).labels.get(row.id) is some(label) { result.has(:resumes(label)) }
   claim every id, label in (old stubs).labels { id == row.id or stubs.labels.get(id) == label }
@@ -40,6 +41,7 @@ pub fn between<Id: Key + Owned + Copy>(
       if above[done] is not none { segments.any(segment => segment.top_lane(dot.lane) == done) }
     }
 
+    invariant every segment in segments { not is_needless_cut(segment, below, dot.lane) }
     invariant if owed is some(label) { segments.has(:resumes(label)) }
     invariant every id, label in (old stubs).labels {
       id == row.id or stubs.labels.get(id) == label
@@ -65,6 +67,7 @@ pub fn between<Id: Key + Owned + Copy>(
     }
 
     invariant every done in 0..index { segments.any(segment => segment.link() == done) }
+    invariant every segment in segments { not is_needless_cut(segment, below, dot.lane) }
     invariant if owed is some(label) { segments.has(:resumes(label)) }
     invariant every id, label in (old stubs).labels {
       id == row.id or stubs.labels.get(id) == label
@@ -113,5 +116,18 @@ pub spec fn is_true<Id: Key + Owned + Copy>(
     :cut_link(link, label, target) =>
       link < row.links.size and row.links[link].target == target and labels.get(target) == label
     :resumes(label) => owed == label
+  }
+}
+
+// Whether a segment cuts a line that kept its lane, or a link whose target has one.
+pub spec fn is_needless_cut<Id: Key + Owned + Copy>(
+  segment: Segment<Id>,
+  below: [Line<Id>?],
+  dot: Int,
+) -> Bool {
+  match segment {
+    :cut_line(from, _, target, _) => from != dot and leads_to(below, from, target)
+    :cut_link(_, _, target) => any lane in 0..below.size { leads_to(below, lane, target) }
+    :arrives(_) | :passes(_, _, _) | :leaves(_, _, _) | :resumes(_) => false
   }
 }
