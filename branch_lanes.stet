@@ -110,8 +110,19 @@ pub fn Gutter.add(edit self, row: Row<Id>) -> DrawnRow<Id> {
 
 // Draws the next page, which may have any number of rows.
 pub fn Gutter.add_page(edit self, rows: [Row<Id>]) -> List<DrawnRow<Id>> {
+  claim one_by_one(old self, rows) is some(run)
+    and identical(run.gutter, self)
+    and identical(run.drawn, result)
+
   var drawn = List<DrawnRow<Id>>()
-  for row in rows { drawn.push(@add(row)) }
+  for at, row in rows {
+    invariant one_by_one(old self, rows[..at]) is some(run)
+      and identical(run.gutter, self)
+      and identical(run.drawn, drawn)
+
+    drawn.push(@add(row))
+  }
+
   drawn
 }
 
@@ -177,4 +188,23 @@ spec fn Segment.fits(self, width: Int) -> Bool {
     :leaves(_, lane, _) | :cut_line(lane, _, _, _) => lane < width
     :arrives(_) | :cut_link(_, _, _) | :resumes(_) => true
   }
+}
+
+internal spec data Run<Id: Key + Owned + Copy> { gutter: Gutter<Id>, drawn: List<DrawnRow<Id>> }
+
+// What comes of adding the rows one at a time. It's none only if a call doesn't return.
+internal spec fn one_by_one<Id: Key + Owned + Copy>(
+  gutter: Gutter<Id>,
+  rows: [Row<Id>],
+) -> Run<Id>? {
+  last = rows.last() else return Run { gutter, drawn: [] }
+  before = try one_by_one(gutter, rows[..rows.size - 1])
+  (after, drawn) = try added(before.gutter, last)
+  Run { gutter: after, drawn: before.drawn + [drawn] }
+}
+
+fn added<Id: Key + Owned + Copy>(gutter: Gutter<Id>, row: Row<Id>) -> (Gutter<Id>, DrawnRow<Id>)? {
+  var after = copy gutter
+  drawn = after.add(row)
+  (after, drawn)
 }

@@ -1,7 +1,7 @@
 // The rules that span several rows. Each is a function that makes the real calls, from any state
 // that a Gutter can be in. The package's users can't import this file.
 
-import ./branch_lanes { DrawnRow, Gutter, Row, Segment }
+import ./branch_lanes { DrawnRow, Gutter, Row, Segment, one_by_one }
 
 // Where a reader's finger is, between two rows.
 type Place = lane(Size) | stub(label: Size)
@@ -90,4 +90,30 @@ pub fn trace_main_line(
   prove gutter.awaits_main(target.id)
   last = gutter.add(target)
   last.dot == 0 and ends_at_dot(last, :lane(0))
+}
+
+// Splitting a page anywhere changes neither the drawing nor the state that's left, and so the same
+// goes for any number of splits.
+pub fn split_page(gutter: Gutter<Text>, rows: [Row<Text>], at: Size) -> ProofOnly<Bool> {
+  require at <= rows.size
+  claim result
+
+  var whole = copy gutter, paged = copy gutter
+  at_once = whole.add_page(rows)
+  first = paged.add_page(rows[..at])
+  second = paged.add_page(rows[at..])
+  proof runs_join(gutter, rows, at)
+  proof_only(identical(at_once, first + second) and identical(whole, paged))
+}
+
+proof fn runs_join(gutter: Gutter<Text>, rows: [Row<Text>], at: Size) {
+  require at <= rows.size
+  claim if one_by_one(gutter, rows[..at]) is some(first)
+      and one_by_one(first.gutter, rows[at..]) is some(second) {
+    one_by_one(gutter, rows) is some(whole)
+      and identical(whole.gutter, second.gutter)
+      and identical(whole.drawn, first.drawn + second.drawn)
+  }
+
+  if at < rows.size { runs_join(gutter, rows[..rows.size - 1], at) }
 }
