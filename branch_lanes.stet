@@ -5,6 +5,7 @@
 
 pub module
 
+import json { Json }
 import ./layout { Layout, leads_to }
 import ./segments
 import ./stubs { Stubs }
@@ -70,6 +71,12 @@ pub data DrawnRow<Id: Key + Owned + Copy> {
 
 // The state of a drawing after some rows. Keep it, or a copy of it, to go on with the next page.
 pub type Gutter<Id: Key + Owned + Copy> { layout: Layout<Id>, stubs: Stubs<Id> }
+
+// The state can be kept as JSON between pages, if an Id can. One that breaks a rule is refused.
+pub Gutter<Id: Json> is Json
+
+// No real list counts this high, and a forged count near Size's limit would overflow.
+internal const max_saved_count = 1 << 53
 
 // `main` is the id of the main line's first row. From there, the line follows each row's first
 // link.

@@ -1,7 +1,7 @@
 // Decides which line has which lane. It draws nothing: segments.stet works out the drawing from the
 // lanes above and below a row.
 
-import ./branch_lanes { LaneLimit, Link, Row, main_color }
+import ./branch_lanes { LaneLimit, Link, Row, main_color, max_saved_count }
 
 // How much a link deserves a lane. Among links of equal importance, the one from the earliest row
 // has run the longest, and weighs the least.
@@ -24,9 +24,9 @@ pub type Layout<Id: Key + Owned + Copy> {
   row_count: Size = 0,
   last_color: Size = main_color,
 }
-  claim @lanes.size <= @max_lanes, "has more lanes than its limit"
-  claim are_distinct(@lanes), "has two lines to one row"
-  claim keeps_lane_0(@lanes, @main, @max_lanes), "doesn't keep lane 0 for the main line"
+  claim @lanes.size <= @max_lanes
+  claim are_distinct(@lanes)
+  claim keeps_lane_0(@lanes, @main, @max_lanes)
 
 spec fn are_distinct<Id: Key + Owned + Copy>(lanes: [Line<Id>?]) -> Bool {
   every i in 0..lanes.size {
@@ -258,4 +258,48 @@ fn Layout.close_gaps(edit self) {
 
   last = @lanes.find_last_where(lane => lane is not none) else -1
   @lanes.truncate(last + 1)
+}
+
+pub data Saved<Id: Key + Owned + Copy> {
+  max_lanes: LaneLimit,
+  lanes: List<Line<Id>?>,
+  main: Id?,
+  row_count: Size,
+  last_color: Size,
+}
+
+// This checks a saved layout in one pass, where running its claims would compare every pair of
+// lanes.
+pub Layout<Id> is StandIn {
+  fn stand_in(self) -> Saved<Id> {
+    Saved {
+      max_lanes: @max_lanes,
+      lanes: @lanes,
+      main: @main,
+      row_count: @row_count,
+      last_color: @last_color,
+    }
+  }
+
+  rejection = "has lanes or counts that no drawing could have"
+
+  fn from_stand_in(take saved: Saved<Id>) -> Layout<Id>? {
+    Saved { max_lanes, lanes, main, row_count, last_color } = take saved
+    if lanes.size > max_lanes or max(row_count, last_color) > max_saved_count { return none }
+
+    var targets = Set<Id>()
+    for lane, slot in lanes {
+      invariant are_distinct(lanes[..lane]) and keeps_lane_0(lanes[..lane], main, max_lanes)
+      invariant every done in 0..lane {
+        if lanes[done] is some(line) { targets.has(line.target) }
+      }
+
+      line = slot else continue
+      if targets.has(line.target) { return none }
+      if main is some(id) and max_lanes > 1 and (line.target == id) != (lane == 0) { return none }
+      targets.add(line.target)
+    }
+
+    Layout { max_lanes, lanes, main, row_count, last_color }
+  }
 }

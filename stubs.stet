@@ -1,5 +1,7 @@
 // Remembers which rows are owed the second half of a pair of stubs.
 
+import ./branch_lanes { max_saved_count }
+
 // All the cut links to one target share a label, so that the target needs just one stub.
 pub type Stubs<Id: Key + Owned + Copy> {
   pub readonly labels: Map<Id, Size> = Map(),
@@ -25,3 +27,33 @@ pub fn Stubs.open(edit self, target: Id) -> Size {
 
 // Returns the label of the stub that this row is owed, if any link to it was cut.
 pub fn Stubs.close(edit self, id: Id) -> Size? { @labels.swap_remove(id) }
+
+// The labels are saved in rising order, which makes it quick to see that none is repeated.
+pub data Saved<Id: Key + Owned + Copy> { labels: List<(Id, Size)>, last_label: Size }
+
+pub Stubs<Id> is StandIn {
+  fn stand_in(self) -> Saved<Id> {
+    labels = @labels.map((target, label) => (target, label)).sorted_by(entry => entry.1)
+    Saved { labels, last_label: @last_label }
+  }
+
+  rejection = "has labels that no drawing could have"
+
+  fn from_stand_in(take saved: Saved<Id>) -> Stubs<Id>? {
+    if saved.last_label > max_saved_count { return none }
+
+    var labels = Map<Id, Size>(), previous = 0
+    for (target, label) in saved.labels {
+      invariant previous <= saved.last_label and every _, each in labels { each <= previous }
+      invariant every a, label_a in labels {
+        every b, label_b in labels { a == b or label_a != label_b }
+      }
+
+      if not (previous < label <= saved.last_label) or labels.has(target) { return none }
+      labels[target] = label
+      previous = label
+    }
+
+    Stubs { labels, last_label: saved.last_label }
+  }
+}

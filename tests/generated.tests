@@ -1,6 +1,7 @@
 // Checks the rules of NOTES.md on lists that are generated.
 
 import branch_lanes { DrawnRow, Gutter, Link, Row, draw }
+import json
 import random
 import ./reader { Reader }
 
@@ -31,6 +32,21 @@ test "pages give the same drawing as one row at a time" (
   for page in pages {
     rows = page.map(sample => sample.row())
     expect paged.add_page(rows) == rows.map(row => single.add(row))
+  }
+}
+
+test "saving the state between pages changes nothing" (
+  pages: List<List<Sample>>,
+  max_lanes: Limit,
+  main: Id?,
+) {
+  var kept = Gutter<u8>.new(max_lanes, main), saved = json.encode(kept)
+  for page in pages {
+    rows = page.map(sample => sample.row())
+    var loaded = json.decode<Gutter<u8>>(saved)
+    expect loaded.add_page(rows) == kept.add_page(rows)
+    expect loaded.missing_targets() == kept.missing_targets()
+    saved = json.encode(loaded)
   }
 }
 
