@@ -5,6 +5,9 @@
 
 pub module
 
+// No list of rows can cause a bad index.
+must only panic explicitly
+
 import json { Json }
 import ./layout { Layout, leads_to }
 import ./segments

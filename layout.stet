@@ -162,7 +162,7 @@ fn Layout.join(edit self, link: Link<Id>) -> Bool {
 }
 
 fn Layout.open_main_line(edit self, link: Link<Id>) {
-  proved require @main == link.target
+  proved require @main == link.target and @lanes.size > 0
 
   @lanes[0] = Line { target: link.target, color: main_color, weight: @weight_of(link) }
 }
