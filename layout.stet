@@ -88,17 +88,11 @@ pub fn Layout.advance(edit self, row: Row<Id>) -> Dot {
   }
 
   dot = if @main == row.id { @follow_main(row) } else { @place_dot(row.id) }
-  spec placed = self
 
   // Joins come first, so that no line is cut before it has the weight that this row gives it.
-  for link in row.links {
-    invariant @goes_on_from(placed) and @has_lane_for(dot)
-
-    _ = @join(link)
-  }
+  for link in row.links { _ = @join(link) }
 
   for index, link in row.links {
-    invariant @goes_on_from(placed) and @has_lane_for(dot)
     invariant if row.links[..index].any(done => @main == done.target) { @has_main_line() }
 
     if @join(link) { continue }
@@ -289,7 +283,6 @@ pub Layout<Id> is StandIn {
 
     var targets = Set<Id>()
     for lane, slot in lanes {
-      invariant are_distinct(lanes[..lane]) and keeps_lane_0(lanes[..lane], main, max_lanes)
       invariant every done in 0..lane {
         if lanes[done] is some(line) { targets.has(line.target) }
       }

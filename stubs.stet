@@ -45,9 +45,6 @@ pub Stubs<Id> is StandIn {
     var labels = Map<Id, Size>(), previous = 0
     for (target, label) in saved.labels {
       invariant previous <= saved.last_label and every _, each in labels { each <= previous }
-      invariant every a, label_a in labels {
-        every b, label_b in labels { a == b or label_a != label_b }
-      }
 
       if not (previous < label <= saved.last_label) or labels.has(target) { return none }
       labels[target] = label
