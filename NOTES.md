@@ -22,4 +22,17 @@
 3. No line passes through the dot of a row that it has nothing to do with.
 4. I get exactly the same drawing however I split the rows into pages.
 5. My main line runs straight down one lane.
-6. A link is cut only when there is no room for it, and never in favor of a less important one.
+6. A link is cut only when there is no room for it, and never in favor of a less important one,
+   other than the main line. A row's dot and the main line's lane take up room too.
+
+## Other rules
+
+- Stubs take no lane. All the cut links to one row share a label, and one stub at that row.
+- Labels count up from 1, and are never used again.
+- A line that was cut stays cut, even if a lane frees up. A later link to its target may get a line.
+- A link that only ties with a line doesn't displace it. Among lines that tie, the outermost is cut.
+- A new line takes the dot's lane if that's free, and otherwise the free lane nearest to lane 0.
+- A line shifts toward lane 0 by one lane in each row. A line that joins the main line goes at once.
+- The main line ends at a row of it that has no links, and then any line may have lane 0.
+- A row's first link carries on its color. A row that no line arrives at starts a new color, even if
+  a stub does, unless it's on the main line.

@@ -1,4 +1,115 @@
 # branch_lanes
 
-Draws the links among a list's rows in a narrow gutter of lanes. SPEC.md is the brief, and NOTES.md
-has the rules.
+A Stet package that draws the links among a list's rows in a narrow gutter of lanes, as for a
+threaded discussion, job dependencies or a document's history. It opens, joins and shifts lanes,
+keeps a main line straight, and cuts the least important links into pairs of stubs when it runs out
+of room. It returns segments, which you paint however you like.
+
+![A document's history in three lanes](demo/history.svg)
+
+## Using it
+
+Add this folder to your project with `stet add DIR me/branch_lanes`. Then:
+
+```stet
+import me/branch_lanes { Gutter, Link, Row, Segment }
+
+fn main() {
+  // At most two lanes. The main line starts at "ship", and follows each row's first link.
+  var gutter = Gutter<Text>.new(2, main: "ship")
+
+  links: List<Link<Text>> = [
+    Link { target: "build" },
+    Link { target: "docs" },
+    Link { target: "test", importance: 1 },
+  ]
+
+  first_page = gutter.add_page([Row { id: "ship", links }, Row<Text>("test", ["build"])])
+  second_page = gutter.add_page([Row<Text> { id: "docs" }, Row<Text> { id: "build" }])
+  for row in first_page + second_page {
+    Console.print("dot in lane {row.dot}: {row.segments.map(describe).join(", ")}")
+  }
+}
+
+fn describe(segment: Segment<Text>) -> Text {
+  match segment {
+    :arrives(_) => "line arrives"
+    :passes(from, to, _) => "line from lane {from} to {to}"
+    :leaves(_, to, _) => "link to lane {to}"
+    :cut_line(_, label, target, _) | :cut_link(_, label, target) => "stub {label} to {target}"
+    :resumes(label) => "stub {label} arrives"
+  }
+}
+```
+
+It prints:
+
+```text
+dot in lane 0: link to lane 0, stub 1 to docs, link to lane 1
+dot in lane 1: line from lane 0 to 0, line arrives, link to lane 0
+dot in lane 1: stub 1 arrives, line from lane 0 to 0
+dot in lane 0: line arrives
+```
+
+Rows go in display order. A link leads to the next later row that has its target's id, and an id can
+be of any type that a Map's key can.
+
+| Call | What it does |
+|-|-|
+| `Gutter<Id>.new(max_lanes, main)` | Starts a drawing. `max_lanes` is 1 or more, and `main` is optional. |
+| `gutter.add(row)`, `gutter.add_page(rows)` | Draws the next row or page. What has been drawn never changes. |
+| `gutter.missing_targets()` | The ids that were linked to and haven't come. Check it after the last page. |
+| `draw(rows, max_lanes, main)` | Draws a whole list, and fails if a link or `main` leads to no row. |
+
+The Gutter is the state for the next page. It's an ordinary value, so you can keep a copy for each
+page, or save it with `json.encode(gutter)` and load it with `json.decode<Gutter<Text>>(text)`. It
+holds only the links that are still open, however many rows have gone by.
+
+## Painting a row
+
+A drawn row has a `dot` (its lane, counted from 0), a `color`, a `width` in lanes, and `segments`.
+The dot is halfway between the row's top and bottom edges.
+
+| Segment | What to paint |
+|-|-|
+| `arrives(color)` | A line from the top edge straight down to the dot |
+| `passes(from, to, color)` | A line from the top edge straight down lane `from` to the dot's level, and then over to lane `to` at the bottom edge |
+| `leaves(link, to, color)` | A line from the dot to lane `to` at the bottom edge, for the row's link at index `link` |
+| `cut_line(from, label, target, color)` | An arrow from the top edge in lane `from`. End it above the dot's level and turn it aside, since the dot may have taken that lane |
+| `cut_link(link, label, target)` | An arrow out of the dot |
+| `resumes(label)` | An arrow into the dot, which continues every earlier arrow with that label |
+
+A color is a number that stays the same along a branch, and is `main_color` for the main line.
+demo/svg.stet is a renderer to start from. `stet build demo/main.stet -o tmp/demo` builds the demo,
+and `tmp/demo 3` prints the picture above, for a limit of 3 lanes.
+
+## What gets cut
+
+Links to one target share a line, which counts as much as the best of them. When every lane is in
+use, the one with the lowest `importance` is cut, and among equals the one that has run the longest
+so far. If you know how far your links go, minus that distance makes a good importance. A row's dot
+always gets a lane, even if an important line has to be cut for it. With two lanes or more,
+lane 0 is kept for the main line from the top of the list until that line ends.
+
+On one core, a million rows with two links each take about 1.4 seconds in 8 lanes. The time for a
+row grows with its links times the lanes in use.
+
+## What's proved
+
+These hold for any rows and any state, loaded or not. They're proved for ids that are Text.
+
+- Following a link's segments leads to its target's dot, along lines or through a stub and its
+  match, provided that the target comes.
+- No dot or segment is outside the lane limit.
+- A line that passes a row isn't in the dot's lane at the dot's level, and a line or a stub that
+  runs into a dot is one that leads to that row.
+- Splitting a page anywhere gives the same drawing and the same state.
+- With two lanes or more, the main line goes from dot to dot in lane 0, and is never bent or cut.
+- No index is out of range. Counts of rows, colors and labels are checked for overflow at run time.
+
+The rest is only tested, mostly by a reader that follows the drawings of generated lists:
+
+- that a link is cut only when the gutter is full, and which link it is
+- that nothing extra is drawn, and how lines join, shift and get their colors
+- `missing_targets`, and what `draw` returns and refuses
+- that a state which was saved and loaded goes on with the same drawing
