@@ -99,7 +99,8 @@ pub fn Layout.advance(edit self, row: Row<Id>) -> Dot {
     if @main == link.target {
       @open_main_line(link)
     } else {
-      @open_line(link, dot, is_first: index == 0)
+      // The first link may have lost its lane, and get it back through a later link to that row.
+      @open_line(link, dot, carries_first: link.target == row.links[0].target)
     }
   }
 
@@ -162,7 +163,7 @@ fn Layout.open_main_line(edit self, link: Link<Id>) {
 }
 
 // Gives the link a line of its own, if there's room or it outweighs another line.
-fn Layout.open_line(edit self, link: Link<Id>, dot: Dot, is_first: Bool) {
+fn Layout.open_line(edit self, link: Link<Id>, dot: Dot, carries_first: Bool) {
   proved require @main != link.target and lane_to(@lanes, link.target) is none
   proved require @has_lane_for(dot)
   claim @goes_on_from(old self) and @has_lane_for(dot)
@@ -175,7 +176,7 @@ fn Layout.open_line(edit self, link: Link<Id>, dot: Dot, is_first: Bool) {
   }
 
   if @lanes[lane] is some(line) and line.weight >= weight { return }
-  color = if is_first { dot.color } else { @new_color() }
+  color = if carries_first { dot.color } else { @new_color() }
   @lanes[lane] = Line { target: link.target, color, weight }
 }
 

@@ -1,7 +1,7 @@
 // Small drawings, worked out by hand. helpers.tests explains the notation.
 
 import branch_lanes { Gutter, Problem, draw, main_color }
-import ./helpers { rows_of, sketch }
+import ./helpers { color_sketch, rows_of, sketch }
 
 test "a chain stays in one lane" {
   expect sketch("a>b b>c c") == ["*0 *>0", "*0 >* *>0", "*0 >*"]
@@ -122,6 +122,24 @@ test "only the main line has the main color" {
   var gutter = Gutter<Text>.new(3, main: "m")
   drawn = rows_of("x>n m>n,y y>n n z").map(row => gutter.add(row))
   expect drawn.map(row => row.color == main_color) == [false, true, false, true, false]
+}
+
+test "a first link joins a line in its dot's color, and a later link in the line's" {
+  expect color_sketch("a>y,z b>z,y y z")
+    == ["*0#1 *>0#1 *>1#2", "*2#3 0>0#1 1>1#2 *>1#3 *>0#1", "*0#1 >*#1 1>0#2", "*0#2 >*#2"]
+}
+
+test "a line keeps its color into its stub, and the stub's row starts a new one" {
+  expect color_sketch("a>c b c", 1) == ["*0#1 *>0#1", "*0#2 0>(1)#1", "*0#3 (1)>*"]
+}
+
+test "a branch keeps its color until it has joined the main line" {
+  expect color_sketch("m>n,p n>p p", main: "m")
+    == ["*0#0 *>0#0 *>1#1", "*0#0 >*#0 1>0#1 *>0#0", "*0#0 >*#0"]
+}
+
+test "a first link carries on its color, even if it owes its lane to a later link to that row" {
+  expect color_sketch("a>b,c!,b!! b", 1) == ["*0#1 *>0#1 *>(1) *>0#1", "*0#1 >*#1"]
 }
 
 test "a gutter says which targets haven't come, whether their links are lines or stubs" {

@@ -33,3 +33,19 @@ fn describe(segment: Segment<Text>) -> Text {
     :resumes(label) => "({label})>*"
   }
 }
+
+// Like `sketch`, but the dot and each segment that has a color end with it, as in "2>1#3".
+pub fn color_sketch(text: Str, max_lanes: LaneLimit = 9, main: Text? = none) -> List<Text> {
+  var gutter = Gutter<Text>.new(max_lanes, main)
+  gutter.add_page(rows_of(text)).map(drawn => {
+    (["*{drawn.dot}#{drawn.color}"] + drawn.segments.map(describe_in_color)).join(" ")
+  })
+}
+
+fn describe_in_color(segment: Segment<Text>) -> Text {
+  match segment {
+    :arrives(color) | :passes(_, _, color) | :leaves(_, _, color) | :cut_line(_, _, _, color) =>
+      "{describe(segment)}#{color}"
+    :cut_link(_, _, _) | :resumes(_) => describe(segment)
+  }
+}

@@ -19,6 +19,10 @@ pub type Reader {
   // The target of the stubs with each label, until their match is found.
   open_stubs: Map<Int, u8> = Map(),
   matched_labels: Set<Int> = Set(),
+
+  // The color of the line in each lane of the latest bottom edge.
+  colors: Map<Int, Int> = Map(),
+  used_colors: Set<Int> = Set(),
 }
 
 pub fn Reader.new(max_lanes: Int, main: u8?) -> Reader { Reader { max_lanes, main } }
@@ -96,7 +100,43 @@ pub fn Reader.read(edit self, row: Row<u8>, drawn: DrawnRow<u8>) {
   }
 
   for strand in cut_for_links { @check_cut(strand) }
+  @check_colors(drawn, is_main)
   @row_count += 1
+}
+
+// A color changes only where a branch starts or joins another. This runs once `lanes` and `main`
+// have moved past the row.
+fn Reader.check_colors(edit self, drawn: DrawnRow<u8>, is_main: Bool) {
+  above = replace(edit @colors, Map())
+  if @lanes.get(0) is some(strands) and @main == strands[0].target { @colors[0] = main_color }
+  if not is_main and not drawn.segments.any(segment => segment is :arrives(_)) {
+    @start_branch(drawn.color)
+  }
+
+  for segment in drawn.segments {
+    match segment {
+      :arrives(color) => expect color == above[drawn.dot] and color == drawn.color
+      :passes(from, to, color) => {
+        expect color == above[from]
+        if not @colors.has(to) { @colors[to] = color }
+      }
+      :cut_line(from, _, _, color) => expect color == above[from]
+      :leaves(link, to, color) => {
+        if not @colors.has(to) {
+          if link > 0 { @start_branch(color) }
+          @colors[to] = color
+        }
+
+        expect color == if link == 0 { drawn.color } else { @colors[to] }
+      }
+      :cut_link(_, _, _) | :resumes(_) => {}
+    }
+  }
+}
+
+fn Reader.start_branch(edit self, color: Int) {
+  expect color != main_color and not @used_colors.has(color)
+  @used_colors.add(color)
 }
 
 // The targets of the links that haven't been followed to their end.
