@@ -1,6 +1,6 @@
 // Small drawings, worked out by hand. helpers.tests explains the notation.
 
-import branch_lanes { Gutter, Problem, draw, main_color }
+import branch_lanes { Gutter, Link, Problem, Row, draw, main_color }
 import ./helpers { color_sketch, rows_of, sketch }
 
 test "a chain stays in one lane" {
@@ -59,6 +59,30 @@ test "the least important link is cut" {
 test "among equals, the line that has run the longest is cut" {
   expect sketch("a>b,z b>c,d c d z", 2)
     == ["*0 *>0 *>1", "*0 >* 1>(1) *>0 *>1", "*0 >* 1>0", "*0 >*", "*0 (1)>*"]
+}
+
+test "among lines that tie, the outermost is cut, for a link or for a dot" {
+  expect sketch("a>x,y,z!", 2) == ["*0 *>0 *>(1) *>1"]
+  expect sketch("a>b,x,y b>c,d", 3) == ["*0 *>0 *>1 *>2", "*0 >* 1>1 2>(1) *>0 *>2"]
+  expect sketch("a>x,y b", 2) == ["*0 *>0 *>1", "*1 0>0 1>(1)"]
+}
+
+test "a link that only ties with a line doesn't displace it" {
+  expect sketch("a>x,y,z", 2) == ["*0 *>0 *>1 *>(1)"]
+}
+
+test "a link that joins a line makes it as young as itself" {
+  expect sketch("a>b,x b>c,y c>x,d,e", 3)[2] == "*0 >* 1>1 2>(1) *>1 *>0 *>2"
+}
+
+test "any Int can be an importance" {
+  links: List<Link<Text>> = [
+    Link { target: "low", importance: Int.min_value() },
+    Link { target: "high", importance: Int.max_value() },
+  ]
+
+  var gutter = Gutter<Text>.new(1)
+  expect gutter.add(Row { id: "a", links }).segments is [:cut_link(0, 1, "low"), :leaves(1, 0, _)]
 }
 
 test "an important line outlasts newer links" {

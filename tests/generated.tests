@@ -3,6 +3,7 @@
 import branch_lanes { DrawnRow, Gutter, Link, Row, draw }
 import json
 import random
+import ./model { Model, without_colors }
 import ./reader { Reader }
 
 // With few values, links often share a target or tie in importance, and ids come up again.
@@ -20,6 +21,13 @@ test "every link can be followed" (samples: List<Sample>, max_lanes: Limit, main
   for sample in samples {
     reader.read(sample.row(), gutter.add(sample.row()))
     expect gutter.missing_targets() == reader.open_targets()
+  }
+}
+
+test "the layout matches a plain model" (samples: List<Sample>, max_lanes: Limit, main: Id?) {
+  var gutter = Gutter<u8>.new(max_lanes, main), model = Model.new(max_lanes, main)
+  for sample in samples {
+    expect without_colors(gutter.add(sample.row())) == model.add(sample.row())
   }
 }
 
@@ -92,7 +100,11 @@ test "a long list can be followed to its end" {
   }
 
   rows.push(Row { id: 250 })
-  var reader = Reader.new(max_lanes, 5)
-  for index, drawn in draw(rows, max_lanes, main: 5) { reader.read(rows[index], drawn) }
+  var reader = Reader.new(max_lanes, 5), model = Model.new(max_lanes, 5)
+  for index, drawn in draw(rows, max_lanes, main: 5) {
+    reader.read(rows[index], drawn)
+    expect without_colors(drawn) == model.add(rows[index])
+  }
+
   expect reader.open_targets().is_empty()
 }
