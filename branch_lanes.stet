@@ -108,6 +108,18 @@ pub fn Gutter.add(edit self, row: Row<Id>) -> DrawnRow<Id> {
     }
   }
 
+  // Another row leaves the main line where it is.
+  claim every id: Id {
+    if @max_lanes() > 1
+        and id != row.id
+        and (old self).awaits_main(id)
+        and (old self).has_line(0, id) {
+      @awaits_main(id)
+        and @has_line(0, id)
+        and result.segments.any(segment => segment is :passes(0, 0, _))
+    }
+  }
+
   above = copy @layout.lanes
   dot = @layout.advance(row)
   DrawnRow {

@@ -27,11 +27,18 @@ pub type Layout<Id: Key + Owned + Copy> {
   claim @lanes.size <= @max_lanes
   claim are_distinct(@lanes)
   claim keeps_lane_0(@lanes, @main, @max_lanes)
+  claim has_right_colors(@lanes, @main, @last_color)
+  claim every lane in 0..@lanes.size {
+    if @lanes[lane] is some(line) { line.weight.row <= @row_count }
+  }
 
+// No two lines have the same target, or the same color.
 spec fn are_distinct<Id: Key + Owned + Copy>(lanes: [Line<Id>?]) -> Bool {
   every i in 0..lanes.size {
     every j in 0..lanes.size {
-      if lanes[i] is some(a) and lanes[j] is some(b) and a.target == b.target { i == j }
+      if lanes[i] is some(a) and lanes[j] is some(b) and i != j {
+        a.target != b.target and a.color != b.color
+      }
     }
   }
 }
@@ -49,7 +56,32 @@ spec fn keeps_lane_0<Id: Key + Owned + Copy>(
   }
 }
 
-pub fn Layout.new(max_lanes: LaneLimit, take main: Id?) -> Layout<Id> { Layout { max_lanes, main } }
+// The main line alone has the main color, and no line has a color that's still to be given out.
+spec fn has_right_colors<Id: Key + Owned + Copy>(
+  lanes: [Line<Id>?],
+  main: Id?,
+  last_color: Int,
+) -> Bool {
+  every lane in 0..lanes.size {
+    if lanes[lane] is some(line) {
+      line.color <= last_color and (line.color == main_color) == (main == line.target)
+    }
+  }
+}
+
+// What holds between rows, though not partway through one: every line comes from an earlier row,
+// and the outermost lane is in use.
+pub spec fn Layout.is_settled(self) -> Bool {
+  (@lanes.size == 0 or @lanes[@lanes.size - 1] is not none) and every lane in 0..@lanes.size {
+    if @lanes[lane] is some(line) { line.weight.row < @row_count }
+  }
+}
+
+pub fn Layout.new(max_lanes: LaneLimit, take main: Id?) -> Layout<Id> {
+  claim result.is_settled()
+
+  Layout { max_lanes, main }
+}
 
 pub fn lane_to<Id: Key + Owned + Copy>(lanes: [Line<Id>?], target: Id) -> Size? {
   lanes.find_where(lane => lane is some(line) and line.target == target)
@@ -71,6 +103,7 @@ spec fn Layout.goes_on_from(self, earlier: Layout<Id>) -> Bool {
 // Moves past one row, and returns its dot.
 pub fn Layout.advance(edit self, row: Row<Id>) -> Dot {
   claim @max_lanes == old @max_lanes and result.lane < @max_lanes
+  claim @is_settled() and result.lane <= (old @lanes).size + 1
   claim every lane in 0..(old @lanes).size {
     if leads_to(old @lanes, lane, row.id) { lane == result.lane }
   }
@@ -90,10 +123,15 @@ pub fn Layout.advance(edit self, row: Row<Id>) -> Dot {
   dot = if @main == row.id { @follow_main(row) } else { @place_dot(row.id) }
 
   // Joins come first, so that no line is cut before it has the weight that this row gives it.
-  for link in row.links { _ = @join(link) }
+  for link in row.links {
+    invariant @keeps_color_for(dot, row.links.first()?.target)
+
+    _ = @join(link)
+  }
 
   for index, link in row.links {
     invariant if row.links[..index].any(done => @main == done.target) { @has_main_line() }
+    invariant @keeps_color_for(dot, row.links.first()?.target)
 
     if @join(link) { continue }
     if @main == link.target {
@@ -111,6 +149,10 @@ pub fn Layout.advance(edit self, row: Row<Id>) -> Dot {
 
 // Puts a row of the main line in lane 0, and carries the line on by the row's first link.
 fn Layout.follow_main(edit self, row: Row<Id>) -> Dot {
+  claim @max_lanes == old @max_lanes and @main == row.links.first()?.target
+  claim result.lane == 0 and @has_lane_for(result) and @keeps_color_for(result, @main)
+  claim @main is none or @has_main_line()
+
   @main = row.links.first()?.target
   @lanes.grow_to(1, none)
   @lanes[0] = none
@@ -128,7 +170,7 @@ fn Layout.follow_main(edit self, row: Row<Id>) -> Dot {
 fn Layout.place_dot(edit self, id: Id) -> Dot {
   proved require @main != id
   claim @max_lanes == old @max_lanes and @main == old @main
-  claim @first_side_lane() <= result.lane < @lanes.size
+  claim @first_side_lane() <= result.lane < @lanes.size and result.lane <= (old @lanes).size + 1
   claim every lane in 0..(old @lanes).size {
     if leads_to(old @lanes, lane, id) { lane == result.lane }
   }
@@ -166,6 +208,7 @@ fn Layout.open_main_line(edit self, link: Link<Id>) {
 fn Layout.open_line(edit self, link: Link<Id>, dot: Dot, carries_first: Bool) {
   proved require @main != link.target and lane_to(@lanes, link.target) is none
   proved require @has_lane_for(dot)
+  proved require if carries_first { @keeps_color_for(dot, link.target) }
   claim @goes_on_from(old self) and @has_lane_for(dot)
 
   weight = @weight_of(link)
@@ -183,6 +226,15 @@ fn Layout.open_line(edit self, link: Link<Id>, dot: Dot, carries_first: Bool) {
 // The dot's lane exists, and if it's empty then any line may have it.
 spec fn Layout.has_lane_for(self, dot: Dot) -> Bool {
   dot.lane < @lanes.size and (dot.lane >= @first_side_lane() or @lanes[dot.lane] is not none)
+}
+
+// The dot's color suits a line to `first`, and no other line has it.
+spec fn Layout.keeps_color_for(self, dot: Dot, first: Id?) -> Bool {
+  dot.color <= @last_color
+    and (dot.color != main_color or @main == first)
+    and every lane in 0..@lanes.size {
+      if @lanes[lane] is some(line) and line.color == dot.color { first == line.target }
+    }
 }
 
 fn Layout.weight_of(self, link: Link<Id>) -> Weight {
@@ -246,6 +298,7 @@ fn Layout.new_color(edit self) -> Size {
 // lanes at the far side.
 fn Layout.close_gaps(edit self) {
   claim @goes_on_from(old self)
+  claim @lanes.size == 0 or @lanes[@lanes.size - 1] is not none
 
   for lane in @first_side_lane() + 1..@lanes.size {
     if @lanes[lane - 1] is none { @lanes.swap(lane - 1, lane) }
@@ -261,6 +314,10 @@ pub data Saved<Id: Key + Owned + Copy> {
   main: Id?,
   row_count: Size,
   last_color: Size,
+}
+
+spec fn Layout.is_saved_as(self, saved: Saved<Id>) -> Bool {
+  identical(@stand_in(), saved) and max(@row_count, @last_color) <= max_saved_count
 }
 
 // This checks a saved layout in one pass, where running its claims would compare every pair of
@@ -279,19 +336,38 @@ pub Layout<Id> is StandIn {
   rejection = "has lanes or counts that no drawing could have"
 
   fn from_stand_in(take saved: Saved<Id>) -> Layout<Id>? {
+    claim if result is some(layout) { layout.is_settled() and layout.is_saved_as(old saved) }
+
+    // What was really saved is never refused.
+    claim every layout: Layout<Id> {
+      if layout.is_settled() and layout.is_saved_as(old saved) { result is not none }
+    }
+
     Saved { max_lanes, lanes, main, row_count, last_color } = take saved
     if lanes.size > max_lanes or max(row_count, last_color) > max_saved_count { return none }
+    if lanes.size > 0 and lanes[lanes.size - 1] is none { return none }
 
-    var targets = Set<Id>()
+    var targets = Set<Id>(), colors = Set<Size>()
     for lane, slot in lanes {
       invariant every done in 0..lane {
-        if lanes[done] is some(line) { targets.has(line.target) }
+        if lanes[done] is some(line) { targets.has(line.target) and colors.has(line.color) }
+      }
+
+      invariant every target in targets {
+        any done in 0..lane { lanes[done]?.target == target }
+      }
+
+      invariant every color in colors {
+        any done in 0..lane { lanes[done]?.color == color }
       }
 
       line = slot else continue
-      if targets.has(line.target) { return none }
+      if targets.has(line.target) or colors.has(line.color) { return none }
+      if line.color > last_color or line.weight.row >= row_count { return none }
+      if (line.color == main_color) != (main == line.target) { return none }
       if main is some(id) and max_lanes > 1 and (line.target == id) != (lane == 0) { return none }
       targets.add(line.target)
+      colors.add(line.color)
     }
 
     Layout { max_lanes, lanes, main, row_count, last_color }

@@ -29,7 +29,30 @@ test "a saved state that breaks a rule is refused" {
     (`"last_label":2`, `"last_label":72057594037927936`),
     (`"last_color":1`, `"last_color":72057594037927936`),
     (`"row_count":1`, `"row_count":72057594037927936`),
+    (`"color":0`, `"color":7`),
+    (`"color":1`, `"color":0`),
+    (`"main":"b"`, `"main":null`),
+    (`"last_color":1`, `"last_color":0`),
+    (`"row":0`, `"row":99`),
+    (`"row":0`, `"row":1`),
+    (`["y",1]`, `["y",0]`),
+    (`{"target":"c","color":1,"weight":{"importance":0,"row":0}}`, `null`),
   )
 
   expect json.decode<Gutter<Text>>(saved().replace(good, bad)) fails json.Error { .. }
+}
+
+// Each of these breaks just one rule, so that no other check can refuse it.
+test "a saved state with a color in the wrong place is refused" {
+  (rows, good, bad) = each(
+    ("x a>b", `"color":0`, `"color":1`),
+    ("x>y", `"color":1`, `"color":0`),
+    ("a>b,c,d", `"color":2`, `"color":1`),
+  )
+
+  var gutter = Gutter<Text>.new(3, main: "a")
+  _ = gutter.add_page(rows_of(rows))
+  text = json.encode(gutter)
+  expect json.encode(json.decode<Gutter<Text>>(text)) == text
+  expect json.decode<Gutter<Text>>(text.replace(good, bad)) fails json.Error { .. }
 }
