@@ -108,6 +108,32 @@ pub fn Gutter.add(edit self, row: Row<Id>) -> DrawnRow<Id> {
     }
   }
 
+  // A line or a link is cut only if the gutter is full of lines that deserve their lanes as much.
+  // For a line that's in the dot's way, that's the gutter above the row.
+  claim every segment in result.segments {
+    match segment {
+      :cut_line(from, _, _, _) => (old @layout).lanes[from] is some(line)
+        and if from == result.dot {
+          (old @layout).is_full_for(line.weight)
+        } else {
+          @layout.is_full_for(line.weight)
+        }
+      :cut_link(link, _, _) => @layout.is_full_for((old @layout).weight_of(row.links[link]))
+      :arrives(_) | :passes(_, _, _) | :leaves(_, _, _) | :resumes(_) => true
+    }
+  }
+
+  // A line weighs as much as each link that's on it.
+  claim every segment in result.segments {
+    match segment {
+      :passes(from, to, _) =>
+        (old @layout).lanes[from] is some(line) and @layout.carries(to, line.target, line.weight)
+      :leaves(link, to, _) =>
+        @layout.carries(to, row.links[link].target, (old @layout).weight_of(row.links[link]))
+      :arrives(_) | :cut_line(_, _, _, _) | :cut_link(_, _, _) | :resumes(_) => true
+    }
+  }
+
   // Another row leaves the main line where it is.
   claim every id: Id {
     if @max_lanes() > 1
@@ -192,6 +218,8 @@ pub fn draw<Id: Key + Owned + Copy>(
 }
 
 // The claims are written in these terms.
+
+internal spec fn Gutter.state(self) -> Layout<Id> { @layout }
 
 internal spec fn Gutter.has_line(self, lane: Int, target: Id) -> Bool {
   leads_to(@layout.lanes, lane, target)

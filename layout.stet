@@ -1,6 +1,8 @@
 // Decides which line has which lane. It draws nothing: segments.stet works out the drawing from the
 // lanes above and below a row.
 
+part layout_terms
+
 import ./branch_lanes { LaneLimit, Link, Row, main_color, max_saved_count }
 
 // How much a link deserves a lane. Among links of equal importance, the one from the earliest row
@@ -21,7 +23,7 @@ pub type Layout<Id: Key + Owned + Copy> {
 
   // The id of the main line's next row. The line that leads there is always in lane 0.
   pub readonly main: Id?,
-  row_count: Size = 0,
+  pub readonly row_count: Size = 0,
   last_color: Size = main_color,
 }
   claim @lanes.size <= @max_lanes
@@ -97,6 +99,7 @@ pub spec fn Layout.has_main_line(self) -> Bool { @main is some(id) and leads_to(
 spec fn Layout.goes_on_from(self, earlier: Layout<Id>) -> Bool {
   @max_lanes == earlier.max_lanes
     and @main == earlier.main
+    and @row_count == earlier.row_count
     and (@has_main_line() or not earlier.has_main_line())
 }
 
@@ -120,18 +123,64 @@ pub fn Layout.advance(edit self, row: Row<Id>) -> Dot {
     result.lane != 0 and @has_main_line()
   }
 
+  // A line or a link goes without a lane only if there's no room for it.
+  claim @row_count == old @row_count + 1
+  claim every link in row.links { @is_fair_to(link.target, (old self).weight_of(link)) }
+  claim every lane in 0..(old @lanes).size {
+    if (old @lanes)[lane] is some(line) and line.target != row.id {
+      if lane == result.lane {
+        (old self).is_full_for(line.weight)
+      } else {
+        @carries_on(lane, line) or @has_no_room_for(line.target, line.weight)
+      }
+    }
+  }
+
+  // No line gets a target or a weight that no link gave it.
+  claim every lane in 0..@lanes.size {
+    if @lanes[lane] is some(line) {
+      line.stands_for_link(row, old @row_count) or any from in 0..(old @lanes).size {
+        from != result.lane
+          and (old @lanes)[from] is some(earlier)
+          and earlier.target == line.target
+          and earlier.weight == line.weight
+      }
+    }
+  }
+
   dot = if @main == row.id { @follow_main(row) } else { @place_dot(row.id) }
 
   // Joins come first, so that no line is cut before it has the weight that this row gives it.
-  for link in row.links {
-    invariant @keeps_color_for(dot, row.links.first()?.target)
+  @join_links(row)
+  @open_links(row, dot)
+  @close_gaps()
+  @row_count += 1
+  dot
+}
+
+fn Layout.join_links(edit self, row: Row<Id>) {
+  claim @goes_on_from(old self) and @only_gained_weight(old self, row)
+  claim every link in row.links { @has_counted(link) }
+
+  for index, link in row.links {
+    invariant @goes_on_from(old self) and @only_gained_weight(old self, row)
+    invariant every done in row.links[..index] { @has_counted(done) }
 
     _ = @join(link)
   }
+}
+
+// Finds a lane for each link that has no line to join.
+fn Layout.open_links(edit self, row: Row<Id>, dot: Dot) {
+  proved require @has_lane_for(dot) and @keeps_color_for(dot, row.links.first()?.target)
+  proved require every link in row.links { @has_counted(link) }
+  claim @goes_on_from(old self) and @keeps_what_fits(old self) and @only_opened(old self, row)
+  claim every link in row.links { @is_fair_to(link.target, @weight_of(link)) }
 
   for index, link in row.links {
-    invariant if row.links[..index].any(done => @main == done.target) { @has_main_line() }
-    invariant @keeps_color_for(dot, row.links.first()?.target)
+    invariant @has_lane_for(dot) and @keeps_color_for(dot, row.links.first()?.target)
+    invariant @goes_on_from(old self) and @keeps_what_fits(old self) and @only_opened(old self, row)
+    invariant every done in row.links[..index] { @is_fair_to(done.target, @weight_of(done)) }
 
     if @join(link) { continue }
     if @main == link.target {
@@ -141,17 +190,18 @@ pub fn Layout.advance(edit self, row: Row<Id>) -> Dot {
       @open_line(link, dot, carries_first: link.target == row.links[0].target)
     }
   }
-
-  @close_gaps()
-  @row_count += 1
-  dot
 }
 
 // Puts a row of the main line in lane 0, and carries the line on by the row's first link.
 fn Layout.follow_main(edit self, row: Row<Id>) -> Dot {
   claim @max_lanes == old @max_lanes and @main == row.links.first()?.target
   claim result.lane == 0 and @has_lane_for(result) and @keeps_color_for(result, @main)
-  claim @main is none or @has_main_line()
+  claim @row_count == old @row_count and (@main is none or @has_main_line())
+  claim if @lanes[0] is some(line) { line.stands_for_link(row, @row_count) }
+  claim @lanes.size == max(1, (old @lanes).size)
+  claim every lane in 1..@lanes.size {
+    @lanes[lane] == if (old @lanes)[lane]?.target == @main { none } else { (old @lanes)[lane] }
+  }
 
   @main = row.links.first()?.target
   @lanes.grow_to(1, none)
@@ -176,6 +226,13 @@ fn Layout.place_dot(edit self, id: Id) -> Dot {
   }
 
   claim if @max_lanes > 1 and (old self).has_main_line() { @has_main_line() }
+  claim @row_count == old @row_count
+    and @keeps_color_for(result, none)
+    and result.color != main_color
+  claim @lanes[result.lane] is none and @differs_only_in(result.lane, old self)
+  claim if result.lane < (old @lanes).size and (old @lanes)[result.lane] is some(line) {
+    line.target == id or (old self).is_full_for(line.weight)
+  }
 
   if lane_to(@lanes, id) is some(lane) and @lanes[lane].take() is some(line) {
     return Dot { lane, color: line.color }
@@ -237,7 +294,9 @@ spec fn Layout.keeps_color_for(self, dot: Dot, first: Id?) -> Bool {
     }
 }
 
-fn Layout.weight_of(self, link: Link<Id>) -> Weight {
+pub fn Layout.weight_of(self, link: Link<Id>) -> Weight {
+  claim result.importance == link.importance and result.row == @row_count
+
   Weight { importance: link.importance, row: @row_count }
 }
 
@@ -278,8 +337,18 @@ fn Layout.lightest_lane(self) -> Size? {
     }
   }
 
+  claim if result is some(lane) { @is_next_to_cut(lane, among: @lanes.size) }
+
   var lightest: (Size, Weight)? = none
   for lane, slot in @lanes {
+    invariant if lightest is some((best, weight)) {
+      best < lane and @lanes[best]?.weight == weight and @is_next_to_cut(best, among: lane)
+    } else {
+      every done in 0..lane {
+        if @lanes[done] is some(line) { @main == line.target }
+      }
+    }
+
     line = slot else continue
     if @main == line.target { continue }
     if lightest is some((_, weight)) and weight < line.weight { continue }
@@ -299,8 +368,12 @@ fn Layout.new_color(edit self) -> Size {
 fn Layout.close_gaps(edit self) {
   claim @goes_on_from(old self)
   claim @lanes.size == 0 or @lanes[@lanes.size - 1] is not none
+  claim @only_shifted(old self)
 
   for lane in @first_side_lane() + 1..@lanes.size {
+    invariant @only_shifted(old self) and @lanes.size == (old @lanes).size
+    invariant every rest in lane..@lanes.size { @lanes[rest] == (old @lanes)[rest] }
+
     if @lanes[lane - 1] is none { @lanes.swap(lane - 1, lane) }
   }
 

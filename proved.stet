@@ -2,6 +2,7 @@
 // that a Gutter can be in. The package's users can't import this file.
 
 import ./branch_lanes { DrawnRow, Gutter, Row, Segment, one_by_one }
+import ./layout { Weight }
 
 // Where a reader's finger is, between two rows.
 type Place = lane(Size) | stub(label: Size)
@@ -58,6 +59,38 @@ fn ends_at_dot(drawn: DrawnRow<Text>, place: Place) -> Bool {
     :lane(lane) => lane == drawn.dot and drawn.segments.any(segment => segment is :arrives(_))
     :stub(label) => drawn.segments.has(:resumes(label))
   }
+}
+
+// Someone who follows a link, and comes to a stub, finds that each lane there is the main line's or
+// has a line that's more important than the link, or as important and no older.
+pub fn trace_to_cut(
+  edit gutter: Gutter<Text>,
+  source: Row<Text>,
+  link: Size,
+  between: [Row<Text>],
+) -> ProofOnly<Bool> {
+  require link < source.links.size
+  require every row in between { row.id != source.links[link].target }
+  claim result
+
+  spec weight = Weight { importance: source.links[link].importance, row: gutter.state().row_count }
+  first = gutter.add(source).segments.first_where(segment => segment.link() == link)
+    else return proof_only(false)
+  :leaves(_, start, _) = first else return proof_only(gutter.state().is_full_for(weight))
+  var lane = start
+  for row in between {
+    invariant gutter.state().carries(lane, source.links[link].target, weight)
+
+    spec above = gutter.state()
+    drawn = gutter.add(row)
+    segment = drawn.segments.first_where(each => each.top_lane(drawn.dot) == lane)
+      else return proof_only(false)
+    if lane == drawn.dot { return proof_only(above.is_full_for(weight)) }
+    :passes(_, to, _) = segment else return proof_only(gutter.state().is_full_for(weight))
+    lane = to
+  }
+
+  proof_only(true)
 }
 
 // With two lanes or more, the main line goes from one of its dots to the next in lane 0, without a

@@ -119,14 +119,17 @@ pub spec fn is_true<Id: Key + Owned + Copy>(
   }
 }
 
-// Whether a segment cuts a line that kept its lane, or a link whose target has one.
+// Whether a segment cuts a line that goes on below, or a link whose target has a line.
 pub spec fn is_needless_cut<Id: Key + Owned + Copy>(
   segment: Segment<Id>,
   below: [Line<Id>?],
   dot: Int,
 ) -> Bool {
   match segment {
-    :cut_line(from, _, target, _) => from != dot and leads_to(below, from, target)
+    :cut_line(from, _, target, _) => from != dot
+      and (leads_to(below, from, target)
+        or leads_to(below, from - 1, target)
+        or leads_to(below, 0, target))
     :cut_link(_, _, target) => any lane in 0..below.size { leads_to(below, lane, target) }
     :arrives(_) | :passes(_, _, _) | :leaves(_, _, _) | :resumes(_) => false
   }

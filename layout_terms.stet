@@ -1,0 +1,133 @@
+// The terms in which layout.stet says what a row does to each line.
+
+part of layout
+
+// This is spelled out, so that the claims don't depend on the order of Weight's fields.
+pub spec fn Weight.is_at_least(self, other: Weight) -> Bool {
+  @importance > other.importance or (@importance == other.importance and @row >= other.row)
+}
+
+// Whether the line has its target and its weight from one of the links of the row at `index`.
+pub spec fn Line.stands_for_link(self, row: Row<Id>, index: Int) -> Bool {
+  @weight.row == index and any link in row.links {
+    link.target == @target and link.importance == @weight.importance
+  }
+}
+
+// Whether the lane has the main line, or a line that weighs at least this much.
+pub spec fn Layout.holds(self, lane: Int, weight: Weight) -> Bool {
+  0 <= lane < @lanes.size
+    and @lanes[lane] is some(line)
+    and (@main == line.target or line.weight.is_at_least(weight))
+}
+
+// Whether every lane that the limit allows is the main line's, or has a line at least this heavy.
+pub spec fn Layout.is_full_for(self, weight: Weight) -> Bool {
+  @lanes.size == @max_lanes and every lane in 0..@lanes.size {
+    @holds(lane, weight) or (lane == 0 and @main is not none and @max_lanes > 1)
+  }
+}
+
+pub spec fn Layout.carries(self, lane: Int, target: Id, weight: Weight) -> Bool {
+  leads_to(@lanes, lane, target) and @holds(lane, weight)
+}
+
+pub spec fn Layout.has_no_room_for(self, target: Id, weight: Weight) -> Bool {
+  @main != target
+    and @is_full_for(weight)
+    and every lane in 0..@lanes.size { not leads_to(@lanes, lane, target) }
+}
+
+// A link is on a line that weighs at least as much as it does, unless there's no room for it.
+pub spec fn Layout.is_fair_to(self, target: Id, weight: Weight) -> Bool {
+  @has_no_room_for(target, weight) or any lane in 0..@lanes.size { @carries(lane, target, weight) }
+}
+
+// Whether a line that was in lane `from` has stayed there, shifted by one or joined the main line.
+pub spec fn Layout.carries_on(self, from: Int, line: Line<Id>) -> Bool {
+  @carries(from, line.target, line.weight)
+    or @carries(from - 1, line.target, line.weight)
+    or (@main == line.target and @has_main_line())
+}
+
+pub spec fn has_at<Id: Key + Owned + Copy>(lanes: [Line<Id>?], lane: Int, line: Line<Id>) -> Bool {
+  0 <= lane < lanes.size and lanes[lane] == line
+}
+
+// What each step of a row does.
+
+spec fn Layout.differs_only_in(self, changed: Int, earlier: Layout<Id>) -> Bool {
+  @lanes.size >= earlier.lanes.size and every lane in 0..@lanes.size {
+    lane == changed
+      or @lanes[lane] == if lane < earlier.lanes.size { earlier.lanes[lane] } else { none }
+  }
+}
+
+spec fn Layout.only_gained_weight(self, earlier: Layout<Id>, row: Row<Id>) -> Bool {
+  @lanes.size == earlier.lanes.size
+    and @last_color == earlier.last_color
+    and every lane in 0..@lanes.size {
+      if earlier.lanes[lane] is some(before) {
+        @lanes[lane] is some(line)
+          and line.target == before.target
+          and line.color == before.color
+          and line.weight.is_at_least(before.weight)
+          and (line.weight == before.weight or line.stands_for_link(row, @row_count))
+      } else {
+        @lanes[lane] is none
+      }
+    }
+}
+
+// If a line leads to the link's target, it already weighs as much as the link.
+spec fn Layout.has_counted(self, link: Link<Id>) -> Bool {
+  every lane in 0..@lanes.size {
+    if @lanes[lane] is some(line) and line.target == link.target {
+      line.weight.is_at_least(@weight_of(link))
+    }
+  }
+}
+
+spec fn Layout.keeps_what_fits(self, earlier: Layout<Id>) -> Bool {
+  every lane in 0..earlier.lanes.size {
+    if earlier.lanes[lane] is some(line) {
+      has_at(@lanes, lane, line) or @has_no_room_for(line.target, line.weight)
+    }
+  }
+}
+
+spec fn Layout.only_opened(self, earlier: Layout<Id>, row: Row<Id>) -> Bool {
+  every lane in 0..@lanes.size {
+    if @lanes[lane] is some(line) {
+      has_at(earlier.lanes, lane, line) or line.stands_for_link(row, @row_count)
+    }
+  }
+}
+
+spec fn Layout.only_shifted(self, earlier: Layout<Id>) -> Bool {
+  (every lane in 0..earlier.lanes.size {
+    if earlier.lanes[lane] is some(line) {
+      has_at(@lanes, lane, line) or has_at(@lanes, lane - 1, line)
+    }
+  })
+    and (every lane in 0..@lanes.size {
+      if @lanes[lane] is some(line) {
+        has_at(earlier.lanes, lane, line) or has_at(earlier.lanes, lane + 1, line)
+      }
+    })
+    and every weight: Weight {
+      if earlier.is_full_for(weight) { @is_full_for(weight) }
+    }
+}
+
+// Whether this is the outermost of the lightest side lines in the first `among` lanes.
+spec fn Layout.is_next_to_cut(self, lane: Int, among: Int) -> Bool {
+  0 <= lane < among <= @lanes.size
+    and @lanes[lane] is some(chosen)
+    and @main != chosen.target
+    and every other in 0..among {
+      if @lanes[other] is some(line) and @main != line.target {
+        line.weight.is_at_least(chosen.weight) and (line.weight != chosen.weight or other <= lane)
+      }
+    }
+}
