@@ -134,6 +134,18 @@ pub fn Gutter.add(edit self, row: Row<Id>) -> DrawnRow<Id> {
     }
   }
 
+  // Nothing is drawn twice, and a line is left open only where a segment reaches the bottom edge.
+  claim segments.are_different(result.segments, result.dot)
+  claim every lane in 0..@layout.lanes.size {
+    if @layout.lanes[lane] is not none { result.segments.any(segment => segment.ends_in(lane)) }
+  }
+
+  // A line or a stub leads to an id from when it's linked to until its row comes, and at no other
+  // time.
+  claim every id: Id {
+    @is_open(id) == (row.links_to(id) or ((old self).is_open(id) and id != row.id))
+  }
+
   // Another row leaves the main line where it is.
   claim every id: Id {
     if @max_lanes() > 1
@@ -161,12 +173,14 @@ pub fn Gutter.add_page(edit self, rows: [Row<Id>]) -> List<DrawnRow<Id>> {
   claim one_by_one(old self, rows) is some(run)
     and identical(run.gutter, self)
     and identical(run.drawn, result)
+  claim @has_open_links_of(rows, old self)
 
   var drawn = List<DrawnRow<Id>>()
   for at, row in rows {
     invariant one_by_one(old self, rows[..at]) is some(run)
       and identical(run.gutter, self)
       and identical(run.drawn, drawn)
+    invariant @has_open_links_of(rows[..at], old self)
 
     drawn.push(@add(row))
   }
@@ -177,6 +191,8 @@ pub fn Gutter.add_page(edit self, rows: [Row<Id>]) -> List<DrawnRow<Id>> {
 // The ids that rows have linked to, and that haven't come yet. After the last page, these are the
 // links that lead nowhere.
 pub fn Gutter.missing_targets(self) -> Set<Id> {
+  claim every id: Id { result.has(id) == @is_open(id) }
+
   var targets = Set.of(@layout.lanes.filter_map(lane => lane?.target))
   targets.extend(@stubs.labels.keys())
   targets
@@ -229,8 +245,41 @@ internal spec fn Gutter.has_stub(self, label: Int, target: Id) -> Bool {
   @stubs.labels.get(target) == label
 }
 
+internal spec fn Gutter.is_open(self, id: Id) -> Bool {
+  @stubs.labels.has(id) or any lane in 0..@layout.lanes.size { @has_line(lane, id) }
+}
+
 // Whether this is the id of the main line's next row.
 internal spec fn Gutter.awaits_main(self, id: Id) -> Bool { @layout.main == id }
+
+internal spec fn Row.links_to(self, id: Id) -> Bool {
+  any link in @links { link.target == id }
+}
+
+internal spec fn comes_after<Id: Key + Owned + Copy>(rows: [Row<Id>], index: Int, id: Id) -> Bool {
+  any later in 0..rows.size { later > index and rows[later].id == id }
+}
+
+// Whether one of the rows has a link to `id` that leads to none of them.
+internal spec fn is_awaited<Id: Key + Owned + Copy>(rows: [Row<Id>], id: Id) -> Bool {
+  any index in 0..rows.size {
+    rows[index].links_to(id) and not comes_after(rows, index, id)
+  }
+}
+
+// What's open is just what these rows await, and what was open `before` them and hasn't come.
+spec fn Gutter.has_open_links_of(self, rows: [Row<Id>], before: Gutter<Id>) -> Bool {
+  every id: Id {
+    @is_open(id) == (is_awaited(rows, id) or (before.is_open(id) and not comes_after(rows, -1, id)))
+  }
+}
+
+spec fn Segment.ends_in(self, lane: Int) -> Bool {
+  match self {
+    :passes(_, to, _) | :leaves(_, to, _) => to == lane
+    :arrives(_) | :cut_line(_, _, _, _) | :cut_link(_, _, _) | :resumes(_) => false
+  }
+}
 
 spec fn Segment.fits(self, width: Int) -> Bool {
   match self {

@@ -1,7 +1,9 @@
 // The rules that span several rows. Each is a function that makes the real calls, from any state
 // that a Gutter can be in. The package's users can't import this file.
 
-import ./branch_lanes { DrawnRow, Gutter, Row, Segment, one_by_one }
+import ./branch_lanes {
+  DrawnRow, Gutter, LaneLimit, Row, Segment, comes_after, is_awaited, one_by_one,
+}
 import ./layout { Weight }
 
 // Where a reader's finger is, between two rows.
@@ -61,6 +63,43 @@ fn ends_at_dot(drawn: DrawnRow<Text>, place: Place) -> Bool {
   }
 }
 
+// Whatever rows came earlier, each segment of the next one is a piece of a link that was really
+// given, and so nothing runs into the dot of a row that wasn't linked to.
+pub fn draw_nothing_extra(
+  max_lanes: LaneLimit,
+  main: Text?,
+  earlier: [Row<Text>],
+  row: Row<Text>,
+) -> ProofOnly<Bool> {
+  claim result
+
+  var gutter = Gutter<Text>.new(max_lanes, main)
+  _ = gutter.add_page(earlier)
+  spec above = gutter
+  drawn = gutter.add(row)
+  proof_only(
+    every segment in drawn.segments {
+      match segment {
+        :arrives(_) | :resumes(_) => is_awaited(earlier, row.id)
+        :passes(from, to, _) => any id: Text {
+          is_awaited(earlier, id)
+            and id != row.id
+            and above.has_line(from, id)
+            and gutter.has_line(to, id)
+        }
+        :cut_line(from, label, id, _) => is_awaited(earlier, id)
+          and id != row.id
+          and above.has_line(from, id)
+          and gutter.has_stub(label, id)
+        :leaves(link, to, _) =>
+          link < row.links.size and gutter.has_line(to, row.links[link].target)
+        :cut_link(link, label, id) =>
+          row.links.get(link)?.target == id and gutter.has_stub(label, id)
+      }
+    }
+  )
+}
+
 // Someone who follows a link, and comes to a stub, finds that each lane there is the main line's or
 // has a line that's more important than the link, or as important and no older.
 pub fn trace_to_cut(
@@ -91,6 +130,31 @@ pub fn trace_to_cut(
   }
 
   proof_only(true)
+}
+
+// No line keeps its lane by a made-up weight. Each has the importance and the row of a real link,
+// whose target is still to come.
+pub fn weigh_lines(max_lanes: LaneLimit, main: Text?, rows: [Row<Text>]) -> Gutter<Text> {
+  claim has_real_weights(result, rows)
+
+  var gutter = Gutter<Text>.new(max_lanes, main)
+  for at, row in rows {
+    invariant has_real_weights(gutter, rows[..at])
+
+    _ = gutter.add(row)
+  }
+
+  gutter
+}
+
+spec fn has_real_weights(gutter: Gutter<Text>, rows: [Row<Text>]) -> Bool {
+  gutter.state().row_count == rows.size and every slot in gutter.state().lanes {
+    if slot is some(line) {
+      line.weight.row < rows.size
+        and line.stands_for_link(rows[line.weight.row], line.weight.row)
+        and not comes_after(rows, line.weight.row, line.target)
+    }
+  }
 }
 
 // With two lanes or more, the main line goes from one of its dots to the next in lane 0, without a

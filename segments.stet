@@ -27,6 +27,10 @@ pub fn between<Id: Key + Owned + Copy>(
   claim every link in 0..row.links.size { result.any(segment => segment.link() == link) }
   claim if (old stubs).labels.get(row.id) is some(label) { result.has(:resumes(label)) }
   claim every id, label in (old stubs).labels { id == row.id or stubs.labels.get(id) == label }
+  claim are_different(result, dot.lane)
+  claim every id, _ in stubs.labels {
+    row.links_to(id) or was_open(id, row, above, (old stubs).labels)
+  }
 
   var segments = List<Segment<Id>>()
   if stubs.close(row.id) is some(label) { segments.push(:resumes(label)) }
@@ -46,6 +50,13 @@ pub fn between<Id: Key + Owned + Copy>(
     invariant every id, label in (old stubs).labels {
       id == row.id or stubs.labels.get(id) == label
     }
+
+    invariant are_different(segments, dot.lane)
+    invariant every segment in segments {
+      segment.link() is none and (segment.top_lane(dot.lane) else -1) < from
+    }
+
+    invariant every id, _ in stubs.labels { was_open(id, row, above, (old stubs).labels) }
 
     line = lane else continue
     if line.target == row.id {
@@ -71,6 +82,12 @@ pub fn between<Id: Key + Owned + Copy>(
     invariant if owed is some(label) { segments.has(:resumes(label)) }
     invariant every id, label in (old stubs).labels {
       id == row.id or stubs.labels.get(id) == label
+    }
+
+    invariant are_different(segments, dot.lane)
+    invariant every segment in segments { (segment.link() else -1) < index }
+    invariant every id, _ in stubs.labels {
+      row.links_to(id) or was_open(id, row, above, (old stubs).labels)
     }
 
     if lane_to(below, link.target) is some(to) and below[to] is some(line) {
@@ -133,4 +150,24 @@ pub spec fn is_needless_cut<Id: Key + Owned + Copy>(
     :cut_link(_, _, target) => any lane in 0..below.size { leads_to(below, lane, target) }
     :arrives(_) | :passes(_, _, _) | :leaves(_, _, _) | :resumes(_) => false
   }
+}
+
+// No two segments start in the same lane or for the same link, and only one resumes.
+pub spec fn are_different<Id: Key + Owned + Copy>(segments: [Segment<Id>], dot: Size) -> Bool {
+  every j in 0..segments.size {
+    every i in 0..j {
+      segments[i].top_lane(dot) != segments[j].top_lane(dot)
+        or segments[i].link() != segments[j].link()
+    }
+  }
+}
+
+// Whether a line or a stub from above leads past this row to `id`.
+spec fn was_open<Id: Key + Owned + Copy>(
+  id: Id,
+  row: Row<Id>,
+  above: [Line<Id>?],
+  labels: Map<Id, Size>,
+) -> Bool {
+  id != row.id and (labels.has(id) or any lane in 0..above.size { leads_to(above, lane, id) })
 }

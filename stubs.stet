@@ -18,6 +18,7 @@ pub fn Stubs.new() -> Stubs<Id> { Stubs {} }
 pub fn Stubs.open(edit self, target: Id) -> Size {
   claim @labels.get(target) == result
   claim every id, label in old @labels { @labels.get(id) == label }
+  claim every id, _ in @labels { id == target or (old @labels).has(id) }
 
   if @labels.get(target) is some(label) { return label }
   @last_label += 1
