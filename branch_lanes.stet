@@ -217,14 +217,40 @@ pub fn draw<Id: Key + Owned + Copy>(
   max_lanes: LaneLimit,
   main: Id? = none,
 ) -> List<DrawnRow<Id>> fails Problem {
+  spec has_main = main is none or any row in rows { main == row.id }
+  spec has_targets = every index, row in rows {
+    every link in row.links { comes_after(rows, index, link.target) }
+  }
+
+  // A list is refused just if something is missing, and the refusal names something that is.
+  claim succeeds == (has_main and has_targets)
+  claim if fails :missing_main { not has_main }
+  claim if fails :missing_target(index, link) {
+    index < rows.size
+      and link < rows[index].links.size
+      and not comes_after(rows, index, rows[index].links[link].target)
+  }
+
+  // The drawing is the one that a new Gutter gives, and it leaves no line or stub open.
+  claim if succeeds {
+    one_by_one(Gutter<Id>.new(max_lanes, main), rows) is some(run)
+      and identical(run.drawn, result)
+      and every id: Id { not run.gutter.is_open(id) }
+  }
+
   if main is some(id) and not rows.any(row => row.id == id) { fail :missing_main }
 
   var gutter = Gutter<Id>.new(max_lanes, main)
   drawn = gutter.add_page(rows)
   missing = gutter.missing_targets()
+  prove every id: Id { missing.has(id) == is_awaited(rows, id) }
 
   // An id can come up twice, so only the last link to a missing target is sure to lead nowhere.
   for index, row in reverse rows {
+    invariant every later in index..rows.size {
+      every link in rows[later].links { not missing.has(link.target) }
+    }
+
     if row.links.find_where(link => missing.has(link.target)) is some(link) {
       fail :missing_target(index, link)
     }

@@ -2,7 +2,7 @@
 // that a Gutter can be in. The package's users can't import this file.
 
 import ./branch_lanes {
-  DrawnRow, Gutter, LaneLimit, Row, Segment, comes_after, is_awaited, one_by_one,
+  DrawnRow, Gutter, LaneLimit, Row, Segment, comes_after, draw, is_awaited, one_by_one,
 }
 import ./layout { Weight }
 
@@ -187,6 +187,16 @@ pub fn trace_main_line(
   prove gutter.awaits_main(target.id)
   last = gutter.add(target)
   last.dot == 0 and ends_at_dot(last, :lane(0))
+}
+
+// In a list that `draw` accepts, no line runs off the bottom, and the last row starts no stub. This
+// call also has `draw`'s own claims proved for Text.
+pub fn draw_to_the_end(rows: [Row<Text>], max_lanes: LaneLimit, main: Text?) -> Bool {
+  claim result
+
+  drawn = draw(rows, max_lanes, main) catch _ { return true }
+  last = drawn.last() else return rows.is_empty()
+  last.segments.all(segment => end_of(segment) is none)
 }
 
 // Splitting a page anywhere changes neither the drawing nor the state that's left, and so the same
