@@ -24,7 +24,7 @@ pub type Layout<Id: Key + Owned + Copy> {
   // The id of the main line's next row. The line that leads there is always in lane 0.
   pub readonly main: Id?,
   pub readonly row_count: Size = 0,
-  last_color: Size = main_color,
+  pub readonly last_color: Size = main_color,
 }
   claim @lanes.size <= @max_lanes
   claim are_distinct(@lanes)
@@ -100,6 +100,7 @@ spec fn Layout.goes_on_from(self, earlier: Layout<Id>) -> Bool {
   @max_lanes == earlier.max_lanes
     and @main == earlier.main
     and @row_count == earlier.row_count
+    and @last_color >= earlier.last_color
     and (@has_main_line() or not earlier.has_main_line())
 }
 
@@ -148,6 +149,14 @@ pub fn Layout.advance(edit self, row: Row<Id>) -> Dot {
     }
   }
 
+  claim (old self).gives_dot_color(row.id, result)
+    and max(result.color, old @last_color) <= @last_color
+  claim every lane in 0..@lanes.size {
+    if @lanes[lane] is some(line) and @main != line.target {
+      (old self).gives_line_color(line, row, result)
+    }
+  }
+
   dot = if @main == row.id { @follow_main(row) } else { @place_dot(row.id) }
 
   // Joins come first, so that no line is cut before it has the weight that this row gives it.
@@ -176,11 +185,13 @@ fn Layout.open_links(edit self, row: Row<Id>, dot: Dot) {
   proved require every link in row.links { @has_counted(link) }
   claim @goes_on_from(old self) and @keeps_what_fits(old self) and @only_opened(old self, row)
   claim every link in row.links { @is_fair_to(link.target, @weight_of(link)) }
+  claim @colored_new_lines(old self, row, dot)
 
   for index, link in row.links {
     invariant @has_lane_for(dot) and @keeps_color_for(dot, row.links.first()?.target)
     invariant @goes_on_from(old self) and @keeps_what_fits(old self) and @only_opened(old self, row)
     invariant every done in row.links[..index] { @is_fair_to(done.target, @weight_of(done)) }
+    invariant @colored_new_lines(old self, row, dot)
 
     if @join(link) { continue }
     if @main == link.target {
@@ -198,6 +209,7 @@ fn Layout.follow_main(edit self, row: Row<Id>) -> Dot {
   claim result.lane == 0 and @has_lane_for(result) and @keeps_color_for(result, @main)
   claim @row_count == old @row_count and (@main is none or @has_main_line())
   claim if @lanes[0] is some(line) { line.stands_for_link(row, @row_count) }
+  claim result.color == main_color and @last_color == old @last_color
   claim @lanes.size == max(1, (old @lanes).size)
   claim every lane in 1..@lanes.size {
     @lanes[lane] == if (old @lanes)[lane]?.target == @main { none } else { (old @lanes)[lane] }
@@ -229,6 +241,7 @@ fn Layout.place_dot(edit self, id: Id) -> Dot {
   claim @row_count == old @row_count
     and @keeps_color_for(result, none)
     and result.color != main_color
+  claim (old self).gives_dot_color(id, result) and @last_color >= old @last_color
   claim @lanes[result.lane] is none and @differs_only_in(result.lane, old self)
   claim if result.lane < (old @lanes).size and (old @lanes)[result.lane] is some(line) {
     line.target == id or (old self).is_full_for(line.weight)
@@ -248,6 +261,7 @@ fn Layout.join(edit self, link: Link<Id>) -> Bool {
   claim @goes_on_from(old self) and @lanes.size == (old @lanes).size
   claim every lane in 0..@lanes.size { @lanes[lane]?.target == (old @lanes)[lane]?.target }
   claim result == (lane_to(@lanes, link.target) is not none)
+  claim @stays_fair(old self) and (not result or @is_fair_to(link.target, @weight_of(link)))
 
   lane = lane_to(@lanes, link.target) else return false
   weight = @weight_of(link)
@@ -267,6 +281,7 @@ fn Layout.open_line(edit self, link: Link<Id>, dot: Dot, carries_first: Bool) {
   proved require @has_lane_for(dot)
   proved require if carries_first { @keeps_color_for(dot, link.target) }
   claim @goes_on_from(old self) and @has_lane_for(dot)
+  claim @stays_fair(old self) and @is_fair_to(link.target, @weight_of(link))
 
   weight = @weight_of(link)
   lane = if @lanes[dot.lane] is none {

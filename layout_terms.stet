@@ -50,11 +50,42 @@ pub spec fn Layout.carries_on(self, from: Int, line: Line<Id>) -> Bool {
     or (@main == line.target and @has_main_line())
 }
 
-pub spec fn has_at<Id: Key + Owned + Copy>(lanes: [Line<Id>?], lane: Int, line: Line<Id>) -> Bool {
-  0 <= lane < lanes.size and lanes[lane] == line
+// The color of the next row's dot: the main line's, that of the line that arrives, or a new one.
+pub spec fn Layout.gives_dot_color(self, id: Id, dot: Dot) -> Bool {
+  if @main == id {
+    dot.color == main_color
+  } else if leads_to(@lanes, dot.lane, id) {
+    @lanes[dot.lane]?.color == dot.color
+  } else {
+    dot.color > @last_color
+  }
+}
+
+// The color of a side line below the next row: the one that it had above, or else the dot's if the
+// first link is on it, or else a new one.
+pub spec fn Layout.gives_line_color(self, line: Line<Id>, row: Row<Id>, dot: Dot) -> Bool {
+  if any from in 0..@lanes.size { from != dot.lane and leads_to(@lanes, from, line.target) } {
+    every from in 0..@lanes.size {
+      if leads_to(@lanes, from, line.target) { @lanes[from]?.color == line.color }
+    }
+  } else {
+    @gives_new_line_color(line, row, dot)
+  }
+}
+
+spec fn Layout.gives_new_line_color(self, line: Line<Id>, row: Row<Id>, dot: Dot) -> Bool {
+  if row.links.first()?.target == line.target {
+    line.color == dot.color
+  } else {
+    line.color > max(@last_color, dot.color)
+  }
 }
 
 // What each step of a row does.
+
+spec fn has_at<Id: Key + Owned + Copy>(lanes: [Line<Id>?], lane: Int, line: Line<Id>) -> Bool {
+  0 <= lane < lanes.size and lanes[lane] == line
+}
 
 spec fn Layout.differs_only_in(self, changed: Int, earlier: Layout<Id>) -> Bool {
   @lanes.size >= earlier.lanes.size and every lane in 0..@lanes.size {
@@ -88,6 +119,14 @@ spec fn Layout.has_counted(self, link: Link<Id>) -> Bool {
   }
 }
 
+spec fn Layout.stays_fair(self, earlier: Layout<Id>) -> Bool {
+  every target: Id {
+    every weight: Weight {
+      if earlier.is_fair_to(target, weight) { @is_fair_to(target, weight) }
+    }
+  }
+}
+
 spec fn Layout.keeps_what_fits(self, earlier: Layout<Id>) -> Bool {
   every lane in 0..earlier.lanes.size {
     if earlier.lanes[lane] is some(line) {
@@ -100,6 +139,14 @@ spec fn Layout.only_opened(self, earlier: Layout<Id>, row: Row<Id>) -> Bool {
   every lane in 0..@lanes.size {
     if @lanes[lane] is some(line) {
       has_at(earlier.lanes, lane, line) or line.stands_for_link(row, @row_count)
+    }
+  }
+}
+
+spec fn Layout.colored_new_lines(self, earlier: Layout<Id>, row: Row<Id>, dot: Dot) -> Bool {
+  every lane in 0..@lanes.size {
+    if @lanes[lane] is some(line) and @main != line.target {
+      has_at(earlier.lanes, lane, line) or earlier.gives_new_line_color(line, row, dot)
     }
   }
 }

@@ -4,7 +4,8 @@
 import ./branch_lanes {
   DrawnRow, Gutter, LaneLimit, Row, Segment, comes_after, draw, is_awaited, one_by_one,
 }
-import ./layout { Weight }
+import ./layout { Dot, Layout, Weight }
+import ./segments { has_right_color }
 
 // Where a reader's finger is, between two rows.
 type Place = lane(Size) | stub(label: Size)
@@ -187,6 +188,29 @@ pub fn trace_main_line(
   prove gutter.awaits_main(target.id)
   last = gutter.add(target)
   last.dot == 0 and ends_at_dot(last, :lane(0))
+}
+
+// A color stays the same along a branch, and a new branch gets one that's above all the earlier
+// ones.
+pub fn color_row(edit gutter: Gutter<Text>, row: Row<Text>) -> DrawnRow<Text> {
+  claim is_colored_right((old gutter).state(), gutter.state(), row, result)
+
+  gutter.add(row)
+}
+
+spec fn is_colored_right(
+  above: Layout<Text>,
+  below: Layout<Text>,
+  row: Row<Text>,
+  drawn: DrawnRow<Text>,
+) -> Bool {
+  dot = Dot { lane: drawn.dot, color: drawn.color }
+  above.gives_dot_color(row.id, dot)
+    and below.last_color >= max(above.last_color, dot.color)
+    and every segment in drawn.segments { has_right_color(segment, above.lanes, below.lanes, dot) }
+    and every slot in below.lanes {
+      if slot is some(line) and below.main != line.target { above.gives_line_color(line, row, dot) }
+    }
 }
 
 // In a list that `draw` accepts, no line runs off the bottom, and the last row starts no stub. This

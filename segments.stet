@@ -27,6 +27,7 @@ pub fn between<Id: Key + Owned + Copy>(
   claim every link in 0..row.links.size { result.any(segment => segment.link() == link) }
   claim if (old stubs).labels.get(row.id) is some(label) { result.has(:resumes(label)) }
   claim every id, label in (old stubs).labels { id == row.id or stubs.labels.get(id) == label }
+  claim every segment in result { has_right_color(segment, above, below, dot) }
   claim are_different(result, dot.lane)
   claim every id, _ in stubs.labels {
     row.links_to(id) or was_open(id, row, above, (old stubs).labels)
@@ -51,6 +52,7 @@ pub fn between<Id: Key + Owned + Copy>(
       id == row.id or stubs.labels.get(id) == label
     }
 
+    invariant every segment in segments { has_right_color(segment, above, below, dot) }
     invariant are_different(segments, dot.lane)
     invariant every segment in segments {
       segment.link() is none and (segment.top_lane(dot.lane) else -1) < from
@@ -84,6 +86,7 @@ pub fn between<Id: Key + Owned + Copy>(
       id == row.id or stubs.labels.get(id) == label
     }
 
+    invariant every segment in segments { has_right_color(segment, above, below, dot) }
     invariant are_different(segments, dot.lane)
     invariant every segment in segments { (segment.link() else -1) < index }
     invariant every id, _ in stubs.labels {
@@ -149,6 +152,23 @@ pub spec fn is_needless_cut<Id: Key + Owned + Copy>(
         or leads_to(below, 0, target))
     :cut_link(_, _, target) => any lane in 0..below.size { leads_to(below, lane, target) }
     :arrives(_) | :passes(_, _, _) | :leaves(_, _, _) | :resumes(_) => false
+  }
+}
+
+// A segment has the color of its line, but a row's first link has the dot's.
+pub spec fn has_right_color<Id: Key + Owned + Copy>(
+  segment: Segment<Id>,
+  above: [Line<Id>?],
+  below: [Line<Id>?],
+  dot: Dot,
+) -> Bool {
+  match segment {
+    :arrives(color) => dot.lane < above.size and above[dot.lane]?.color == color
+    :passes(from, _, color) | :cut_line(from, _, _, color) =>
+      from < above.size and above[from]?.color == color
+    :leaves(0, _, color) => color == dot.color
+    :leaves(_, to, color) => to < below.size and below[to]?.color == color
+    :cut_link(_, _, _) | :resumes(_) => true
   }
 }
 
