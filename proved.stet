@@ -2,10 +2,12 @@
 // that a Gutter can be in. The package's users can't import this file.
 
 import ./branch_lanes {
-  DrawnRow, Gutter, LaneLimit, Row, Segment, comes_after, draw, is_awaited, one_by_one,
+  DrawnRow, Gutter, LaneLimit, Row, Segment, comes_after, draw, is_awaited, max_saved_count,
+  one_by_one,
 }
 import ./layout { Dot, Layout, Weight }
 import ./segments { has_right_color }
+import ./stubs { Stubs }
 
 // Where a reader's finger is, between two rows.
 type Place = lane(Size) | stub(label: Size)
@@ -221,6 +223,22 @@ pub fn draw_to_the_end(rows: [Row<Text>], max_lanes: LaneLimit, main: Text?) -> 
   drawn = draw(rows, max_lanes, main) catch _ { return true }
   last = drawn.last() else return rows.is_empty()
   last.segments.all(segment => end_of(segment) is none)
+}
+
+// Lanes come back from their saved form as they were. Writing that form as JSON is only tested.
+pub fn reload_lanes(kept: Layout<Text>) -> Layout<Text>? {
+  claim if kept.is_settled() and max(kept.row_count, kept.last_color) <= max_saved_count {
+    result is some(loaded) and identical(loaded, kept)
+  }
+
+  Layout<Text>.from_stand_in(kept.stand_in())
+}
+
+// If stubs come back from their saved form, each has the label that it had.
+pub fn reload_stubs(kept: Stubs<Text>) -> Stubs<Text>? {
+  claim if result is some(loaded) { loaded == kept }
+
+  Stubs<Text>.from_stand_in(kept.stand_in())
 }
 
 // Splitting a page anywhere changes neither the drawing nor the state that's left, and so the same

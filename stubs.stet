@@ -34,6 +34,8 @@ pub data Saved<Id: Key + Owned + Copy> { labels: List<(Id, Size)>, last_label: S
 
 pub Stubs<Id> is StandIn {
   fn stand_in(self) -> Saved<Id> {
+    claim result.last_label == @last_label and has_just(@labels, result.labels)
+
     labels = @labels.map((target, label) => (target, label)).sorted_by(entry => entry.1)
     Saved { labels, last_label: @last_label }
   }
@@ -41,11 +43,16 @@ pub Stubs<Id> is StandIn {
   rejection = "has labels that no drawing could have"
 
   fn from_stand_in(take saved: Saved<Id>) -> Stubs<Id>? {
+    claim if result is some(loaded) {
+      loaded.last_label == old saved.last_label and has_just(loaded.labels, old saved.labels)
+    }
+
     if saved.last_label > max_saved_count { return none }
 
     var labels = Map<Id, Size>(), previous = 0
-    for (target, label) in saved.labels {
+    for at, (target, label) in saved.labels {
       invariant previous <= saved.last_label and every _, each in labels { each <= previous }
+      invariant has_just(labels, saved.labels[..at])
 
       if not (previous < label <= saved.last_label) or labels.has(target) { return none }
       labels[target] = label
@@ -53,5 +60,11 @@ pub Stubs<Id> is StandIn {
     }
 
     Stubs { labels, last_label: saved.last_label }
+  }
+}
+
+spec fn has_just<Id: Key + Owned + Copy>(labels: Map<Id, Size>, entries: [(Id, Size)]) -> Bool {
+  every entry in entries { labels.get(entry.0) == entry.1 } and every target, _ in labels {
+    any entry in entries { entry.0 == target }
   }
 }
