@@ -108,6 +108,11 @@ pub fn Gutter.add(edit self, row: Row<Id>) -> DrawnRow<Id> {
     }
   }
 
+  // A line that leads to this row ends at its dot.
+  claim if (old self).has_line(result.dot, row.id) {
+    result.segments.any(segment => segment is :arrives(_))
+  }
+
   // A line or a link is cut only if the gutter is full of lines that deserve their lanes as much.
   // For a line that's in the dot's way, that's the gutter above the row.
   claim every segment in result.segments {
@@ -144,6 +149,14 @@ pub fn Gutter.add(edit self, row: Row<Id>) -> DrawnRow<Id> {
   // time.
   claim every id: Id {
     @is_open(id) == (row.links_to(id) or ((old self).is_open(id) and id != row.id))
+  }
+
+  // A row of the main line is in lane 0, and its first link carries the line on there.
+  claim if (old self).awaits_main(row.id) { result.dot == 0 }
+  claim if (old self).awaits_main(row.id) and row.links.first() is some(link) {
+    @awaits_main(link.target)
+      and @has_line(0, link.target)
+      and result.segments.any(segment => segment is :leaves(0, 0, _))
   }
 
   // Another row leaves the main line where it is.
@@ -243,14 +256,9 @@ pub fn draw<Id: Key + Owned + Copy>(
   var gutter = Gutter<Id>.new(max_lanes, main)
   drawn = gutter.add_page(rows)
   missing = gutter.missing_targets()
-  prove every id: Id { missing.has(id) == is_awaited(rows, id) }
 
   // An id can come up twice, so only the last link to a missing target is sure to lead nowhere.
   for index, row in reverse rows {
-    invariant every later in index..rows.size {
-      every link in rows[later].links { not missing.has(link.target) }
-    }
-
     if row.links.find_where(link => missing.has(link.target)) is some(link) {
       fail :missing_target(index, link)
     }

@@ -386,6 +386,7 @@ fn Layout.close_gaps(edit self) {
   claim @only_shifted(old self)
 
   for lane in @first_side_lane() + 1..@lanes.size {
+    // No line shifts twice, since the lanes still to be visited are as they were.
     invariant @only_shifted(old self) and @lanes.size == (old @lanes).size
     invariant every rest in lane..@lanes.size { @lanes[rest] == (old @lanes)[rest] }
 

@@ -50,9 +50,8 @@ pub Stubs<Id> is StandIn {
     if saved.last_label > max_saved_count { return none }
 
     var labels = Map<Id, Size>(), previous = 0
-    for at, (target, label) in saved.labels {
+    for (target, label) in saved.labels {
       invariant previous <= saved.last_label and every _, each in labels { each <= previous }
-      invariant has_just(labels, saved.labels[..at])
 
       if not (previous < label <= saved.last_label) or labels.has(target) { return none }
       labels[target] = label
