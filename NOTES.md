@@ -31,8 +31,15 @@
 - Labels count up from 1, and are never used again.
 - A line that was cut stays cut, even if a lane frees up. A later link to its target may get a line.
 - A link that only ties with a line doesn't displace it. Among lines that tie, the outermost is cut.
+- A dot that needs a lane displaces the lightest line before its own row's links count. One of those
+  links may then take that lane, even if it's less important than the line that was cut.
 - A new line takes the dot's lane if that's free, and otherwise the free lane nearest to lane 0.
 - A line shifts toward lane 0 by one lane in each row. A line that joins the main line goes at once.
 - The main line ends at a row of it that has no links, and then any line may have lane 0.
 - A row's first link carries on its color. A row that no line arrives at starts a new color, even if
   a stub does, unless it's on the main line.
+- A link that joins a line has the dot's color if it's the row's first, and otherwise the line's.
+- A saved state is refused if it has too many lanes, an empty outermost lane, a line in the wrong
+  lane for the main line or from a row that hasn't come, the main color off the main line or another
+  color on it, a color or a label that wasn't given out yet, two lines or two stubs with the same
+  target, color or label, or a count above 2^53.

@@ -96,20 +96,45 @@ row grows with its links times the lanes in use.
 
 ## What's proved
 
-These hold for any rows and any state, loaded or not. They're proved for ids that are Text.
+These hold for any rows and any state, loaded or not, except where they name a new Gutter. They're
+proved for ids that are Text, and for calls that return. proved.stet has the rules that span rows.
 
 - Following a link's segments leads to its target's dot, along lines or through a stub and its
   match, provided that the target comes.
+- Nothing extra is drawn. Starting from a new Gutter, every segment is a piece of a link that you
+  gave. No row draws a line or a link twice, and no line starts from nowhere.
 - No dot or segment is outside the lane limit.
 - A line that passes a row isn't in the dot's lane at the dot's level, and a line or a stub that
   runs into a dot is one that leads to that row.
 - Splitting a page anywhere gives the same drawing and the same state.
 - With two lanes or more, the main line goes from dot to dot in lane 0, and is never bent or cut.
-- No index is out of range. Counts of rows, colors and labels are checked for overflow at run time.
+- A link is cut only where every lane is the main line's, or has a line that's more important, or
+  as important and no older. That's at the row's bottom edge, or at its top edge if the line makes
+  way for the dot. Starting from a new Gutter, each line's importance and age are those of a link
+  that you gave, to that line's target.
+- A line keeps its color until it ends, is cut or joins the main line, and its segments and the dot
+  that it arrives at have that color. A row's first link leaves in the dot's color, which a side
+  line that it starts keeps. Any other new branch gets a new color. Only the main line has
+  `main_color`, and no two lines that are open at once have the same color.
+- `missing_targets` is just the ids that an open line or stub leads to. Starting from a new Gutter,
+  those are the ids that were linked to and haven't come since.
+- `draw` refuses a list just if `main` or a link's target is missing, and names one that is.
+  Otherwise it returns what a new Gutter draws for those rows, with no line or stub left open.
+- The lanes that a row leaves come back unchanged from their saved form, while the counts of rows
+  and colors are at most 2^53. So do the stubs, if they're accepted.
+- No index is out of range.
 
-The rest is only tested, mostly by a reader that follows the drawings of generated lists:
+These are checked at run time:
 
-- that a link is cut only when the gutter is full, and which link it is
-- that nothing extra is drawn, and how lines join, shift and get their colors
-- `missing_targets`, and what `draw` returns and refuses
-- that a state which was saved and loaded goes on with the same drawing
+- Counts of rows, colors and labels are checked for overflow.
+- A state that's loaded is refused if it breaks one of the rules for it in NOTES.md. That can't show
+  that it's the state you saved: a line with an altered target or importance is believed.
+
+The rest is only tested, by examples, and on generated lists by a reader that follows the drawing
+and a plain model of the layout:
+
+- which free lane a dot or a line takes, when a line shifts, and that `width` is no more than needed
+- which line or link is cut when several tie in both importance and age
+- that labels count up from 1 and are never used again, and the order of a row's segments
+- writing and reading the JSON, that saved stubs are accepted, and that a state which was saved and
+  loaded goes on with the same drawing

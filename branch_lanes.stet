@@ -75,7 +75,7 @@ pub data DrawnRow<Id: Key + Owned + Copy> {
 // The state of a drawing after some rows. Keep it, or a copy of it, to go on with the next page.
 pub type Gutter<Id: Key + Owned + Copy> { layout: Layout<Id>, stubs: Stubs<Id> }
 
-// The state can be kept as JSON between pages, if an Id can. One that breaks a rule is refused.
+// The state can be kept as JSON between pages, if an Id can. NOTES.md says which are refused.
 pub Gutter<Id: Json> is Json
 
 // No real list counts this high, and a forged count near Size's limit would overflow.

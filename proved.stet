@@ -1,5 +1,5 @@
-// The rules that span several rows. Each is a function that makes the real calls, from any state
-// that a Gutter can be in. The package's users can't import this file.
+// The rules that span several rows. Each is a function that makes the real calls, from a new
+// Gutter or from any state that one can be in. The package's users can't import this file.
 
 import ./branch_lanes {
   DrawnRow, Gutter, LaneLimit, Row, Segment, comes_after, draw, is_awaited, max_saved_count,
