@@ -142,6 +142,22 @@ test "with one lane, the main line is cut for a dot and then goes on" {
   ]
 }
 
+test "with one lane, a link to a row of the main line counts only for its own importance" {
+  expect sketch("x>y!,m y m", 1, main: "m") == ["*0 *>0 *>(1)", "*0 >*", "*0 (1)>*"]
+  expect sketch("x>m,y! y m", 1, main: "m") == ["*0 *>(1) *>0", "*0 >*", "*0 (1)>*"]
+  expect sketch("x>y,m! m y", 1, main: "m") == ["*0 *>(1) *>0", "*0 >*", "*0 (1)>*"]
+  expect sketch("m>n x>y!,n y n", 1, main: "m")
+    == ["*0 *>0", "*0 0>(1) *>0 *>(1)", "*0 >*", "*0 (1)>*"]
+}
+
+test "a branch keeps its color as far as a row of the main line, if it has no line to join" {
+  expect color_sketch("x>m z m", main: "m") == ["*1#1 *>0#1", "*1#2 0>0#1", "*0#0 >*#1"]
+  expect color_sketch("x>z,m z m", main: "m")
+    == ["*1#1 *>1#1 *>0#2", "*1#1 0>0#2 >*#1", "*0#0 >*#2"]
+  expect color_sketch("m>n x>n n", 1, main: "m")
+    == ["*0#0 *>0#0", "*0#1 0>(1)#0 *>0#1", "*0#0 (1)>* >*#1"]
+}
+
 test "only the main line has the main color" {
   var gutter = Gutter<Text>.new(3, main: "m")
   drawn = rows_of("x>n m>n,y y>n n z").map(row => gutter.add(row))
