@@ -152,9 +152,7 @@ pub fn Layout.advance(edit self, row: Row<Id>) -> Dot {
   claim (old self).gives_dot_color(row.id, result)
     and max(result.color, old @last_color) <= @last_color
   claim every lane in 0..@lanes.size {
-    if @lanes[lane] is some(line) and @main != line.target {
-      (old self).gives_line_color(line, row, result)
-    }
+    if @lanes[lane] is some(line) { (old self).gives_line_color(line, row, result) }
   }
 
   dot = if @main == row.id { @follow_main(row) } else { @place_dot(row.id) }

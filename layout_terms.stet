@@ -18,7 +18,7 @@ pub spec fn Line.stands_for_link(self, row: Row<Id>, index: Int) -> Bool {
 pub spec fn Layout.holds(self, lane: Int, weight: Weight) -> Bool {
   0 <= lane < @lanes.size
     and @lanes[lane] is some(line)
-    and (@main == line.target or line.weight.is_at_least(weight))
+    and (line.color == main_color or line.weight.is_at_least(weight))
 }
 
 // Whether every lane that the limit allows is the main line's, or has a line at least this heavy.
@@ -61,10 +61,15 @@ pub spec fn Layout.gives_dot_color(self, id: Id, dot: Dot) -> Bool {
   }
 }
 
-// The color of a side line below the next row: the one that it had above, or else the dot's if the
-// first link is on it, or else a new one.
+// The color of a line below the next row. Only the first link of a row of the main line makes it
+// the main color. Any other line has the color that it had above, or else the dot's if the first
+// link is on it, or else a new one.
 pub spec fn Layout.gives_line_color(self, line: Line<Id>, row: Row<Id>, dot: Dot) -> Bool {
-  if any from in 0..@lanes.size { from != dot.lane and leads_to(@lanes, from, line.target) } {
+  if @main == row.id and row.links.first()?.target == line.target {
+    line.color == main_color
+  } else if any from in 0..@lanes.size {
+    from != dot.lane and leads_to(@lanes, from, line.target)
+  } {
     every from in 0..@lanes.size {
       if leads_to(@lanes, from, line.target) { @lanes[from]?.color == line.color }
     }

@@ -211,7 +211,7 @@ spec fn is_colored_right(
     and below.last_color >= max(above.last_color, dot.color)
     and every segment in drawn.segments { has_right_color(segment, above.lanes, below.lanes, dot) }
     and every slot in below.lanes {
-      if slot is some(line) and below.main != line.target { above.gives_line_color(line, row, dot) }
+      if slot is some(line) { above.gives_line_color(line, row, dot) }
     }
 }
 

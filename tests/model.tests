@@ -4,7 +4,7 @@
 import branch_lanes { DrawnRow, Row, Segment }
 
 // A line remembers the importance and the row of every link that's on it.
-type Line { lane: Size, links: List<(Int, Int)> }
+type Line { lane: Size, links: List<(Int, Int)>, is_main: Bool = false }
 
 pub type Model {
   max_lanes: Size,
@@ -19,14 +19,19 @@ pub fn Model.new(max_lanes: Size, main: u8?) -> Model { Model { max_lanes, main 
 
 pub fn Model.add(edit self, row: Row<u8>) -> DrawnRow<u8> {
   above = @in_lane_order()
-  dot: Size = if @main == row.id {
+  is_main_row = @main == row.id
+  dot: Size = if is_main_row {
     0
   } else {
     @lines.get(row.id)?.lane else @free_lanes().first() else @next_to_cut()?.lane else 0
   }
 
   @clear(dot)
-  if @main == row.id { @main = row.links.first()?.target }
+  if is_main_row {
+    @main = row.links.first()?.target
+    if @main is some(target) { @lines[target] = Line { lane: 0, links: [], is_main: true } }
+  }
+
   @place_links(row, dot)
   for (lane, target) in @in_lane_order() {
     if lane > 0 and @free_lanes().has(lane - 1) { @lines[target].lane = lane - 1 }
@@ -41,7 +46,6 @@ fn Model.place_links(edit self, row: Row<u8>, dot: Size) {
   for link in row.links {
     edit line = @lines.get(link.target) else continue
     line.links.push((link.importance, @row_count))
-    if @main == link.target { line.lane = 0 }
   }
 
   for link in row.links {
@@ -56,22 +60,23 @@ fn Model.place_links(edit self, row: Row<u8>, dot: Size) {
 }
 
 fn Model.lane_for(self, target: u8, weight: (Int, Int), dot: Size) -> Size? {
-  if @main == target { return 0 }
+  if @main == target and @max_lanes > 1 { return 0 }
   if @free_lanes().has(dot) { return dot }
   if @free_lanes().first() is some(lane) { return lane }
   line = try @next_to_cut()
   if line.links.all(other => other < weight) { line.lane } else { none }
 }
 
+fn Model.is_kept(self, lane: Size) -> Bool { lane == 0 and @main is not none and @max_lanes > 1 }
+
 fn Model.free_lanes(self) -> List<Size> {
   List.filled_by(@max_lanes, lane => Size(lane)).filter(lane => {
-    is_kept = lane == 0 and @main is not none and @max_lanes > 1
-    not is_kept and not @lines.any((_, line) => line.lane == lane)
+    not @is_kept(lane) and not @lines.any((_, line) => line.lane == lane)
   })
 }
 
 fn Model.next_to_cut(self) -> Line? {
-  side_lines = @lines.filter((target, _) => @main != target).values()
+  side_lines = @lines.values().filter(line => not line.is_main and not @is_kept(line.lane))
   side_lines.min_by(line => (line.links.max() else panic("a line has a link"), -line.lane))
 }
 

@@ -3,8 +3,8 @@
 
 import branch_lanes { DrawnRow, Row, main_color }
 
-// One link of the input.
-type Strand { target: u8, importance: Int, row: Int }
+// One link of the input. The main line is made of the first link of each of its rows.
+type Strand { target: u8, importance: Int, row: Int, is_main: Bool }
 
 pub type Reader {
   max_lanes: Int,
@@ -61,7 +61,7 @@ pub fn Reader.read(edit self, row: Row<u8>, drawn: DrawnRow<u8>) {
       :leaves(link, to, _) => {
         expect to < drawn.width
         links_seen.push(link)
-        @lanes.get_or_insert(to, []).push(@strand(row, link))
+        @lanes.get_or_insert(to, []).push(@strand(row, link, is_main))
       }
       :cut_line(from, label, target, _) => {
         strands = above.swap_remove(from) else panic("a stub comes from nowhere")
@@ -74,7 +74,7 @@ pub fn Reader.read(edit self, row: Row<u8>, drawn: DrawnRow<u8>) {
         expect target == row.links[link].target
         links_seen.push(link)
         @open_stub(label, target)
-        cut_for_links.push(@strand(row, link))
+        cut_for_links.push(@strand(row, link, is_main))
       }
       :resumes(label) => {
         expect @open_stubs.swap_remove(label) == row.id
@@ -108,7 +108,10 @@ pub fn Reader.read(edit self, row: Row<u8>, drawn: DrawnRow<u8>) {
 // have moved past the row.
 fn Reader.check_colors(edit self, drawn: DrawnRow<u8>, is_main: Bool) {
   above = replace(edit @colors, Map())
-  if @lanes.get(0) is some(strands) and @main == strands[0].target { @colors[0] = main_color }
+  if @lanes.get(0) is some(strands) and strands.any(strand => strand.is_main) {
+    @colors[0] = main_color
+  }
+
   if not is_main and not drawn.segments.any(segment => segment is :arrives(_)) {
     @start_branch(drawn.color)
   }
@@ -144,8 +147,13 @@ pub fn Reader.open_targets(self) -> Set<u8> {
   Set.of(@lanes.map((_, strands) => strands[0].target) + @open_stubs.values())
 }
 
-fn Reader.strand(self, row: Row<u8>, link: Int) -> Strand {
-  Strand { target: row.links[link].target, importance: row.links[link].importance, row: @row_count }
+fn Reader.strand(self, row: Row<u8>, link: Int, is_main_row: Bool) -> Strand {
+  Strand {
+    target: row.links[link].target,
+    importance: row.links[link].importance,
+    row: @row_count,
+    is_main: is_main_row and link == 0,
+  }
 }
 
 // A label stands for one row, and a row has one label.
@@ -157,12 +165,12 @@ fn Reader.open_stub(edit self, label: Int, target: u8) {
 
 // A link may be cut only if each lane is the main line's, or has a link that deserves it as much.
 fn Reader.check_cut(self, cut: Strand) {
-  expect @main != cut.target
+  expect not cut.is_main and (@main != cut.target or @max_lanes == 1)
   for lane in 0..@max_lanes {
     if lane == 0 and @main is not none and @max_lanes > 1 { continue }
     strands = @lanes.get(lane) else panic("a link was cut though lane {lane} is free")
     expect strands.any(
-      kept => @main == kept.target or (kept.importance, kept.row) >= (cut.importance, cut.row)
+      kept => kept.is_main or (kept.importance, kept.row) >= (cut.importance, cut.row)
     )
   }
 }
