@@ -36,10 +36,12 @@
 - A new line takes the dot's lane if that's free, and otherwise the free lane nearest to lane 0.
 - A line shifts toward lane 0 by one lane in each row. A line that joins the main line goes at once.
 - The main line ends at a row of it that has no links, and then any line may have lane 0.
+- A branch that leads to a row of the main line takes lane 0. If the main line isn't there to join,
+  the branch keeps its own color, and in a gutter of one lane it's weighed like any other link.
 - A row's first link carries on its color. A row that no line arrives at starts a new color, even if
   a stub does, unless it's on the main line.
 - A link that joins a line has the dot's color if it's the row's first, and otherwise the line's.
 - A saved state is refused if it has too many lanes, an empty outermost lane, a line in the wrong
-  lane for the main line or from a row that hasn't come, the main color off the main line or another
-  color on it, a color or a label that wasn't given out yet, two lines or two stubs with the same
-  target, color or label, or a count above 2^53.
+  lane for the main line or from a row that hasn't come, the main color on a line that doesn't lead
+  to the main line's next row, a color or a label that wasn't given out yet, two lines or two stubs
+  with the same target, color or label, or a count above 2^53.

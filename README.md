@@ -112,10 +112,11 @@ proved for ids that are Text, and for calls that return. proved.stet has the rul
   as important and no older. That's at the row's bottom edge, or at its top edge if the line makes
   way for the dot. Starting from a new Gutter, each line's importance and age are those of a link
   that you gave, to that line's target.
-- A line keeps its color until it ends, is cut or joins the main line, and its segments and the dot
-  that it arrives at have that color. A row's first link leaves in the dot's color, which a side
-  line that it starts keeps. Any other new branch gets a new color. Only the main line has
-  `main_color`, and no two lines that are open at once have the same color.
+- A line keeps its color until it ends, is cut or joins the main line, and its segments have that
+  color. So does the dot that it arrives at, unless that's on the main line. A row's first link
+  leaves in the dot's color, which a line that it starts keeps. Any other new branch gets a new
+  color. Only the main line has `main_color`, from its first row down, and no two lines that are
+  open at once have the same color.
 - `missing_targets` is just the ids that an open line or stub leads to. Starting from a new Gutter,
   those are the ids that were linked to and haven't come since.
 - `draw` refuses a list just if `main` or a link's target is missing, and names one that is.

@@ -21,7 +21,8 @@ pub type Layout<Id: Key + Owned + Copy> {
   // The lines that cross the bottom edge of the latest row, by lane.
   pub readonly lanes: List<Line<Id>?> = [],
 
-  // The id of the main line's next row. The line that leads there is always in lane 0.
+  // The id of the main line's next row. A line that leads there is always in lane 0. It's only a
+  // branch, with a color of its own, if the main line hasn't started or was cut.
   pub readonly main: Id?,
   pub readonly row_count: Size = 0,
   pub readonly last_color: Size = main_color,
@@ -58,7 +59,8 @@ spec fn keeps_lane_0<Id: Key + Owned + Copy>(
   }
 }
 
-// The main line alone has the main color, and no line has a color that's still to be given out.
+// The main color leads only to the main line's next row, and no line has a color that's still to be
+// given out.
 spec fn has_right_colors<Id: Key + Owned + Copy>(
   lanes: [Line<Id>?],
   main: Id?,
@@ -66,7 +68,7 @@ spec fn has_right_colors<Id: Key + Owned + Copy>(
 ) -> Bool {
   every lane in 0..lanes.size {
     if lanes[lane] is some(line) {
-      line.color <= last_color and (line.color == main_color) == (main == line.target)
+      line.color <= last_color and (line.color != main_color or main == line.target)
     }
   }
 }
@@ -93,7 +95,9 @@ pub fn leads_to<Id: Key + Owned + Copy>(lanes: [Line<Id>?], lane: Int, target: I
   0 <= lane < lanes.size and lanes[lane] is some(line) and line.target == target
 }
 
-pub spec fn Layout.has_main_line(self) -> Bool { @main is some(id) and leads_to(@lanes, 0, id) }
+pub spec fn Layout.has_main_line(self) -> Bool {
+  @main is some(id) and leads_to(@lanes, 0, id) and @lanes[0]?.color == main_color
+}
 
 // What the steps that follow placing the dot leave alone.
 spec fn Layout.goes_on_from(self, earlier: Layout<Id>) -> Bool {
@@ -118,10 +122,14 @@ pub fn Layout.advance(edit self, row: Row<Id>) -> Dot {
     @main == old @main
   }
 
-  // The main line gets a lane, and with two lanes or more it keeps it.
-  claim if row.links.any(link => @main == link.target) { @has_main_line() }
-  claim if @max_lanes > 1 and old @main != row.id and (old self).has_main_line() {
-    result.lane != 0 and @has_main_line()
+  // The main line gets a lane. With two lanes or more it keeps it, as does a branch to its first
+  // row.
+  claim if old @main == row.id and @main is not none { @has_main_line() }
+  claim if @max_lanes > 1
+      and old @main is some(id)
+      and id != row.id
+      and leads_to(old @lanes, 0, id) {
+    result.lane != 0 and leads_to(@lanes, 0, id)
   }
 
   // A line or a link goes without a lane only if there's no room for it.
@@ -192,12 +200,9 @@ fn Layout.open_links(edit self, row: Row<Id>, dot: Dot) {
     invariant @colored_new_lines(old self, row, dot)
 
     if @join(link) { continue }
-    if @main == link.target {
-      @open_main_line(link)
-    } else {
-      // The first link may have lost its lane, and get it back through a later link to that row.
-      @open_line(link, dot, carries_first: link.target == row.links[0].target)
-    }
+
+    // The first link may have lost its lane, and get it back through a later link to that row.
+    @open_line(link, dot, carries_first: link.target == row.links[0].target)
   }
 }
 
@@ -219,7 +224,7 @@ fn Layout.follow_main(edit self, row: Row<Id>) -> Dot {
   if row.links.first() is some(link) {
     // A branch that was already heading there joins the main line, so that it needn't bend.
     if lane_to(@lanes, link.target) is some(lane) { @lanes[lane] = none }
-    @open_main_line(link)
+    @lanes[0] = Line { target: link.target, color: main_color, weight: @weight_of(link) }
   }
 
   Dot { lane: 0, color: main_color }
@@ -267,22 +272,18 @@ fn Layout.join(edit self, link: Link<Id>) -> Bool {
   true
 }
 
-fn Layout.open_main_line(edit self, link: Link<Id>) {
-  proved require @main == link.target and @lanes.size > 0
-
-  @lanes[0] = Line { target: link.target, color: main_color, weight: @weight_of(link) }
-}
-
 // Gives the link a line of its own, if there's room or it outweighs another line.
 fn Layout.open_line(edit self, link: Link<Id>, dot: Dot, carries_first: Bool) {
-  proved require @main != link.target and lane_to(@lanes, link.target) is none
+  proved require lane_to(@lanes, link.target) is none
   proved require @has_lane_for(dot)
   proved require if carries_first { @keeps_color_for(dot, link.target) }
   claim @goes_on_from(old self) and @has_lane_for(dot)
   claim @stays_fair(old self) and @is_fair_to(link.target, @weight_of(link))
 
   weight = @weight_of(link)
-  lane = if @lanes[dot.lane] is none {
+  lane = if @main == link.target {
+    0
+  } else if @lanes[dot.lane] is none {
     dot.lane
   } else {
     @free_lane() else @lightest_lane() else return
@@ -339,14 +340,18 @@ fn Layout.free_lane(edit self) -> Size? {
   lane
 }
 
-// The lane whose line is the next to be cut, which isn't the main line. In a tie it's the
-// outermost.
+// Whether a link may displace this line, which is in `lane`.
+fn Layout.is_side_line(self, lane: Size, line: Line<Id>) -> Bool {
+  lane >= @first_side_lane() and line.color != main_color
+}
+
+// The lane of the side line that's the next to be cut. In a tie it's the outermost.
 fn Layout.lightest_lane(self) -> Size? {
   claim if result is some(lane) {
-    lane < @lanes.size and @lanes[lane] is some(line) and @main != line.target
+    lane < @lanes.size and @lanes[lane] is some(line) and @is_side_line(lane, line)
   } else {
-    every slot in @lanes {
-      if slot is some(line) { @main == line.target }
+    every lane, slot in @lanes {
+      if slot is some(line) { not @is_side_line(lane, line) }
     }
   }
 
@@ -358,12 +363,12 @@ fn Layout.lightest_lane(self) -> Size? {
       best < lane and @lanes[best]?.weight == weight and @is_next_to_cut(best, among: lane)
     } else {
       every done in 0..lane {
-        if @lanes[done] is some(line) { @main == line.target }
+        if @lanes[done] is some(line) { not @is_side_line(done, line) }
       }
     }
 
     line = slot else continue
-    if @main == line.target { continue }
+    if not @is_side_line(lane, line) { continue }
     if lightest is some((_, weight)) and weight < line.weight { continue }
     lightest = (lane, line.weight)
   }
@@ -451,7 +456,7 @@ pub Layout<Id> is StandIn {
       line = slot else continue
       if targets.has(line.target) or colors.has(line.color) { return none }
       if line.color > last_color or line.weight.row >= row_count { return none }
-      if (line.color == main_color) != (main == line.target) { return none }
+      if line.color == main_color and main != line.target { return none }
       if main is some(id) and max_lanes > 1 and (line.target == id) != (lane == 0) { return none }
       targets.add(line.target)
       colors.add(line.color)

@@ -33,7 +33,7 @@ pub spec fn Layout.carries(self, lane: Int, target: Id, weight: Weight) -> Bool 
 }
 
 pub spec fn Layout.has_no_room_for(self, target: Id, weight: Weight) -> Bool {
-  @main != target
+  (@main != target or @max_lanes == 1)
     and @is_full_for(weight)
     and every lane in 0..@lanes.size { not leads_to(@lanes, lane, target) }
 }
@@ -150,7 +150,7 @@ spec fn Layout.only_opened(self, earlier: Layout<Id>, row: Row<Id>) -> Bool {
 
 spec fn Layout.colored_new_lines(self, earlier: Layout<Id>, row: Row<Id>, dot: Dot) -> Bool {
   every lane in 0..@lanes.size {
-    if @lanes[lane] is some(line) and @main != line.target {
+    if @lanes[lane] is some(line) {
       has_at(earlier.lanes, lane, line) or earlier.gives_new_line_color(line, row, dot)
     }
   }
@@ -176,9 +176,9 @@ spec fn Layout.only_shifted(self, earlier: Layout<Id>) -> Bool {
 spec fn Layout.is_next_to_cut(self, lane: Int, among: Int) -> Bool {
   0 <= lane < among <= @lanes.size
     and @lanes[lane] is some(chosen)
-    and @main != chosen.target
+    and @is_side_line(lane, chosen)
     and every other in 0..among {
-      if @lanes[other] is some(line) and @main != line.target {
+      if @lanes[other] is some(line) and @is_side_line(other, line) {
         line.weight.is_at_least(chosen.weight) and (line.weight != chosen.weight or other <= lane)
       }
     }

@@ -118,7 +118,7 @@ fn Reader.check_colors(edit self, drawn: DrawnRow<u8>, is_main: Bool) {
 
   for segment in drawn.segments {
     match segment {
-      :arrives(color) => expect color == above[drawn.dot] and color == drawn.color
+      :arrives(color) => expect color == above[drawn.dot] and (is_main or color == drawn.color)
       :passes(from, to, color) => {
         expect color == above[from]
         if not @colors.has(to) { @colors[to] = color }

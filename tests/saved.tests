@@ -1,4 +1,4 @@
-import branch_lanes { Gutter }
+import branch_lanes { Gutter, Row }
 import json
 import ./helpers { rows_of }
 
@@ -44,15 +44,27 @@ test "a saved state that breaks a rule is refused" {
 
 // Each of these breaks just one rule, so that no other check can refuse it.
 test "a saved state with a color in the wrong place is refused" {
-  (rows, good, bad) = each(
-    ("x a>b", `"color":0`, `"color":1`),
-    ("x>y", `"color":1`, `"color":0`),
-    ("a>b,c,d", `"color":2`, `"color":1`),
-  )
+  (rows, good, bad) = each(("x>y", `"color":1`, `"color":0`), ("a>b,c,d", `"color":2`, `"color":1`))
 
   var gutter = Gutter<Text>.new(3, main: "a")
   _ = gutter.add_page(rows_of(rows))
   text = json.encode(gutter)
   expect json.encode(json.decode<Gutter<Text>>(text)) == text
   expect json.decode<Gutter<Text>>(text.replace(good, bad)) fails json.Error { .. }
+}
+
+// Both are real states, so loading can't tell if one color was changed to the other.
+test "a saved line to the main line's next row may be the main line or a branch" {
+  (main, rows, color) = each(("a", "x a>b", 0), ("b", "x>a a>b", 1))
+  var gutter = Gutter<Text>.new(3, main)
+  _ = gutter.add_page(rows_of(rows))
+  text = json.encode(gutter)
+  expect text
+    == `{"layout":{"max_lanes":3,"lanes":[{"target":"b","color":`
+      + "{color}"
+      + `,"weight":{"importance":0,"row":1}}],"main":"b","row_count":2,"last_color":1},`
+      + `"stubs":{"labels":[],"last_label":0}}`
+
+  var loaded = json.decode<Gutter<Text>>(text)
+  expect loaded.add(Row { id: "b" }).segments == [:arrives(color)]
 }
