@@ -107,7 +107,8 @@ proved for ids that are Text, and for calls that return. proved.stet has the rul
 - A line that passes a row isn't in the dot's lane at the dot's level, and a line or a stub that
   runs into a dot is one that leads to that row.
 - Splitting a page anywhere gives the same drawing and the same state.
-- With two lanes or more, the main line goes from dot to dot in lane 0, and is never bent or cut.
+- The main line starts at the row that you chose. With two lanes or more, it goes from dot to dot in
+  lane 0, and is never bent or cut.
 - A link is cut only where every lane is the main line's, or has a line that's more important, or
   as important and no older. That's at the row's bottom edge, or at its top edge if the line makes
   way for the dot. Starting from a new Gutter, each line's importance and age are those of a link

@@ -161,6 +161,10 @@ pub fn Gutter.add(edit self, row: Row<Id>) -> DrawnRow<Id> {
 
   // Another row leaves the main line where it is.
   claim every id: Id {
+    if id != row.id and (old self).awaits_main(id) { @awaits_main(id) }
+  }
+
+  claim every id: Id {
     if @max_lanes() > 1
         and id != row.id
         and (old self).awaits_main(id)

@@ -160,6 +160,22 @@ spec fn has_real_weights(gutter: Gutter<Text>, rows: [Row<Text>]) -> Bool {
   }
 }
 
+// The main line starts at the row that was chosen, however far down that is. The gutter that's left
+// is one that `trace_main_line` can start from.
+pub fn reach_main_line(max_lanes: LaneLimit, main: Text, earlier: [Row<Text>]) -> Gutter<Text> {
+  require every row in earlier { row.id != main }
+  claim result.awaits_main(main) and result.max_lanes() == max_lanes
+
+  var gutter = Gutter<Text>.new(max_lanes, main)
+  for row in earlier {
+    invariant gutter.awaits_main(main) and gutter.max_lanes() == max_lanes
+
+    _ = gutter.add(row)
+  }
+
+  gutter
+}
+
 // With two lanes or more, the main line goes from one of its dots to the next in lane 0, without a
 // bend or a cut.
 pub fn trace_main_line(
