@@ -100,7 +100,7 @@ These hold for any rows and any state, loaded or not, except where they name a n
 proved for ids that are Text, and for calls that return. proved.stet has the rules that span rows.
 
 - Following a link's segments leads to its target's dot, along lines or through a stub and its
-  match, provided that the target comes.
+  match, provided that the target comes. Once a label is matched, no later row uses it.
 - Nothing extra is drawn. Starting from a new Gutter, every segment is a piece of a link that you
   gave. No row draws a line or a link twice, and no line starts from nowhere.
 - No dot or segment is outside the lane limit.
@@ -137,6 +137,6 @@ and a plain model of the layout:
 
 - which free lane a dot or a line takes, when a line shifts, and that `width` is no more than needed
 - which line or link is cut when several tie in both importance and age
-- that labels count up from 1 and are never used again, and the order of a row's segments
+- that labels count up from 1, and the order of a row's segments
 - writing and reading the JSON, that saved stubs are accepted, and that a state which was saved and
   loaded goes on with the same drawing

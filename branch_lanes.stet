@@ -151,6 +151,15 @@ pub fn Gutter.add(edit self, row: Row<Id>) -> DrawnRow<Id> {
     @is_open(id) == (row.links_to(id) or ((old self).is_open(id) and id != row.id))
   }
 
+  // A label is used up once its stubs are matched.
+  claim every segment in result.segments {
+    if segment is :resumes(label) { @has_used_up(label) }
+  }
+
+  claim every label: Size {
+    if (old self).has_used_up(label) { @has_used_up(label) }
+  }
+
   // A row of the main line is in lane 0, and its first link carries the line on there.
   claim if (old self).awaits_main(row.id) { result.dot == 0 }
   claim if (old self).awaits_main(row.id) and row.links.first() is some(link) {
@@ -281,6 +290,10 @@ internal spec fn Gutter.has_line(self, lane: Int, target: Id) -> Bool {
 
 internal spec fn Gutter.has_stub(self, label: Int, target: Id) -> Bool {
   @stubs.labels.get(target) == label
+}
+
+internal spec fn Gutter.has_used_up(self, label: Int) -> Bool {
+  label <= @stubs.last_label and every _, open in @stubs.labels { open != label }
 }
 
 internal spec fn Gutter.is_open(self, id: Id) -> Bool {

@@ -66,6 +66,31 @@ fn ends_at_dot(drawn: DrawnRow<Text>, place: Place) -> Bool {
   }
 }
 
+// Once a pair of stubs is matched, no later stub has its label, even if its target's id comes
+// again.
+pub fn retire_label(
+  edit gutter: Gutter<Text>,
+  target: Row<Text>,
+  label: Size,
+  later: [Row<Text>],
+) -> Bool {
+  claim result
+
+  if not gutter.add(target).segments.has(:resumes(label)) { return true }
+  for row in later {
+    invariant gutter.has_used_up(label)
+
+    drawn = gutter.add(row)
+    if drawn.segments.any(
+      segment => segment == :resumes(label) or end_of(segment) == :stub(label)
+    ) {
+      return false
+    }
+  }
+
+  true
+}
+
 // Whatever rows came earlier, each segment of the next one is a piece of a link that was really
 // given, and so nothing runs into the dot of a row that wasn't linked to.
 pub fn draw_nothing_extra(

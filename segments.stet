@@ -29,6 +29,7 @@ pub fn between<Id: Key + Owned + Copy>(
   claim every id, label in (old stubs).labels { id == row.id or stubs.labels.get(id) == label }
   claim every segment in result { has_right_color(segment, above, below, dot) }
   claim are_different(result, dot.lane)
+  claim reuses_no_label(old stubs, stubs, row.id)
   claim every id, _ in stubs.labels {
     row.links_to(id) or was_open(id, row, above, (old stubs).labels)
   }
@@ -54,6 +55,7 @@ pub fn between<Id: Key + Owned + Copy>(
 
     invariant every segment in segments { has_right_color(segment, above, below, dot) }
     invariant are_different(segments, dot.lane)
+    invariant reuses_no_label(old stubs, stubs, row.id)
     invariant every segment in segments {
       segment.link() is none and (segment.top_lane(dot.lane) else -1) < from
     }
@@ -88,6 +90,7 @@ pub fn between<Id: Key + Owned + Copy>(
 
     invariant every segment in segments { has_right_color(segment, above, below, dot) }
     invariant are_different(segments, dot.lane)
+    invariant reuses_no_label(old stubs, stubs, row.id)
     invariant every segment in segments { (segment.link() else -1) < index }
     invariant every id, _ in stubs.labels {
       row.links_to(id) or was_open(id, row, above, (old stubs).labels)
@@ -180,6 +183,15 @@ pub spec fn are_different<Id: Key + Owned + Copy>(segments: [Segment<Id>], dot: 
         or segments[i].link() != segments[j].link()
     }
   }
+}
+
+// No label changes its target, and the one that was matched at the row `id` is gone.
+pub spec fn reuses_no_label<Id: Key + Owned + Copy>(
+  above: Stubs<Id>,
+  below: Stubs<Id>,
+  id: Id,
+) -> Bool {
+  below.goes_on_from(above) and if below.labels.get(id) is some(label) { label > above.last_label }
 }
 
 // Whether a line or a stub from above leads past this row to `id`.

@@ -5,7 +5,7 @@ import ./branch_lanes { max_saved_count }
 // All the cut links to one target share a label, so that the target needs just one stub.
 pub type Stubs<Id: Key + Owned + Copy> {
   pub readonly labels: Map<Id, Size> = Map(),
-  last_label: Size = 0,
+  pub readonly last_label: Size = 0,
 }
   claim every _, label in @labels { label <= @last_label }
   claim every a, label_a in @labels {
@@ -19,6 +19,7 @@ pub fn Stubs.open(edit self, target: Id) -> Size {
   claim @labels.get(target) == result
   claim every id, label in old @labels { @labels.get(id) == label }
   claim every id, _ in @labels { id == target or (old @labels).has(id) }
+  claim @goes_on_from(old self)
 
   if @labels.get(target) is some(label) { return label }
   @last_label += 1
@@ -28,6 +29,13 @@ pub fn Stubs.open(edit self, target: Id) -> Size {
 
 // Returns the label of the stub that this row is owed, if any link to it was cut.
 pub fn Stubs.close(edit self, id: Id) -> Size? { @labels.swap_remove(id) }
+
+// Each label has the target that it had earlier, or is above all that had been given out by then.
+pub spec fn Stubs.goes_on_from(self, earlier: Stubs<Id>) -> Bool {
+  @last_label >= earlier.last_label and every id, label in @labels {
+    earlier.labels.get(id) == label or label > earlier.last_label
+  }
+}
 
 // The labels are saved in rising order, which makes it quick to see that none is repeated.
 pub data Saved<Id: Key + Owned + Copy> { labels: List<(Id, Size)>, last_label: Size }
