@@ -122,8 +122,8 @@ proved for ids that are Text, and for calls that return. proved.stet has the rul
   those are the ids that were linked to and haven't come since.
 - `draw` refuses a list just if `main` or a link's target is missing, and names one that is.
   Otherwise it returns what a new Gutter draws for those rows, with no line or stub left open.
-- The lanes that a row leaves come back unchanged from their saved form, while the counts of rows
-  and colors are at most 2^53. So do the stubs, if they're accepted.
+- The lanes and the stubs that a row leaves are accepted from their saved form, and come back
+  unchanged, while the counts of rows, colors and labels are at most 2^53.
 - No index is out of range.
 
 These are checked at run time:
@@ -138,5 +138,5 @@ and a plain model of the layout:
 - which free lane a dot or a line takes, when a line shifts, and that `width` is no more than needed
 - which line or link is cut when several tie in both importance and age
 - that labels count up from 1, and the order of a row's segments
-- writing and reading the JSON, that saved stubs are accepted, and that a state which was saved and
-  loaded goes on with the same drawing
+- writing and reading the JSON, and that a state which was saved and loaded goes on with the same
+  drawing

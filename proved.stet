@@ -275,9 +275,9 @@ pub fn reload_lanes(kept: Layout<Text>) -> Layout<Text>? {
   Layout<Text>.from_stand_in(kept.stand_in())
 }
 
-// If stubs come back from their saved form, each has the label that it had.
+// Stubs come back from their saved form, each with the label that it had.
 pub fn reload_stubs(kept: Stubs<Text>) -> Stubs<Text>? {
-  claim if result is some(loaded) { loaded == kept }
+  claim if result is some(loaded) { loaded == kept } else { kept.last_label > max_saved_count }
 
   Stubs<Text>.from_stand_in(kept.stand_in())
 }

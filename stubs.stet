@@ -7,7 +7,7 @@ pub type Stubs<Id: Key + Owned + Copy> {
   pub readonly labels: Map<Id, Size> = Map(),
   pub readonly last_label: Size = 0,
 }
-  claim every _, label in @labels { label <= @last_label }
+  claim every _, label in @labels { 0 < label <= @last_label }
   claim every a, label_a in @labels {
     every b, label_b in @labels { a == b or label_a != label_b }
   }
@@ -43,6 +43,7 @@ pub data Saved<Id: Key + Owned + Copy> { labels: List<(Id, Size)>, last_label: S
 pub Stubs<Id> is StandIn {
   fn stand_in(self) -> Saved<Id> {
     claim result.last_label == @last_label and has_just(@labels, result.labels)
+    claim are_in_order(result.labels, result.last_label)
 
     labels = @labels.map((target, label) => (target, label)).sorted_by(entry => entry.1)
     Saved { labels, last_label: @last_label }
@@ -55,11 +56,18 @@ pub Stubs<Id> is StandIn {
       loaded.last_label == old saved.last_label and has_just(loaded.labels, old saved.labels)
     }
 
+    claim (result is not none)
+      == (old saved.last_label <= max_saved_count
+        and are_in_order(old saved.labels, old saved.last_label))
+
     if saved.last_label > max_saved_count { return none }
 
     var labels = Map<Id, Size>(), previous = 0
-    for (target, label) in saved.labels {
+    for at, (target, label) in saved.labels {
       invariant previous <= saved.last_label and every _, each in labels { each <= previous }
+      invariant previous == if at == 0 { 0 } else { saved.labels[at - 1].1 }
+      invariant has_just(labels, saved.labels[..at])
+        and are_in_order(saved.labels[..at], saved.last_label)
 
       if not (previous < label <= saved.last_label) or labels.has(target) { return none }
       labels[target] = label
@@ -73,5 +81,13 @@ pub Stubs<Id> is StandIn {
 spec fn has_just<Id: Key + Owned + Copy>(labels: Map<Id, Size>, entries: [(Id, Size)]) -> Bool {
   every entry in entries { labels.get(entry.0) == entry.1 } and every target, _ in labels {
     any entry in entries { entry.0 == target }
+  }
+}
+
+// The labels were all given out, and rise, and no target has two.
+spec fn are_in_order<Id: Key + Owned + Copy>(entries: [(Id, Size)], last_label: Int) -> Bool {
+  every j in 0..entries.size {
+    0 < entries[j].1 <= last_label
+      and every i in 0..j { entries[i].1 < entries[j].1 and entries[i].0 != entries[j].0 }
   }
 }
