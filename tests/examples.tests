@@ -3,6 +3,11 @@
 import branch_lanes { Gutter, Link, Problem, Row, draw, main_color }
 import ./helpers { color_sketch, rows_of, sketch }
 
+test "a row made from targets links to each of them, in order" {
+  expect Row<Text>("a", ["c", "b", "c"]) == rows_of("a>c,b,c")[0]
+  expect Row<Text>("a", []) == rows_of("a")[0]
+}
+
 test "a chain stays in one lane" {
   expect sketch("a>b b>c c") == ["*0 *>0", "*0 >* *>0", "*0 >*"]
 }
@@ -97,6 +102,10 @@ test "a dot displaces even an important line" {
   expect sketch("a>c!!! b c", 1) == ["*0 *>0", "*0 0>(1)", "*0 (1)>*"]
 }
 
+test "a less important link may have the lane that its dot took" {
+  expect sketch("a>x!!,y! b>z", 2) == ["*0 *>0 *>1", "*1 0>0 1>(1) *>1"]
+}
+
 test "a line doesn't pass through a dot that links to the same row" {
   expect sketch("a>c b>c c", 1) == ["*0 *>0", "*0 0>(1) *>0", "*0 (1)>* >*"]
 }
@@ -113,6 +122,10 @@ test "cut links share a label only if they share a target" {
 
 test "lane 0 waits for a main line that starts further down" {
   expect sketch("x>y m>n y>n n", main: "m") == ["*1 *>1", "*0 1>1 *>0", "*1 0>0 >* *>0", "*0 >*"]
+}
+
+test "lane 0 waits for the main line even if a link has to be cut" {
+  expect sketch("x>y,z y z m", 2, main: "m") == ["*1 *>1 *>(1)", "*1 >*", "*1 (1)>*", "*0"]
 }
 
 test "a link to the main line's first row takes lane 0" {

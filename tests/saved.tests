@@ -1,4 +1,4 @@
-import branch_lanes { Gutter, Row }
+import branch_lanes { Gutter, Row, main_color }
 import json
 import ./helpers { rows_of }
 
@@ -67,4 +67,12 @@ test "a saved line to the main line's next row may be the main line or a branch"
 
   var loaded = json.decode<Gutter<Text>>(text)
   expect loaded.add(Row { id: "b" }).segments == [:arrives(color)]
+}
+
+test "with ids that are optional, no main line isn't confused with a main row whose id is none" {
+  has_main = each(false, true)
+  id: Int? = none
+  gutter = Gutter<Int?>.new(2, if has_main { some(id) } else { none })
+  var loaded = json.decode<Gutter<Int?>>(json.encode(gutter))
+  expect (loaded.add(Row { id }).color == main_color) == has_main
 }
