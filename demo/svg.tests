@@ -40,6 +40,15 @@ test "the labels of many cut links are all in the picture" {
   expect_readable_labels([Row<Text>("a", ["b", "c", "d", "e", "f"])], 1)
 }
 
+// With few ids and lanes, stubs often meet in one row.
+type Id = u8 where it < 8
+type Limit = Int where 1 <= it <= 4
+
+test "every label can be read" (samples: List<(Id, List<Id>)>, max_lanes: Limit) {
+  rows = samples.map(((id, targets)) => Row<Text>("{id}", targets.map(target => "{target}")))
+  expect_readable_labels(rows, max_lanes)
+}
+
 test "a post with very many replies is painted in time" {
   var gutter = Gutter<Text>.new(1)
   post = gutter.add(Row<Text>("post", List.filled_by(100_000, reply => "{reply}")))
