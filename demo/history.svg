@@ -41,15 +41,15 @@
 <circle cx="40" cy="0" r="5" fill="#222222"/>
 <text x="144" y="5" font-size="14">Write the summary</text>
 </g><g transform="translate(0 504)">
-<path d='M25 -15 L36 -4 M30 -4 H36 V-10' fill='none' stroke='#222222' stroke-width='2'/><text x='24' y='-12' font-size='10' text-anchor='end'>3</text><path d='M40 -24 V0' fill='none' stroke='#222222' stroke-width='2'/><path d='M72 -24 V0 C72 16 72 8 72 24' fill='none' stroke='#d1495b' stroke-width='2'/><path d='M40 0 C40 16 40 8 40 24' fill='none' stroke='#222222' stroke-width='2'/>
+<path d='M25 -15 L36 -4 M30 -4 H36 V-10' fill='none' stroke='#222222' stroke-width='2'/><text x='28' y='2' font-size='10' text-anchor='end'>3</text><path d='M40 -24 V0' fill='none' stroke='#222222' stroke-width='2'/><path d='M72 -24 V0 C72 16 72 8 72 24' fill='none' stroke='#d1495b' stroke-width='2'/><path d='M40 0 C40 16 40 8 40 24' fill='none' stroke='#222222' stroke-width='2'/>
 <circle cx="40" cy="0" r="5" fill="#222222"/>
 <text x="144" y="5" font-size="14">Second draft</text>
 </g><g transform="translate(0 552)">
-<path d='M57 -15 L68 -4 M62 -4 H68 V-10' fill='none' stroke='#d1495b' stroke-width='2'/><text x='56' y='-12' font-size='10' text-anchor='end'>2</text><path d='M40 -24 V0 C40 16 40 8 40 24' fill='none' stroke='#222222' stroke-width='2'/><path d='M72 -24 V0' fill='none' stroke='#d1495b' stroke-width='2'/><path d='M72 0 C72 16 72 8 72 24' fill='none' stroke='#d1495b' stroke-width='2'/>
+<path d='M57 -15 L68 -4 M62 -4 H68 V-10' fill='none' stroke='#d1495b' stroke-width='2'/><text x='60' y='2' font-size='10' text-anchor='end'>2</text><path d='M40 -24 V0 C40 16 40 8 40 24' fill='none' stroke='#222222' stroke-width='2'/><path d='M72 -24 V0' fill='none' stroke='#d1495b' stroke-width='2'/><path d='M72 0 C72 16 72 8 72 24' fill='none' stroke='#d1495b' stroke-width='2'/>
 <circle cx="72" cy="0" r="5" fill="#d1495b"/>
 <text x="144" y="5" font-size="14">Interview notes</text>
 </g><g transform="translate(0 600)">
-<path d='M25 -15 L36 -4 M30 -4 H36 V-10' fill='none' stroke='#222222' stroke-width='2'/><text x='24' y='-12' font-size='10' text-anchor='end'>1</text><path d='M40 -24 V0' fill='none' stroke='#222222' stroke-width='2'/><path d='M72 -24 V0 C72 16 40 8 40 24' fill='none' stroke='#d1495b' stroke-width='2'/><path d='M40 0 C40 16 40 8 40 24' fill='none' stroke='#222222' stroke-width='2'/>
+<path d='M25 -15 L36 -4 M30 -4 H36 V-10' fill='none' stroke='#222222' stroke-width='2'/><text x='28' y='2' font-size='10' text-anchor='end'>1</text><path d='M40 -24 V0' fill='none' stroke='#222222' stroke-width='2'/><path d='M72 -24 V0 C72 16 40 8 40 24' fill='none' stroke='#d1495b' stroke-width='2'/><path d='M40 0 C40 16 40 8 40 24' fill='none' stroke='#222222' stroke-width='2'/>
 <circle cx="40" cy="0" r="5" fill="#222222"/>
 <text x="144" y="5" font-size="14">First draft</text>
 </g><g transform="translate(0 648)">

@@ -3,10 +3,11 @@
 import branch_lanes { DrawnRow, Segment, main_color }
 import markup
 
-const lane_width = 32
+const lane_width = 32  // Cut lines that are side by side have room for labels of four digits.
 const row_height = 48
 const margin = 40
 const caption_width = 190
+const digit_width = 7
 const palette: List<Text> = ["#d1495b", "#00798c", "#e08e0b", "#6a4c93", "#3f8f29", "#b5179e"]
 
 // Every row is drawn about its own dot, so these are heights relative to that.
@@ -17,11 +18,14 @@ pub fn picture(rows: [DrawnRow<Text>], captions: [Text]) -> Html {
   require rows.size == captions.size
 
   caption_x = x_of(rows.map(row => row.width).max() else 0) + 8
+
+  // The margin has room for three characters of a label, so a longer one moves everything over.
+  indent = digit_width * max(0, (rows.map(longest_left_label).max() else 0) - 3)
   var groups = List<Html>()
   for index, row in rows {
     groups.push("""
-      <g transform="translate(0 {index * row_height + bottom})">
-      {row.segments.map(segment => shape(segment, row))}
+      <g transform="translate({indent} {index * row_height + bottom})">
+      {row.segments.map(segment => shape(segment, row))}{cut_links(row)}
       <circle cx="{x_of(row.dot)}" cy="0" r="5" fill="{paint(row.color)}"/>
       <text x="{caption_x}" y="5" font-size="14">{captions[index]}</text>
       </g>
@@ -29,7 +33,7 @@ pub fn picture(rows: [DrawnRow<Text>], captions: [Text]) -> Html {
   }
 
   """
-    <svg xmlns="http://www.w3.org/2000/svg" width="{caption_x + caption_width}" height="{rows.size * row_height}" font-family="sans-serif">
+    <svg xmlns="http://www.w3.org/2000/svg" width="{indent + caption_x + caption_width}" height="{rows.size * row_height}" font-family="sans-serif">
     <rect width="100%" height="100%" fill="white"/>
     {groups}
     </svg>
@@ -47,21 +51,34 @@ fn shape(segment: Segment<Text>, row: DrawnRow<Text>) -> Html {
       x = x_of(from)
       "{arrow(x, top, x + 10, top + 10, color)}{tag("{label}", x + 12, top + 14, "start")}"
     }
-    :cut_link(link, _, _) => {
-      // A row's cut links all start at its dot, so the first one draws the arrow for all of them.
-      cuts = row.segments.filter_map(other => if other is :cut_link(at, label, _) {
-        (at, label)
-      } else {
-        none
-      })
-
-      if link != cuts[0].0 { return "" }
-      labels = cuts.map(cut => "{cut.1}").join(",")
-      "{arrow(dot, 0, dot - 14, 14, row.color)}{tag(labels, dot - 15, 22, "end")}"
-    }
+    :cut_link(_, _, _) => ""  // `cut_links` draws these together.
     :resumes(label) =>
-      "{arrow(dot - 15, -15, dot - 4, -4, row.color)}{tag("{label}", dot - 16, -12, "end")}"
+      "{arrow(dot - 15, -15, dot - 4, -4, row.color)}{tag("{label}", dot - 12, 2, "end")}"
   }
+}
+
+// A row's cut links all start at its dot, so they share an arrow.
+fn cut_links(row: DrawnRow<Text>) -> Html {
+  labels = cut_link_labels(row)
+  if labels.is_empty() { return "" }
+  dot = x_of(row.dot)
+  "{arrow(dot, 0, dot - 14, 14, row.color)}{tag(labels, dot - 15, 22, "end")}"
+}
+
+fn cut_link_labels(row: DrawnRow<Text>) -> Text {
+  row.segments
+    .filter_map(segment => if segment is :cut_link(_, label, _) { "{label}" } else { none })
+    .join(",")
+}
+
+// The most characters that are written to the left of the row's dot.
+fn longest_left_label(row: DrawnRow<Text>) -> Int {
+  var longest = cut_link_labels(row).size
+  for segment in row.segments {
+    if segment is :resumes(label) { longest = max(longest, "{label}".size) }
+  }
+
+  longest
 }
 
 fn x_of(lane: Int) -> Int { margin + lane * lane_width }
