@@ -8,11 +8,19 @@
 - **How is the main line chosen?** The caller names its first row, and it follows each row's first
   link from there, as a first parent does in version control. It has lane 0, which is kept for it
   from the top of the list, even if it starts further down.
+- **May a link be cut while lane 0 is empty?** It is, above the main line's first row, so two lanes
+  act as one there. Lane 0 could be lent out, but a line that still had it would then be cut when
+  that row came, however important it was.
+- **Should a dot be able to cut an important line?** It can, since a dot takes up a lane. The other
+  way is a column for dots that no line uses, which leaves one lane fewer for links.
 - **What if the main line and another row's dot both need the only lane?** The limit and the dot
   win, and the main line is cut. With two lanes or more, it never is.
 - **What about a link to a row that never comes, or came earlier?** The state doesn't remember
   every id, so a link leads to the next later row with that id. Until there is one, the link stays
   open and its target is reported as missing. Drawing a whole list in one call refuses such a link.
+- **Should someone who feeds pages be told that the main line's first row never came?** They aren't,
+  unless a row links to it, and lane 0 stays empty. Drawing a whole list refuses that. It could be
+  listed among the missing targets, or have a call of its own.
 
 ## Rules that must always hold
 

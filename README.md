@@ -111,8 +111,9 @@ proved for ids that are Text, and for calls that return. proved.stet has the rul
   lane 0, and is never bent or cut.
 - A link is cut only where every lane is the main line's, or has a line that's more important, or
   as important and no older. That's at the row's bottom edge, or at its top edge if the line makes
-  way for the dot. Starting from a new Gutter, each line's importance and age are those of a link
-  that you gave, to that line's target.
+  way for the dot. With two lanes or more, lane 0 counts as the main line's even before that starts.
+  Starting from a new Gutter, each line's importance and age are those of a link that you gave, to
+  that line's target.
 - A line keeps its color until it ends, is cut or joins the main line, and its segments have that
   color. So does the dot that it arrives at, unless that's on the main line. A row's first link
   leaves in the dot's color, which a line that it starts keeps. Any other new branch gets a new
@@ -138,5 +139,6 @@ and a plain model of the layout:
 - which free lane a dot or a line takes, when a line shifts, and that `width` is no more than needed
 - which line or link is cut when several tie in both importance and age
 - that labels count up from 1, and the order of a row's segments
+- making a row from a list of targets
 - writing and reading the JSON, and that a state which was saved and loaded goes on with the same
   drawing
