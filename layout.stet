@@ -196,6 +196,8 @@ fn Layout.open_links(edit self, row: Row<Id>, dot: Dot) {
   for index, link in row.links {
     invariant @has_lane_for(dot) and @keeps_color_for(dot, row.links.first()?.target)
     invariant @goes_on_from(old self) and @keeps_what_fits(old self) and @only_opened(old self, row)
+
+    // A later link displaces an earlier one only by outweighing it.
     invariant every done in row.links[..index] { @is_fair_to(done.target, @weight_of(done)) }
     invariant @colored_new_lines(old self, row, dot)
 

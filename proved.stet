@@ -192,11 +192,7 @@ pub fn reach_main_line(max_lanes: LaneLimit, main: Text, earlier: [Row<Text>]) -
   claim result.awaits_main(main) and result.max_lanes() == max_lanes
 
   var gutter = Gutter<Text>.new(max_lanes, main)
-  for row in earlier {
-    invariant gutter.awaits_main(main) and gutter.max_lanes() == max_lanes
-
-    _ = gutter.add(row)
-  }
+  for row in earlier { _ = gutter.add(row) }
 
   gutter
 }
@@ -263,7 +259,17 @@ pub fn draw_to_the_end(rows: [Row<Text>], max_lanes: LaneLimit, main: Text?) -> 
 
   drawn = draw(rows, max_lanes, main) catch _ { return true }
   last = drawn.last() else return rows.is_empty()
+  proof closed_run_ends(Gutter<Text>.new(max_lanes, main), rows)
   last.segments.all(segment => end_of(segment) is none)
+}
+
+// If a run leaves nothing open, no segment of its last row goes on.
+proof fn closed_run_ends(gutter: Gutter<Text>, rows: [Row<Text>]) {
+  claim if one_by_one(gutter, rows) is some(run)
+      and run.drawn.last() is some(last)
+      and every id: Text { not run.gutter.is_open(id) } {
+    every segment in last.segments { end_of(segment) is none }
+  }
 }
 
 // Lanes come back from their saved form as they were. Writing that form as JSON is only tested.

@@ -65,7 +65,6 @@ pub Stubs<Id> is StandIn {
     var labels = Map<Id, Size>(), previous = 0
     for at, (target, label) in saved.labels {
       invariant previous <= saved.last_label and every _, each in labels { each <= previous }
-      invariant previous == if at == 0 { 0 } else { saved.labels[at - 1].1 }
       invariant has_just(labels, saved.labels[..at])
         and are_in_order(saved.labels[..at], saved.last_label)
 
