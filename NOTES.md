@@ -2,25 +2,7 @@
 
 ## Open questions about the spec
 
-- **What is a "long" link, when its target may be on a page that hasn't come?** Pages have to give
-  the same drawing as the whole list, so nothing may look ahead. Importance decides first, and
-  among equals the link that has run the longest so far is cut.
-- **How is the main line chosen?** The caller names its first row, and it follows each row's first
-  link from there, as a first parent does in version control. It has lane 0, which is kept for it
-  from the top of the list, even if it starts further down.
-- **May a link be cut while lane 0 is empty?** It is, above the main line's first row, so two lanes
-  act as one there. Lane 0 could be lent out, but a line that still had it would then be cut when
-  that row came, however important it was.
-- **Should a dot be able to cut an important line?** It can, since a dot takes up a lane. The other
-  way is a column for dots that no line uses, which leaves one lane fewer for links.
-- **What if the main line and another row's dot both need the only lane?** The limit and the dot
-  win, and the main line is cut. With two lanes or more, it never is.
-- **What about a link to a row that never comes, or came earlier?** The state doesn't remember
-  every id, so a link leads to the next later row with that id. Until there is one, the link stays
-  open and its target is reported as missing. Drawing a whole list in one call refuses such a link.
-- **Should someone who feeds pages be told that the main line's first row never came?** They aren't,
-  unless a row links to it, and lane 0 stays empty. Drawing a whole list refuses that. It could be
-  listed among the missing targets, or have a call of its own.
+None.
 
 ## Rules that must always hold
 
@@ -32,11 +14,24 @@
 5. My main line runs straight down one lane.
 6. A link is cut only when there is no room for it, and never in favor of a less important one,
    other than the main line. A row's dot and the main line's lane take up room too.
+7. A trunk and its stubs reach every row that its links lead to, once each, and no other row.
 
 ## Other rules
 
-- Stubs take no lane. All the cut links to one row share a label, and one stub at that row.
-- Labels count up from 1, and are never used again.
+- Nothing looks ahead, so a "long" link is one that has run long so far. Importance decides what is
+  cut, and among equals it's the link that has run the longest.
+- The caller names the main line's first row, and it follows each row's first link from there. Lane
+  0 is kept for it from the top of the list, even if a link has to be cut while that lane is empty.
+- A dot takes up a lane, and can cut any side line, however important. In a gutter of one lane it
+  cuts the main line too. With two lanes or more, the main line is never cut.
+- A link leads to the next later row with its target's id. Until there is one, the target is
+  missing, and drawing a whole list refuses it.
+- Someone who feeds pages isn't told that the main line's first row never came, unless a row links
+  to it. Drawing a whole list refuses that.
+- Stubs take no lane. All the cut links to one row share a label, and one stub at that row, unless
+  they're on a trunk.
+- Labels count up from 1, and are never used again. Within a row, the lines that are cut get theirs
+  from lane 0 outward, and then the row's own links.
 - A line that was cut stays cut, even if a lane frees up. A later link to its target may get a line.
 - A link that only ties with a line doesn't displace it. Among lines that tie, the outermost is cut.
 - A dot that needs a lane displaces the lightest line before its own row's links count. One of those
@@ -53,3 +48,31 @@
   lane for the main line or from a row that hasn't come, the main color on a line that doesn't lead
   to the main line's next row, a color or a label that wasn't given out yet, two lines or two stubs
   with the same target, color or label, or a count above 2^53.
+- A saved state that was altered, but is possible, is believed.
+
+### Trunks
+
+- All of a marked row's links go on one line, its trunk, which takes a lane as a new line does, in
+  the dot's color. On a row of the main line, the first link carries that line, and the others make
+  the trunk, in a new color. A row whose trunk would have fewer than two different targets is drawn
+  as unmarked.
+- A trunk shifts like any line, but never joins another, and nothing joins it, even when it has one
+  target left. So it doesn't take lane 0 for leading to a row of the main line.
+- At each target, one tap in the trunk's color runs from its lane at the top edge to the dot,
+  however many links lead there. The trunk ends at its last target, and that row's links may have
+  its lane.
+- A dot's lane is the main line's, or else that of an ordinary line that arrives, or else that of
+  the innermost trunk that ends there. Otherwise it takes a free lane or displaces the lightest line.
+- A trunk that reaches a row from the dot's own lane arrives instead of tapping, and gives a dot off
+  the main line its color. If it has targets left, it's cut there. Taps and stubs give no color.
+- A trunk is as old as its row, and as important as the best link that it has left. A link stops
+  counting at the top of the row that it reaches. A trunk that's cut at a target still reaches it.
+- A trunk that's cut, or gets no lane, has one stub with a label of its own, and stays cut. The stub
+  lists the targets that are left, the most important first, and otherwise in the order of the links.
+  Each gets an arriving stub with that label, which is never used after the last of them.
+- A row's ordinary arriving stub comes first, and then trunks' in label order.
+- A trunk's targets are missing until they come, whether it's whole or cut.
+- A saved state is also refused if a trunk has no lane or shares one, has no target or the same one
+  twice, has the main color, or isn't as important as its best link, or if two trunks are from one
+  row. So is one in which a row is owed a trunk's label twice, out of order, or with a number that
+  an ordinary stub has.
