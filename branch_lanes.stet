@@ -132,9 +132,9 @@ pub fn Gutter.add(edit self, row: Row<Id>) -> DrawnRow<Id> {
   claim every segment in result.segments {
     match segment {
       :passes(from, to, _) =>
-        (old @layout).lanes[from] is some(line) and @layout.carries(to, line.target, line.weight)
+        (old @layout).lanes[from] is some(line) and @layout.carries(to, line.goal, line.weight)
       :leaves(link, to, _) =>
-        @layout.carries(to, row.links[link].target, (old @layout).weight_of(row.links[link]))
+        @layout.carries(to, :row(row.links[link].target), (old @layout).weight_of(row.links[link]))
       :arrives(_) | :cut_line(_, _, _, _) | :cut_link(_, _, _) | :resumes(_) => true
     }
   }
@@ -219,7 +219,12 @@ pub fn Gutter.add_page(edit self, rows: [Row<Id>]) -> List<DrawnRow<Id>> {
 pub fn Gutter.missing_targets(self) -> Set<Id> {
   claim every id: Id { result.has(id) == @is_open(id) }
 
-  var targets = Set.of(@layout.lanes.filter_map(lane => lane?.target))
+  var targets = Set.of(@layout.lanes.filter_map(lane => if lane?.goal is some(:row(id)) {
+    some(id)
+  } else {
+    none
+  }))
+
   targets.extend(@stubs.labels.keys())
   targets
 }

@@ -10,8 +10,14 @@ import ./branch_lanes { LaneLimit, Link, Row, main_color, max_saved_count }
 pub data Weight { importance: Int, row: Size }
 Weight is Ordered
 
-// All the links to one target share a line, which weighs as much as the heaviest of them.
-pub data Line<Id: Key + Owned + Copy> { target: Id, color: Size, weight: Weight }
+// Where a line leads.
+pub type Goal<Id: Key + Owned + Copy> = | row(Id)
+
+pub fn Goal.is_row(self, id: Id) -> Bool { self is :row(target) and target == id }
+fn Goal.is_row_of(self, id: Id?) -> Bool { id is some(known) and @is_row(known) }
+
+// All the links to one goal share a line, which weighs as much as the heaviest of them.
+pub data Line<Id: Key + Owned + Copy> { goal: Goal<Id>, color: Size, weight: Weight }
 
 pub data Dot { lane: Size, color: Size }
 
@@ -35,12 +41,12 @@ pub type Layout<Id: Key + Owned + Copy> {
     if @lanes[lane] is some(line) { line.weight.row <= @row_count }
   }
 
-// No two lines have the same target, or the same color.
+// No two lines have the same goal, or the same color.
 spec fn are_distinct<Id: Key + Owned + Copy>(lanes: [Line<Id>?]) -> Bool {
   every i in 0..lanes.size {
     every j in 0..lanes.size {
       if lanes[i] is some(a) and lanes[j] is some(b) and i != j {
-        a.target != b.target and a.color != b.color
+        a.goal != b.goal and a.color != b.color
       }
     }
   }
@@ -54,7 +60,7 @@ spec fn keeps_lane_0<Id: Key + Owned + Copy>(
 ) -> Bool {
   every lane in 0..lanes.size {
     if lanes[lane] is some(line) and main is some(id) {
-      max_lanes == 1 or (line.target == id) == (lane == 0)
+      max_lanes == 1 or line.goal.is_row(id) == (lane == 0)
     }
   }
 }
@@ -68,7 +74,7 @@ spec fn has_right_colors<Id: Key + Owned + Copy>(
 ) -> Bool {
   every lane in 0..lanes.size {
     if lanes[lane] is some(line) {
-      line.color <= last_color and (line.color != main_color or main == line.target)
+      line.color <= last_color and (line.color != main_color or line.goal.is_row_of(main))
     }
   }
 }
@@ -88,11 +94,15 @@ pub fn Layout.new(max_lanes: LaneLimit, take main: Id?) -> Layout<Id> {
 }
 
 pub fn lane_to<Id: Key + Owned + Copy>(lanes: [Line<Id>?], target: Id) -> Size? {
-  lanes.find_where(lane => lane is some(line) and line.target == target)
+  lanes.find_where(lane => lane is some(line) and line.goal.is_row(target))
 }
 
 pub fn leads_to<Id: Key + Owned + Copy>(lanes: [Line<Id>?], lane: Int, target: Id) -> Bool {
-  0 <= lane < lanes.size and lanes[lane] is some(line) and line.target == target
+  0 <= lane < lanes.size and lanes[lane] is some(line) and line.goal.is_row(target)
+}
+
+pub fn has_goal<Id: Key + Owned + Copy>(lanes: [Line<Id>?], lane: Int, goal: Goal<Id>) -> Bool {
+  0 <= lane < lanes.size and lanes[lane] is some(line) and line.goal == goal
 }
 
 pub spec fn Layout.has_main_line(self) -> Bool {
@@ -134,13 +144,13 @@ pub fn Layout.advance(edit self, row: Row<Id>) -> Dot {
 
   // A line or a link goes without a lane only if there's no room for it.
   claim @row_count == old @row_count + 1
-  claim every link in row.links { @is_fair_to(link.target, (old self).weight_of(link)) }
+  claim every link in row.links { @is_fair_to(:row(link.target), (old self).weight_of(link)) }
   claim every lane in 0..(old @lanes).size {
-    if (old @lanes)[lane] is some(line) and line.target != row.id {
+    if (old @lanes)[lane] is some(line) and not line.goal.is_row(row.id) {
       if lane == result.lane {
         (old self).is_full_for(line.weight)
       } else {
-        @carries_on(lane, line) or @has_no_room_for(line.target, line.weight)
+        @carries_on(lane, line) or @has_no_room_for(line.goal, line.weight)
       }
     }
   }
@@ -151,7 +161,7 @@ pub fn Layout.advance(edit self, row: Row<Id>) -> Dot {
       line.stands_for_link(row, old @row_count) or any from in 0..(old @lanes).size {
         from != result.lane
           and (old @lanes)[from] is some(earlier)
-          and earlier.target == line.target
+          and earlier.goal == line.goal
           and earlier.weight == line.weight
       }
     }
@@ -190,7 +200,7 @@ fn Layout.open_links(edit self, row: Row<Id>, dot: Dot) {
   proved require @has_lane_for(dot) and @keeps_color_for(dot, row.links.first()?.target)
   proved require every link in row.links { @has_counted(link) }
   claim @goes_on_from(old self) and @keeps_what_fits(old self) and @only_opened(old self, row)
-  claim every link in row.links { @is_fair_to(link.target, @weight_of(link)) }
+  claim every link in row.links { @is_fair_to(:row(link.target), @weight_of(link)) }
   claim @colored_new_lines(old self, row, dot)
 
   for index, link in row.links {
@@ -198,7 +208,7 @@ fn Layout.open_links(edit self, row: Row<Id>, dot: Dot) {
     invariant @goes_on_from(old self) and @keeps_what_fits(old self) and @only_opened(old self, row)
 
     // A later link displaces an earlier one only by outweighing it.
-    invariant every done in row.links[..index] { @is_fair_to(done.target, @weight_of(done)) }
+    invariant every done in row.links[..index] { @is_fair_to(:row(done.target), @weight_of(done)) }
     invariant @colored_new_lines(old self, row, dot)
 
     if @join(link) { continue }
@@ -217,7 +227,12 @@ fn Layout.follow_main(edit self, row: Row<Id>) -> Dot {
   claim result.color == main_color and @last_color == old @last_color
   claim @lanes.size == max(1, (old @lanes).size)
   claim every lane in 1..@lanes.size {
-    @lanes[lane] == if (old @lanes)[lane]?.target == @main { none } else { (old @lanes)[lane] }
+    @lanes[lane]
+      == if @main is some(id) and leads_to(old @lanes, lane, id) {
+        none
+      } else {
+        (old @lanes)[lane]
+      }
   }
 
   @main = row.links.first()?.target
@@ -226,7 +241,7 @@ fn Layout.follow_main(edit self, row: Row<Id>) -> Dot {
   if row.links.first() is some(link) {
     // A branch that was already heading there joins the main line, so that it needn't bend.
     if lane_to(@lanes, link.target) is some(lane) { @lanes[lane] = none }
-    @lanes[0] = Line { target: link.target, color: main_color, weight: @weight_of(link) }
+    @lanes[0] = Line { goal: :row(link.target), color: main_color, weight: @weight_of(link) }
   }
 
   Dot { lane: 0, color: main_color }
@@ -249,7 +264,7 @@ fn Layout.place_dot(edit self, id: Id) -> Dot {
   claim (old self).gives_dot_color(id, result) and @last_color >= old @last_color
   claim @lanes[result.lane] is none and @differs_only_in(result.lane, old self)
   claim if result.lane < (old @lanes).size and (old @lanes)[result.lane] is some(line) {
-    line.target == id or (old self).is_full_for(line.weight)
+    line.goal.is_row(id) or (old self).is_full_for(line.weight)
   }
 
   if lane_to(@lanes, id) is some(lane) and @lanes[lane].take() is some(line) {
@@ -264,9 +279,9 @@ fn Layout.place_dot(edit self, id: Id) -> Dot {
 // Adds the link to the line that already leads to its target. Returns false if there's none.
 fn Layout.join(edit self, link: Link<Id>) -> Bool {
   claim @goes_on_from(old self) and @lanes.size == (old @lanes).size
-  claim every lane in 0..@lanes.size { @lanes[lane]?.target == (old @lanes)[lane]?.target }
+  claim every lane in 0..@lanes.size { @lanes[lane]?.goal == (old @lanes)[lane]?.goal }
   claim result == (lane_to(@lanes, link.target) is not none)
-  claim @stays_fair(old self) and (not result or @is_fair_to(link.target, @weight_of(link)))
+  claim @stays_fair(old self) and (not result or @is_fair_to(:row(link.target), @weight_of(link)))
 
   lane = lane_to(@lanes, link.target) else return false
   weight = @weight_of(link)
@@ -280,7 +295,7 @@ fn Layout.open_line(edit self, link: Link<Id>, dot: Dot, carries_first: Bool) {
   proved require @has_lane_for(dot)
   proved require if carries_first { @keeps_color_for(dot, link.target) }
   claim @goes_on_from(old self) and @has_lane_for(dot)
-  claim @stays_fair(old self) and @is_fair_to(link.target, @weight_of(link))
+  claim @stays_fair(old self) and @is_fair_to(:row(link.target), @weight_of(link))
 
   weight = @weight_of(link)
   lane = if @main == link.target {
@@ -293,7 +308,7 @@ fn Layout.open_line(edit self, link: Link<Id>, dot: Dot, carries_first: Bool) {
 
   if @lanes[lane] is some(line) and line.weight >= weight { return }
   color = if carries_first { dot.color } else { @new_color() }
-  @lanes[lane] = Line { target: link.target, color, weight }
+  @lanes[lane] = Line { goal: :row(link.target), color, weight }
 }
 
 // The dot's lane exists, and if it's empty then any line may have it.
@@ -306,7 +321,7 @@ spec fn Layout.keeps_color_for(self, dot: Dot, first: Id?) -> Bool {
   dot.color <= @last_color
     and (dot.color != main_color or @main == first)
     and every lane in 0..@lanes.size {
-      if @lanes[lane] is some(line) and line.color == dot.color { first == line.target }
+      if @lanes[lane] is some(line) and line.color == dot.color { line.goal.is_row_of(first) }
     }
 }
 
@@ -402,9 +417,23 @@ fn Layout.close_gaps(edit self) {
   @lanes.truncate(last + 1)
 }
 
+pub data SavedLine<Id: Key + Owned + Copy> { target: Id, color: Size, weight: Weight }
+
+fn saved_line<Id: Key + Owned + Copy>(slot: Line<Id>?) -> SavedLine<Id>? {
+  line = try slot
+  match line.goal {
+    :row(target) => SavedLine { target, color: line.color, weight: line.weight }
+  }
+}
+
+fn loaded_line<Id: Key + Owned + Copy>(slot: SavedLine<Id>?) -> Line<Id>? {
+  line = try slot
+  Line { goal: :row(line.target), color: line.color, weight: line.weight }
+}
+
 pub data Saved<Id: Key + Owned + Copy> {
   max_lanes: LaneLimit,
-  lanes: List<Line<Id>?>,
+  lanes: List<SavedLine<Id>?>,
   main: Id?,
   row_count: Size,
   last_color: Size,
@@ -420,7 +449,7 @@ pub Layout<Id> is StandIn {
   fn stand_in(self) -> Saved<Id> {
     Saved {
       max_lanes: @max_lanes,
-      lanes: @lanes,
+      lanes: @lanes.map(slot => saved_line(slot)),
       main: @main,
       row_count: @row_count,
       last_color: @last_color,
@@ -437,18 +466,19 @@ pub Layout<Id> is StandIn {
       if layout.is_settled() and layout.is_saved_as(old saved) { result is not none }
     }
 
-    Saved { max_lanes, lanes, main, row_count, last_color } = take saved
+    lanes = saved.lanes.map(slot => loaded_line(slot))
+    Saved { max_lanes, main, row_count, last_color, .. } = take saved
     if lanes.size > max_lanes or max(row_count, last_color) > max_saved_count { return none }
     if lanes.size > 0 and lanes[lanes.size - 1] is none { return none }
 
-    var targets = Set<Id>(), colors = Set<Size>()
+    var goals = Set<Goal<Id>>(), colors = Set<Size>()
     for lane, slot in lanes {
       invariant every done in 0..lane {
-        if lanes[done] is some(line) { targets.has(line.target) and colors.has(line.color) }
+        if lanes[done] is some(line) { goals.has(line.goal) and colors.has(line.color) }
       }
 
-      invariant every target in targets {
-        any done in 0..lane { lanes[done]?.target == target }
+      invariant every goal in goals {
+        any done in 0..lane { lanes[done]?.goal == goal }
       }
 
       invariant every color in colors {
@@ -456,11 +486,11 @@ pub Layout<Id> is StandIn {
       }
 
       line = slot else continue
-      if targets.has(line.target) or colors.has(line.color) { return none }
+      if goals.has(line.goal) or colors.has(line.color) { return none }
       if line.color > last_color or line.weight.row >= row_count { return none }
-      if line.color == main_color and main != line.target { return none }
-      if main is some(id) and max_lanes > 1 and (line.target == id) != (lane == 0) { return none }
-      targets.add(line.target)
+      if line.color == main_color and not line.goal.is_row_of(main) { return none }
+      if main is some(id) and max_lanes > 1 and line.goal.is_row(id) != (lane == 0) { return none }
+      goals.add(line.goal)
       colors.add(line.color)
     }
 

@@ -10,7 +10,7 @@ pub spec fn Weight.is_at_least(self, other: Weight) -> Bool {
 // Whether the line has its target and its weight from one of the links of the row at `index`.
 pub spec fn Line.stands_for_link(self, row: Row<Id>, index: Int) -> Bool {
   @weight.row == index and any link in row.links {
-    link.target == @target and link.importance == @weight.importance
+    @goal.is_row(link.target) and link.importance == @weight.importance
   }
 }
 
@@ -28,26 +28,26 @@ pub spec fn Layout.is_full_for(self, weight: Weight) -> Bool {
   }
 }
 
-pub spec fn Layout.carries(self, lane: Int, target: Id, weight: Weight) -> Bool {
-  leads_to(@lanes, lane, target) and @holds(lane, weight)
+pub spec fn Layout.carries(self, lane: Int, goal: Goal<Id>, weight: Weight) -> Bool {
+  has_goal(@lanes, lane, goal) and @holds(lane, weight)
 }
 
-pub spec fn Layout.has_no_room_for(self, target: Id, weight: Weight) -> Bool {
-  (@main != target or @max_lanes == 1)
+pub spec fn Layout.has_no_room_for(self, goal: Goal<Id>, weight: Weight) -> Bool {
+  (not goal.is_row_of(@main) or @max_lanes == 1)
     and @is_full_for(weight)
-    and every lane in 0..@lanes.size { not leads_to(@lanes, lane, target) }
+    and every lane in 0..@lanes.size { not has_goal(@lanes, lane, goal) }
 }
 
 // A link is on a line that weighs at least as much as it does, unless there's no room for it.
-pub spec fn Layout.is_fair_to(self, target: Id, weight: Weight) -> Bool {
-  @has_no_room_for(target, weight) or any lane in 0..@lanes.size { @carries(lane, target, weight) }
+pub spec fn Layout.is_fair_to(self, goal: Goal<Id>, weight: Weight) -> Bool {
+  @has_no_room_for(goal, weight) or any lane in 0..@lanes.size { @carries(lane, goal, weight) }
 }
 
 // Whether a line that was in lane `from` has stayed there, shifted by one or joined the main line.
 pub spec fn Layout.carries_on(self, from: Int, line: Line<Id>) -> Bool {
-  @carries(from, line.target, line.weight)
-    or @carries(from - 1, line.target, line.weight)
-    or (@main == line.target and @has_main_line())
+  @carries(from, line.goal, line.weight)
+    or @carries(from - 1, line.goal, line.weight)
+    or (line.goal.is_row_of(@main) and @has_main_line())
 }
 
 // The color of the next row's dot: the main line's, that of the line that arrives, or a new one.
@@ -65,13 +65,11 @@ pub spec fn Layout.gives_dot_color(self, id: Id, dot: Dot) -> Bool {
 // the main color. Any other line has the color that it had above, or else the dot's if the first
 // link is on it, or else a new one.
 pub spec fn Layout.gives_line_color(self, line: Line<Id>, row: Row<Id>, dot: Dot) -> Bool {
-  if @main == row.id and row.links.first()?.target == line.target {
+  if @main == row.id and line.goal.is_row_of(row.links.first()?.target) {
     line.color == main_color
-  } else if any from in 0..@lanes.size {
-    from != dot.lane and leads_to(@lanes, from, line.target)
-  } {
+  } else if any from in 0..@lanes.size { from != dot.lane and has_goal(@lanes, from, line.goal) } {
     every from in 0..@lanes.size {
-      if leads_to(@lanes, from, line.target) { @lanes[from]?.color == line.color }
+      if has_goal(@lanes, from, line.goal) { @lanes[from]?.color == line.color }
     }
   } else {
     @gives_new_line_color(line, row, dot)
@@ -79,7 +77,7 @@ pub spec fn Layout.gives_line_color(self, line: Line<Id>, row: Row<Id>, dot: Dot
 }
 
 spec fn Layout.gives_new_line_color(self, line: Line<Id>, row: Row<Id>, dot: Dot) -> Bool {
-  if row.links.first()?.target == line.target {
+  if line.goal.is_row_of(row.links.first()?.target) {
     line.color == dot.color
   } else {
     line.color > max(@last_color, dot.color)
@@ -105,7 +103,7 @@ spec fn Layout.only_gained_weight(self, earlier: Layout<Id>, row: Row<Id>) -> Bo
     and every lane in 0..@lanes.size {
       if earlier.lanes[lane] is some(before) {
         @lanes[lane] is some(line)
-          and line.target == before.target
+          and line.goal == before.goal
           and line.color == before.color
           and line.weight.is_at_least(before.weight)
           and (line.weight == before.weight or line.stands_for_link(row, @row_count))
@@ -118,16 +116,16 @@ spec fn Layout.only_gained_weight(self, earlier: Layout<Id>, row: Row<Id>) -> Bo
 // If a line leads to the link's target, it already weighs as much as the link.
 spec fn Layout.has_counted(self, link: Link<Id>) -> Bool {
   every lane in 0..@lanes.size {
-    if @lanes[lane] is some(line) and line.target == link.target {
+    if @lanes[lane] is some(line) and line.goal.is_row(link.target) {
       line.weight.is_at_least(@weight_of(link))
     }
   }
 }
 
 spec fn Layout.stays_fair(self, earlier: Layout<Id>) -> Bool {
-  every target: Id {
+  every goal: Goal<Id> {
     every weight: Weight {
-      if earlier.is_fair_to(target, weight) { @is_fair_to(target, weight) }
+      if earlier.is_fair_to(goal, weight) { @is_fair_to(goal, weight) }
     }
   }
 }
@@ -135,7 +133,7 @@ spec fn Layout.stays_fair(self, earlier: Layout<Id>) -> Bool {
 spec fn Layout.keeps_what_fits(self, earlier: Layout<Id>) -> Bool {
   every lane in 0..earlier.lanes.size {
     if earlier.lanes[lane] is some(line) {
-      has_at(@lanes, lane, line) or @has_no_room_for(line.target, line.weight)
+      has_at(@lanes, lane, line) or @has_no_room_for(line.goal, line.weight)
     }
   }
 }

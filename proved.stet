@@ -146,7 +146,7 @@ pub fn trace_to_cut(
   :leaves(_, start, _) = first else return proof_only(gutter.state().is_full_for(weight))
   var lane = start
   for row in between {
-    invariant gutter.state().carries(lane, source.links[link].target, weight)
+    invariant gutter.state().carries(lane, :row(source.links[link].target), weight)
 
     spec above = gutter.state()
     drawn = gutter.add(row)
@@ -180,7 +180,8 @@ spec fn has_real_weights(gutter: Gutter<Text>, rows: [Row<Text>]) -> Bool {
     if slot is some(line) {
       line.weight.row < rows.size
         and line.stands_for_link(rows[line.weight.row], line.weight.row)
-        and not comes_after(rows, line.weight.row, line.target)
+        and line.goal is :row(target)
+        and not comes_after(rows, line.weight.row, target)
     }
   }
 }

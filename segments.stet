@@ -1,7 +1,7 @@
 // Works out a row's segments from the lanes above and below it. Whatever has no lane below is cut.
 
 import ./branch_lanes { Row, Segment }
-import ./layout { Dot, Line, lane_to, leads_to }
+import ./layout { Dot, Goal, Line, has_goal, lane_to, leads_to }
 import ./stubs { Stubs }
 
 pub fn between<Id: Key + Owned + Copy>(
@@ -63,12 +63,14 @@ pub fn between<Id: Key + Owned + Copy>(
     invariant every id, _ in stubs.labels { was_open(id, row, above, (old stubs).labels) }
 
     line = lane else continue
-    if line.target == row.id {
+    if line.goal.is_row(row.id) {
       segments.push(:arrives(line.color))
-    } else if from != dot.lane and lane_below(below, from, line.target) is some(to) {
+    } else if from != dot.lane and lane_below(below, from, line.goal) is some(to) {
       segments.push(:passes(from, to, line.color))
     } else {
-      segments.push(:cut_line(from, stubs.open(line.target), line.target, line.color))
+      match line.goal {
+        :row(target) => segments.push(:cut_line(from, stubs.open(target), target, line.color))
+      }
     }
   }
 
@@ -108,10 +110,10 @@ pub fn between<Id: Key + Owned + Copy>(
 
 // Where the line in lane `from` goes on. It can only have stayed, shifted by one lane or joined the
 // main line, and trying just those keeps a wide gutter fast.
-fn lane_below<Id: Key + Owned + Copy>(below: [Line<Id>?], from: Size, target: Id) -> Size? {
-  if leads_to(below, from, target) { return from }
-  if leads_to(below, from - 1, target) { return from - 1 }
-  if leads_to(below, 0, target) { return 0 }
+fn lane_below<Id: Key + Owned + Copy>(below: [Line<Id>?], from: Size, goal: Goal<Id>) -> Size? {
+  if has_goal(below, from, goal) { return from }
+  if has_goal(below, from - 1, goal) { return from - 1 }
+  if has_goal(below, 0, goal) { return 0 }
   none
 }
 
@@ -131,8 +133,8 @@ pub spec fn is_true<Id: Key + Owned + Copy>(
     :passes(from, to, _) => from != dot
       and from < above.size
       and above[from] is some(line)
-      and line.target != row.id
-      and leads_to(below, to, line.target)
+      and not line.goal.is_row(row.id)
+      and has_goal(below, to, line.goal)
     :leaves(link, to, _) => link < row.links.size and leads_to(below, to, row.links[link].target)
     :cut_line(from, label, target, _) =>
       leads_to(above, from, target) and target != row.id and labels.get(target) == label

@@ -76,3 +76,12 @@ test "with ids that are optional, no main line isn't confused with a main row wh
   var loaded = json.decode<Gutter<Int?>>(json.encode(gutter))
   expect (loaded.add(Row { id }).color == main_color) == has_main
 }
+
+test "a saved line whose target is left out leads to the row whose id is none" {
+  text = `{"layout":{"max_lanes":2,"lanes":[{"color":1,"weight":{"importance":0,"row":0}}],`
+    + `"row_count":1,"last_color":1},"stubs":{"labels":[],"last_label":0}}`
+
+  var loaded = json.decode<Gutter<Int?>>(text)
+  expect json.encode(loaded) == text
+  expect loaded.add(Row<Int?> { id: none }).segments == [:arrives(1)]
+}
