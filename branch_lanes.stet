@@ -31,7 +31,7 @@ pub fn Row.new(take id: Id, targets: [Id]) -> Row<Id> {
 }
 
 // A piece of a line, within one row. A color is a number that stays the same along a branch.
-// Stubs that match have the same label, which no other target ever gets.
+// Stubs that match have the same label, which no other target or trunk ever gets.
 pub type Segment<Id: Key + Owned + Copy> =
   // From the top edge straight down to the dot.
   | arrives(color: Size)
@@ -45,21 +45,34 @@ pub type Segment<Id: Key + Owned + Copy> =
   | cut_link(link: Size, label: Size, target: Id)
   // A stub into the dot, which continues all the earlier stubs with its label.
   | resumes(label: Size)
+  // From a trunk's lane at the top edge to the dot. If the trunk has targets left, it also passes
+  // or is cut.
+  | taps(from: Size, color: Size)
+  // The trunk for the row's links from index `first_link` on, from the dot to the bottom edge.
+  | opens_trunk(first_link: Size, to: Size, color: Size)
+  // A stub from the top edge, where a trunk ends before these targets.
+  | cut_trunk(from: Size, label: Size, targets: List<Id>, color: Size)
+  // A stub from the dot, for a trunk that got no lane.
+  | cut_trunk_links(first_link: Size, label: Size, targets: List<Id>)
 
 // The lane in which a segment starts at the top edge, in a row whose dot is in lane `dot`.
 pub fn Segment.top_lane(self, dot: Size) -> Size? {
   match self {
     :arrives(_) => dot
     :passes(from, _, _) | :cut_line(from, _, _, _) => from
+    :taps(from, _) | :cut_trunk(from, _, _, _) => from
     :leaves(_, _, _) | :cut_link(_, _, _) | :resumes(_) => none
+    :opens_trunk(_, _, _) | :cut_trunk_links(_, _, _) => none
   }
 }
 
-// The index of the row's link that a segment starts.
+// The index of the row's link that a segment starts. A trunk starts all the later ones too.
 pub fn Segment.link(self) -> Size? {
   match self {
     :leaves(link, _, _) | :cut_link(link, _, _) => link
+    :opens_trunk(link, _, _) | :cut_trunk_links(link, _, _) => link
     :arrives(_) | :passes(_, _, _) | :cut_line(_, _, _, _) | :resumes(_) => none
+    :taps(_, _) | :cut_trunk(_, _, _, _) => none
   }
 }
 
@@ -105,6 +118,7 @@ pub fn Gutter.add(edit self, row: Row<Id>) -> DrawnRow<Id> {
       :resumes(label) => (old self).has_stub(label, row.id)
       :leaves(link, _, _) | :cut_link(link, _, _) => link < row.links.size
       :cut_line(_, _, _, _) => true
+      else => false
     }
   }
 
@@ -125,6 +139,7 @@ pub fn Gutter.add(edit self, row: Row<Id>) -> DrawnRow<Id> {
         }
       :cut_link(link, _, _) => @layout.is_full_for((old @layout).weight_of(row.links[link]))
       :arrives(_) | :passes(_, _, _) | :leaves(_, _, _) | :resumes(_) => true
+      else => false
     }
   }
 
@@ -136,6 +151,7 @@ pub fn Gutter.add(edit self, row: Row<Id>) -> DrawnRow<Id> {
       :leaves(link, to, _) =>
         @layout.carries(to, :row(row.links[link].target), (old @layout).weight_of(row.links[link]))
       :arrives(_) | :cut_line(_, _, _, _) | :cut_link(_, _, _) | :resumes(_) => true
+      else => false
     }
   }
 
@@ -332,8 +348,9 @@ spec fn Gutter.has_open_links_of(self, rows: [Row<Id>], before: Gutter<Id>) -> B
 
 spec fn Segment.ends_in(self, lane: Int) -> Bool {
   match self {
-    :passes(_, to, _) | :leaves(_, to, _) => to == lane
+    :passes(_, to, _) | :leaves(_, to, _) | :opens_trunk(_, to, _) => to == lane
     :arrives(_) | :cut_line(_, _, _, _) | :cut_link(_, _, _) | :resumes(_) => false
+    :taps(_, _) | :cut_trunk(_, _, _, _) | :cut_trunk_links(_, _, _) => false
   }
 }
 
@@ -341,7 +358,8 @@ spec fn Segment.fits(self, width: Int) -> Bool {
   match self {
     :passes(from, to, _) => from < width and to < width
     :leaves(_, lane, _) | :cut_line(lane, _, _, _) => lane < width
-    :arrives(_) | :cut_link(_, _, _) | :resumes(_) => true
+    :taps(lane, _) | :opens_trunk(_, lane, _) | :cut_trunk(lane, _, _, _) => lane < width
+    :arrives(_) | :cut_link(_, _, _) | :resumes(_) | :cut_trunk_links(_, _, _) => true
   }
 }
 

@@ -42,9 +42,10 @@ pub fn trace_link(
 
 fn end_of(segment: Segment<Text>) -> Place? {
   match segment {
-    :passes(_, to, _) | :leaves(_, to, _) => :lane(to)
+    :passes(_, to, _) | :leaves(_, to, _) | :opens_trunk(_, to, _) => :lane(to)
     :cut_line(_, label, _, _) | :cut_link(_, label, _) => :stub(label)
-    :arrives(_) | :resumes(_) => none
+    :cut_trunk(_, label, _, _) | :cut_trunk_links(_, label, _) => :stub(label)
+    :arrives(_) | :resumes(_) | :taps(_, _) => none
   }
 }
 
@@ -123,6 +124,7 @@ pub fn draw_nothing_extra(
           link < row.links.size and gutter.has_line(to, row.links[link].target)
         :cut_link(link, label, id) =>
           row.links.get(link)?.target == id and gutter.has_stub(label, id)
+        else => false
       }
     }
   )

@@ -141,6 +141,7 @@ pub spec fn is_true<Id: Key + Owned + Copy>(
     :cut_link(link, label, target) =>
       link < row.links.size and row.links[link].target == target and labels.get(target) == label
     :resumes(label) => owed == label
+    else => false
   }
 }
 
@@ -157,6 +158,7 @@ pub spec fn is_needless_cut<Id: Key + Owned + Copy>(
         or leads_to(below, 0, target))
     :cut_link(_, _, target) => any lane in 0..below.size { leads_to(below, lane, target) }
     :arrives(_) | :passes(_, _, _) | :leaves(_, _, _) | :resumes(_) => false
+    else => false
   }
 }
 
@@ -171,9 +173,12 @@ pub spec fn has_right_color<Id: Key + Owned + Copy>(
     :arrives(color) => dot.lane < above.size and above[dot.lane]?.color == color
     :passes(from, _, color) | :cut_line(from, _, _, color) =>
       from < above.size and above[from]?.color == color
+    :taps(from, color) | :cut_trunk(from, _, _, color) =>
+      from < above.size and above[from]?.color == color
     :leaves(0, _, color) => color == dot.color
-    :leaves(_, to, color) => to < below.size and below[to]?.color == color
-    :cut_link(_, _, _) | :resumes(_) => true
+    :leaves(_, to, color) | :opens_trunk(_, to, color) =>
+      to < below.size and below[to]?.color == color
+    :cut_link(_, _, _) | :resumes(_) | :cut_trunk_links(_, _, _) => true
   }
 }
 

@@ -23,9 +23,11 @@ pub fn picture(rows: [DrawnRow<Text>], captions: [Text]) -> Html {
   indent = digit_width * max(0, (rows.map(longest_left_label).max() else 0) - 3)
   var groups = List<Html>()
   for index, row in rows {
+    is_crowded = has_crowded_stub(row)
+    stubs: Html = if is_crowded { crowded_stubs(row) } else { "" }
     groups.push("""
       <g transform="translate({indent} {index * row_height + bottom})">
-      {row.segments.map(segment => shape(segment, row))}{cut_links(row)}
+      {row.segments.map(segment => shape(segment, row, is_crowded))}{cut_links(row)}{stubs}
       <circle cx="{x_of(row.dot)}" cy="0" r="5" fill="{paint(row.color)}"/>
       <text x="{caption_x}" y="5" font-size="14">{captions[index]}</text>
       </g>
@@ -41,17 +43,20 @@ pub fn picture(rows: [DrawnRow<Text>], captions: [Text]) -> Html {
 }
 
 // Stubs slant out of their lane, so that they don't seem to point at whatever takes it next.
-fn shape(segment: Segment<Text>, row: DrawnRow<Text>) -> Html {
+fn shape(segment: Segment<Text>, row: DrawnRow<Text>, is_crowded: Bool) -> Html {
   dot = x_of(row.dot)
   match segment {
     :arrives(color) => line("M{dot} {top} V0", color)
     :passes(from, to, color) => line("M{x_of(from)} {top} V0 {curve(x_of(from), x_of(to))}", color)
-    :leaves(_, to, color) => line("M{dot} 0 {curve(dot, x_of(to))}", color)
-    :cut_line(from, label, _, color) => {
+    :leaves(_, to, color) | :opens_trunk(_, to, color) =>
+      line("M{dot} 0 {curve(dot, x_of(to))}", color)
+    :taps(from, color) => tap(x_of(from), dot, if is_crowded { -8 } else { 0 }, color)
+    :cut_line(from, label, _, color) | :cut_trunk(from, label, _, color) => {
       x = x_of(from)
       "{arrow(x, top, x + 10, top + 10, color)}{tag("{label}", x + 12, top + 14, "start")}"
     }
-    :cut_link(_, _, _) => ""  // `cut_links` draws these together.
+    :cut_link(_, _, _) | :cut_trunk_links(_, _, _) => ""  // `cut_links` draws these together.
+    :resumes(_) if is_crowded => ""                       // And `crowded_stubs` draws these.
     :resumes(label) =>
       "{arrow(dot - 15, -15, dot - 4, -4, row.color)}{tag("{label}", dot - 12, 2, "end")}"
   }
@@ -66,19 +71,37 @@ fn cut_links(row: DrawnRow<Text>) -> Html {
 }
 
 fn cut_link_labels(row: DrawnRow<Text>) -> Text {
+  labels = row.segments.filter_map(segment => {
+    if segment is :cut_link(_, label, _) | :cut_trunk_links(_, label, _) { "{label}" } else { none }
+  })
+
+  labels.join(",")
+}
+
+fn arriving_labels(row: DrawnRow<Text>) -> Text {
   row.segments
-    .filter_map(segment => if segment is :cut_link(_, label, _) { "{label}" } else { none })
+    .filter_map(segment => if segment is :resumes(label) { "{label}" } else { none })
     .join(",")
+}
+
+// Whether a stub that arrives has to share the dot with another, or with a tap.
+fn has_crowded_stub(row: DrawnRow<Text>) -> Bool {
+  stubs = row.segments.count(segment => segment is :resumes(_))
+  stubs > 1 or (stubs == 1 and row.segments.any(segment => segment is :taps(_, _)))
+}
+
+// These share a level arrow, which the taps pass above. Their labels may reach across other lanes,
+// so they're painted last, with a white outline.
+fn crowded_stubs(row: DrawnRow<Text>) -> Html {
+  dot = x_of(row.dot)
+  shaft = line("M{dot - 17} 0 H{dot - 7} M{dot - 11} -4 L{dot - 7} 0 L{dot - 11} 4", row.color)
+  labels = tag(arriving_labels(row), dot - 18, 4, "end")
+  "{shaft}<g stroke='white' stroke-width='3' paint-order='stroke'>{labels}</g>"
 }
 
 // The most characters that are written to the left of the row's dot.
 fn longest_left_label(row: DrawnRow<Text>) -> Int {
-  var longest = cut_link_labels(row).size
-  for segment in row.segments {
-    if segment is :resumes(label) { longest = max(longest, "{label}".size) }
-  }
-
-  longest
+  max(cut_link_labels(row).size, arriving_labels(row).size)
 }
 
 fn x_of(lane: Int) -> Int { margin + lane * lane_width }
@@ -92,6 +115,13 @@ fn curve(from: Int, to: Int) -> Text { "C{from} {bottom * 2 / 3} {to} {bottom / 
 
 fn line(path: Str, color: Size) -> Html {
   "<path d='{path}' fill='none' stroke='{paint(color)}' stroke-width='2'/>"
+}
+
+// Down from the top edge, across at `level`, and into the dot.
+fn tap(from: Int, dot: Int, level: Int, color: Size) -> Html {
+  step = 6 * (dot - from).sign()
+  corner = "V{level - 6} Q{from} {level} {from + step} {level}"
+  line("M{from} {top} {corner} H{dot - step} L{dot} 0", color)
 }
 
 // An arrow that slants down to the left or the right.

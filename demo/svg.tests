@@ -1,4 +1,4 @@
-import branch_lanes { Gutter, LaneLimit, Row }
+import branch_lanes { DrawnRow, Gutter, LaneLimit, Row, Segment }
 
 // The room that a stub's label takes in its row, if each character is 6 wide and 8 high.
 data Area { left: Int, right: Int, baseline: Int }
@@ -20,16 +20,44 @@ fn label_areas(group: Str) -> List<Area> {
   })
 }
 
+// The height at which each tap runs across. Only a tap has a Q in its path.
+fn tap_levels(group: Str) -> List<Int> {
+  group.split_text(" Q").list()[1..].map(path => number(path.words().list()[1]))
+}
+
 fn expect_readable_labels(rows: [Row<Text>], max_lanes: LaneLimit) {
   var gutter = Gutter<Text>.new(max_lanes)
-  drawing = picture(gutter.add_page(rows), rows.map(row => row.id)).text()
-  for group in drawing.split_text("translate(").list()[1..] {
+  expect_readable(gutter.add_page(rows))
+}
+
+fn expect_readable(rows: [DrawnRow<Text>]) {
+  drawing = picture(rows, rows.map(_ => "")).text()
+  for at, group in drawing.split_text("translate(").list()[1..] {
     areas = label_areas(group)
+    levels = tap_levels(group)
+    expect levels.size == rows[at].segments.count(segment => segment is :taps(_, _))
     for index, area in areas {
       expect area.left >= 0
       expect not areas[..index].any(other => other.overlaps(area))
+      expect not levels.any(level => area.baseline - 9 <= level <= area.baseline + 1)
     }
   }
+}
+
+test "stubs that arrive together can be read, beside taps and cut trunks" {
+  segments: List<Segment<Text>> = [
+    :resumes(7),
+    :resumes(11),
+    :resumes(12),
+    :taps(1, 1),
+    :cut_trunk(1, 13, ["x"], 1),
+    :cut_trunk_links(1, 14, ["y", "z"]),
+  ]
+
+  (skipped, labels) = each((0, ">7,11,12<"), (2, ">12<"))
+  row = DrawnRow { dot: each(0, 2), color: 2, width: 3, segments: copy segments[skipped..] }
+  expect_readable([row])
+  expect [labels, ">13<", ">14<"].all(label => picture([row], [""]).text().count(label) == 1)
 }
 
 test "a stub that arrives can be read beside a line that's cut" {

@@ -35,6 +35,7 @@ fn draw_list(name: Str, row_count: Int, max_lanes: LaneLimit, targets_of: fn(Int
           :cut_line(_, label, _, _) | :cut_link(_, label, _) => unmatched.add(label)
           :resumes(label) => _ = unmatched.swap_remove(label)
           :arrives(_) | :passes(_, _, _) | :leaves(_, _, _) => {}
+          else => fail Broken { why: "{name}: a trunk was drawn" }
         }
       }
     }

@@ -14,7 +14,8 @@ fn link_of(text: Str) -> Link<Text> {
 
 // Describes each row in a line. The dot in lane 1 is "*1", a line that arrives at it is ">*", a
 // link from it to lane 2 is "*>2", and a line that passes from lane 2 to lane 1 is "2>1". A stub
-// has its label in parentheses in place of a lane.
+// has its label in parentheses in place of a lane. A tap from lane 1 is "1>*", and a trunk starts
+// with "*=" in place of "*>". Its stub has its targets after the label, as in "0=(1:b,c)".
 pub fn sketch(text: Str, max_lanes: LaneLimit = 9, main: Text? = none) -> List<Text> {
   var gutter = Gutter<Text>.new(max_lanes, main)
   rows_of(text).map(row => {
@@ -31,6 +32,10 @@ fn describe(segment: Segment<Text>) -> Text {
     :cut_line(from, label, _, _) => "{from}>({label})"
     :cut_link(_, label, _) => "*>({label})"
     :resumes(label) => "({label})>*"
+    :taps(from, _) => "{from}>*"
+    :opens_trunk(_, to, _) => "*={to}"
+    :cut_trunk(from, label, targets, _) => "{from}=({label}:{targets.join(",")})"
+    :cut_trunk_links(_, label, targets) => "*=({label}:{targets.join(",")})"
   }
 }
 
@@ -46,6 +51,8 @@ fn describe_in_color(segment: Segment<Text>) -> Text {
   match segment {
     :arrives(color) | :passes(_, _, color) | :leaves(_, _, color) | :cut_line(_, _, _, color) =>
       "{describe(segment)}#{color}"
-    :cut_link(_, _, _) | :resumes(_) => describe(segment)
+    :taps(_, color) | :opens_trunk(_, _, color) | :cut_trunk(_, _, _, color) =>
+      "{describe(segment)}#{color}"
+    :cut_link(_, _, _) | :resumes(_) | :cut_trunk_links(_, _, _) => describe(segment)
   }
 }

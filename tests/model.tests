@@ -129,6 +129,9 @@ fn without_color(segment: Segment<u8>) -> Segment<u8> {
     :passes(from, to, _) => :passes(from, to, 0)
     :leaves(link, to, _) => :leaves(link, to, 0)
     :cut_line(from, label, target, _) => :cut_line(from, label, target, 0)
-    :cut_link(_, _, _) | :resumes(_) => segment
+    :taps(from, _) => :taps(from, 0)
+    :opens_trunk(first_link, to, _) => :opens_trunk(first_link, to, 0)
+    :cut_trunk(from, label, targets, _) => :cut_trunk(from, label, targets, 0)
+    :cut_link(_, _, _) | :resumes(_) | :cut_trunk_links(_, _, _) => segment
   }
 }

@@ -81,6 +81,7 @@ pub fn Reader.read(edit self, row: Row<u8>, drawn: DrawnRow<u8>) {
         @matched_labels.add(label)
         is_owed_a_stub = false
       }
+      else => panic("no row has a trunk")
     }
   }
 
@@ -133,6 +134,7 @@ fn Reader.check_colors(edit self, drawn: DrawnRow<u8>, is_main: Bool) {
         expect color == if link == 0 { drawn.color } else { @colors[to] }
       }
       :cut_link(_, _, _) | :resumes(_) => {}
+      else => panic("no row has a trunk")
     }
   }
 }
