@@ -12,6 +12,7 @@ import json { Json }
 import ./layout { Layout, leads_to }
 import ./segments
 import ./stubs { Stubs }
+import ./trunks { Trunks }
 
 // The most lanes that a gutter may have.
 pub type LaneLimit = Int where it >= 1
@@ -23,11 +24,16 @@ pub const main_color = 0
 // importance is cut first.
 pub data Link<Id: Key + Owned + Copy> { target: Id, importance: Int = 0 }
 
-pub data Row<Id: Key + Owned + Copy> { id: Id, links: List<Link<Id>> = [] }
+// If a row `shares_trunk`, its links all go on one line, which taps each target as it passes.
+pub data Row<Id: Key + Owned + Copy> {
+  id: Id,
+  links: List<Link<Id>> = [],
+  shares_trunk: Bool = false,
+}
 
 // Makes a row that has a link to each of the targets.
-pub fn Row.new(take id: Id, targets: [Id]) -> Row<Id> {
-  Row { id, links: targets.map(target => Link { target }) }
+pub fn Row.new(take id: Id, targets: [Id], shares_trunk: Bool = false) -> Row<Id> {
+  Row { id, links: targets.map(target => Link { target }), shares_trunk }
 }
 
 // A piece of a line, within one row. A color is a number that stays the same along a branch.
@@ -86,10 +92,14 @@ pub data DrawnRow<Id: Key + Owned + Copy> {
 }
 
 // The state of a drawing after some rows. Keep it, or a copy of it, to go on with the next page.
-pub type Gutter<Id: Key + Owned + Copy> { layout: Layout<Id>, stubs: Stubs<Id> }
+pub type Gutter<Id: Key + Owned + Copy> {
+  layout: Layout<Id>,
+  stubs: Stubs<Id>,
+  trunks: Trunks<Id> = Map(),
+}
 
 // The state can be kept as JSON between pages, if an Id can. NOTES.md says which are refused.
-pub Gutter<Id: Json> is Json
+pub Gutter<Id: Json> is Json { skip trunks }
 
 // No real list counts this high, and a forged count near Size's limit would overflow.
 internal const max_saved_count = 1 << 53
@@ -200,13 +210,18 @@ pub fn Gutter.add(edit self, row: Row<Id>) -> DrawnRow<Id> {
     }
   }
 
+  visits = trunks.visit(edit @trunks, row.id)
+  @layout.reweigh(visits)
+  opening = trunks.open(edit @trunks, row, @layout)
   above = copy @layout.lanes
-  dot = @layout.advance(row)
+  dot = @layout.advance(row, visits, opening)
+  pieces = segments.between(above, @layout.lanes, row, dot, visits, opening, @trunks, edit @stubs)
+  trunks.keep_only(edit @trunks, @layout.lanes)
   DrawnRow {
     dot: dot.lane,
     color: dot.color,
     width: max(dot.lane + 1, max(above.size, @layout.lanes.size)),
-    segments: segments.between(above, @layout.lanes, row, dot, edit @stubs),
+    segments: pieces,
   }
 }
 
@@ -242,6 +257,8 @@ pub fn Gutter.missing_targets(self) -> Set<Id> {
   }))
 
   targets.extend(@stubs.labels.keys())
+  targets.extend(@stubs.trunk_labels.keys())
+  for _, trunk in @trunks { targets.extend(trunk.left.keys()) }
   targets
 }
 

@@ -10,14 +10,43 @@ import ./branch_lanes { LaneLimit, Link, Row, main_color, max_saved_count }
 pub data Weight { importance: Int, row: Size }
 Weight is Ordered
 
-// Where a line leads.
-pub type Goal<Id: Key + Owned + Copy> = | row(Id)
+// Where a line leads: to the next row with an id, or to the targets of the trunk that starts at the
+// row with an index. No two trunks have the same goal, so nothing ever joins one.
+pub type Goal<Id: Key + Owned + Copy> = row(Id) | trunk(start: Size)
+
+pub fn Goal.trunk_start(self) -> Size? {
+  if self is :trunk(start) { start } else { none }
+}
 
 pub fn Goal.is_row(self, id: Id) -> Bool { self is :row(target) and target == id }
 fn Goal.is_row_of(self, id: Id?) -> Bool { id is some(known) and @is_row(known) }
 
 // All the links to one goal share a line, which weighs as much as the heaviest of them.
 pub data Line<Id: Key + Owned + Copy> { goal: Goal<Id>, color: Size, weight: Weight }
+
+// What becomes of a trunk at one of its targets. If it goes on, it's with the importance of the
+// best link that it has left.
+pub type Visit = goes_on(importance: Int) | ends
+
+// The trunks that reach a row, by the index of the row that each starts at.
+pub type Visits = Map<Size, Visit>
+
+pub fn Line.reaches(self, id: Id, visits: Visits) -> Bool {
+  match @goal {
+    :row(target) => target == id
+    :trunk(start) => visits.has(start)
+  }
+}
+
+pub fn Line.ends_at(self, id: Id, visits: Visits) -> Bool {
+  match @goal {
+    :row(target) => target == id
+    :trunk(start) => visits.get(start) == :ends
+  }
+}
+
+// A row's new trunk, which carries its links from index `first_link` on.
+pub data Opening { first_link: Size, weight: Weight }
 
 pub data Dot { lane: Size, color: Size }
 
@@ -118,8 +147,20 @@ spec fn Layout.goes_on_from(self, earlier: Layout<Id>) -> Bool {
     and (@has_main_line() or not earlier.has_main_line())
 }
 
+// A link stops counting at the top of the row that it reaches, so this comes before `advance`.
+pub fn Layout.reweigh(edit self, visits: Visits) {
+  if visits.is_empty() { return }
+  for edit slot in @lanes {
+    if edit slot is some(line)
+        and line.goal is :trunk(start)
+        and visits.get(start) is some(:goes_on(importance)) {
+      line.weight.importance = importance
+    }
+  }
+}
+
 // Moves past one row, and returns its dot.
-pub fn Layout.advance(edit self, row: Row<Id>) -> Dot {
+pub fn Layout.advance(edit self, row: Row<Id>, visits: Visits, opening: Opening?) -> Dot {
   claim @max_lanes == old @max_lanes and result.lane < @max_lanes
   claim @is_settled() and result.lane <= (old @lanes).size + 1
   claim every lane in 0..(old @lanes).size {
@@ -173,14 +214,27 @@ pub fn Layout.advance(edit self, row: Row<Id>) -> Dot {
     if @lanes[lane] is some(line) { (old self).gives_line_color(line, row, result) }
   }
 
-  dot = if @main == row.id { @follow_main(row) } else { @place_dot(row.id) }
+  dot = if @main == row.id { @follow_main(row) } else { @place_dot(row.id, visits) }
+  @end_trunks(row.id, visits)
+  if opening is some(trunk) {
+    @open_line(:trunk(@row_count), trunk.weight, dot, carries_first: trunk.first_link == 0)
+  } else {
+    // Joins come first, so that no line is cut before it has the weight that this row gives it.
+    @join_links(row)
+    @open_links(row, dot)
+  }
 
-  // Joins come first, so that no line is cut before it has the weight that this row gives it.
-  @join_links(row)
-  @open_links(row, dot)
   @close_gaps()
   @row_count += 1
   dot
+}
+
+// Frees the lanes of the trunks whose last target is this row.
+fn Layout.end_trunks(edit self, id: Id, visits: Visits) {
+  if visits.is_empty() { return }
+  for edit slot in @lanes {
+    if slot is some(line) and line.goal is :trunk(_) and line.ends_at(id, visits) { slot = none }
+  }
 }
 
 fn Layout.join_links(edit self, row: Row<Id>) {
@@ -197,14 +251,14 @@ fn Layout.join_links(edit self, row: Row<Id>) {
 
 // Finds a lane for each link that has no line to join.
 fn Layout.open_links(edit self, row: Row<Id>, dot: Dot) {
-  proved require @has_lane_for(dot) and @keeps_color_for(dot, row.links.first()?.target)
+  proved require @has_lane_for(dot) and @keeps_color_for(dot, goal_of(row.links.first()?.target))
   proved require every link in row.links { @has_counted(link) }
   claim @goes_on_from(old self) and @keeps_what_fits(old self) and @only_opened(old self, row)
   claim every link in row.links { @is_fair_to(:row(link.target), @weight_of(link)) }
   claim @colored_new_lines(old self, row, dot)
 
   for index, link in row.links {
-    invariant @has_lane_for(dot) and @keeps_color_for(dot, row.links.first()?.target)
+    invariant @has_lane_for(dot) and @keeps_color_for(dot, goal_of(row.links.first()?.target))
     invariant @goes_on_from(old self) and @keeps_what_fits(old self) and @only_opened(old self, row)
 
     // A later link displaces an earlier one only by outweighing it.
@@ -214,14 +268,15 @@ fn Layout.open_links(edit self, row: Row<Id>, dot: Dot) {
     if @join(link) { continue }
 
     // The first link may have lost its lane, and get it back through a later link to that row.
-    @open_line(link, dot, carries_first: link.target == row.links[0].target)
+    carries_first = link.target == row.links[0].target
+    @open_line(:row(link.target), @weight_of(link), dot, carries_first)
   }
 }
 
 // Puts a row of the main line in lane 0, and carries the line on by the row's first link.
 fn Layout.follow_main(edit self, row: Row<Id>) -> Dot {
   claim @max_lanes == old @max_lanes and @main == row.links.first()?.target
-  claim result.lane == 0 and @has_lane_for(result) and @keeps_color_for(result, @main)
+  claim result.lane == 0 and @has_lane_for(result) and @keeps_color_for(result, goal_of(@main))
   claim @row_count == old @row_count and (@main is none or @has_main_line())
   claim if @lanes[0] is some(line) { line.stands_for_link(row, @row_count) }
   claim result.color == main_color and @last_color == old @last_color
@@ -249,7 +304,7 @@ fn Layout.follow_main(edit self, row: Row<Id>) -> Dot {
 
 // Chooses the dot's lane, and empties it. A dot has to be drawn, so it can displace any line, and
 // even the main line if there's only one lane.
-fn Layout.place_dot(edit self, id: Id) -> Dot {
+fn Layout.place_dot(edit self, id: Id, visits: Visits) -> Dot {
   proved require @main != id
   claim @max_lanes == old @max_lanes and @main == old @main
   claim @first_side_lane() <= result.lane < @lanes.size and result.lane <= (old @lanes).size + 1
@@ -267,12 +322,16 @@ fn Layout.place_dot(edit self, id: Id) -> Dot {
     line.goal.is_row(id) or (old self).is_full_for(line.weight)
   }
 
-  if lane_to(@lanes, id) is some(lane) and @lanes[lane].take() is some(line) {
+  lane = lane_to(@lanes, id)
+    else @lanes.find_where(slot => slot is some(line) and line.ends_at(id, visits))
+    else @free_lane()
+    else @lightest_lane()
+    else 0
+
+  if @lanes[lane].take() is some(line) and line.reaches(id, visits) {
     return Dot { lane, color: line.color }
   }
 
-  lane = @free_lane() else @lightest_lane() else 0
-  @lanes[lane] = none
   Dot { lane, color: @new_color() }
 }
 
@@ -289,16 +348,15 @@ fn Layout.join(edit self, link: Link<Id>) -> Bool {
   true
 }
 
-// Gives the link a line of its own, if there's room or it outweighs another line.
-fn Layout.open_line(edit self, link: Link<Id>, dot: Dot, carries_first: Bool) {
-  proved require lane_to(@lanes, link.target) is none
+// Gives a link or a trunk a line of its own, if there's room or it outweighs another line.
+fn Layout.open_line(edit self, take goal: Goal<Id>, weight: Weight, dot: Dot, carries_first: Bool) {
+  proved require every lane in 0..@lanes.size { not has_goal(@lanes, lane, goal) }
   proved require @has_lane_for(dot)
-  proved require if carries_first { @keeps_color_for(dot, link.target) }
+  proved require if carries_first { @keeps_color_for(dot, goal) }
   claim @goes_on_from(old self) and @has_lane_for(dot)
-  claim @stays_fair(old self) and @is_fair_to(:row(link.target), @weight_of(link))
+  claim @stays_fair(old self) and @is_fair_to(old goal, weight)
 
-  weight = @weight_of(link)
-  lane = if @main == link.target {
+  lane = if goal.is_row_of(@main) {
     0
   } else if @lanes[dot.lane] is none {
     dot.lane
@@ -308,7 +366,7 @@ fn Layout.open_line(edit self, link: Link<Id>, dot: Dot, carries_first: Bool) {
 
   if @lanes[lane] is some(line) and line.weight >= weight { return }
   color = if carries_first { dot.color } else { @new_color() }
-  @lanes[lane] = Line { goal: :row(link.target), color, weight }
+  @lanes[lane] = Line { goal, color, weight }
 }
 
 // The dot's lane exists, and if it's empty then any line may have it.
@@ -317,12 +375,16 @@ spec fn Layout.has_lane_for(self, dot: Dot) -> Bool {
 }
 
 // The dot's color suits a line to `first`, and no other line has it.
-spec fn Layout.keeps_color_for(self, dot: Dot, first: Id?) -> Bool {
+spec fn Layout.keeps_color_for(self, dot: Dot, first: Goal<Id>?) -> Bool {
   dot.color <= @last_color
-    and (dot.color != main_color or @main == first)
+    and (dot.color != main_color or first == goal_of(@main))
     and every lane in 0..@lanes.size {
-      if @lanes[lane] is some(line) and line.color == dot.color { line.goal.is_row_of(first) }
+      if @lanes[lane] is some(line) and line.color == dot.color { first == line.goal }
     }
+}
+
+spec fn goal_of<Id: Key + Owned + Copy>(id: Id?) -> Goal<Id>? {
+  if id is some(known) { Goal<Id>.row(known) } else { none }
 }
 
 pub fn Layout.weight_of(self, link: Link<Id>) -> Weight {
@@ -423,6 +485,7 @@ fn saved_line<Id: Key + Owned + Copy>(slot: Line<Id>?) -> SavedLine<Id>? {
   line = try slot
   match line.goal {
     :row(target) => SavedLine { target, color: line.color, weight: line.weight }
+    :trunk(_) => panic("a trunk can't be saved yet")
   }
 }
 

@@ -1,14 +1,18 @@
 // Works out a row's segments from the lanes above and below it. Whatever has no lane below is cut.
 
 import ./branch_lanes { Row, Segment }
-import ./layout { Dot, Goal, Line, has_goal, lane_to, leads_to }
+import ./layout { Dot, Goal, Line, Opening, Visits, has_goal, lane_to, leads_to }
 import ./stubs { Stubs }
+import ./trunks { Trunks }
 
 pub fn between<Id: Key + Owned + Copy>(
   above: [Line<Id>?],
   below: [Line<Id>?],
   row: Row<Id>,
   dot: Dot,
+  visits: Visits,
+  opening: Opening?,
+  trunks: Trunks<Id>,
   edit stubs: Stubs<Id>,
 ) -> List<Segment<Id>> {
   proved require every lane in 0..above.size {
@@ -36,6 +40,7 @@ pub fn between<Id: Key + Owned + Copy>(
 
   var segments = List<Segment<Id>>()
   if stubs.close(row.id) is some(label) { segments.push(:resumes(label)) }
+  for label in stubs.close_trunks(row.id) { segments.push(:resumes(label)) }
 
   spec owed = (old stubs).labels.get(row.id)
   for from, lane in above {
@@ -63,18 +68,25 @@ pub fn between<Id: Key + Owned + Copy>(
     invariant every id, _ in stubs.labels { was_open(id, row, above, (old stubs).labels) }
 
     line = lane else continue
-    if line.goal.is_row(row.id) {
-      segments.push(:arrives(line.color))
-    } else if from != dot.lane and lane_below(below, from, line.goal) is some(to) {
+    if line.reaches(row.id, visits) {
+      segments.push(if from == dot.lane { :arrives(line.color) } else { :taps(from, line.color) })
+    }
+
+    if line.ends_at(row.id, visits) { continue }
+    if from != dot.lane and lane_below(below, from, line.goal) is some(to) {
       segments.push(:passes(from, to, line.color))
     } else {
       match line.goal {
         :row(target) => segments.push(:cut_line(from, stubs.open(target), target, line.color))
+        :trunk(start) => {
+          targets = trunks[start].targets()
+          segments.push(:cut_trunk(from, stubs.open_trunk(targets), targets, line.color))
+        }
       }
     }
   }
 
-  for index, link in row.links {
+  for index, link in row.links[..opening?.first_link else row.links.size] {
     invariant every segment in segments {
       is_true(segment, above, below, row, dot.lane, owed, stubs.labels)
     }
@@ -102,6 +114,17 @@ pub fn between<Id: Key + Owned + Copy>(
       segments.push(:leaves(index, to, if index == 0 { dot.color } else { line.color }))
     } else {
       segments.push(:cut_link(index, stubs.open(link.target), link.target))
+    }
+  }
+
+  if opening is some(trunk) {
+    start = trunk.weight.row
+    if below.find_where(slot => slot?.goal == :trunk(start)) is some(to)
+        and below[to] is some(line) {
+      segments.push(:opens_trunk(trunk.first_link, to, line.color))
+    } else {
+      targets = trunks[start].targets()
+      segments.push(:cut_trunk_links(trunk.first_link, stubs.open_trunk(targets), targets))
     }
   }
 

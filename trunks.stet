@@ -1,7 +1,11 @@
 // Remembers which targets each trunk has still to reach. A trunk may have very many, so they're
 // kept out of the lanes, which are copied for every row.
 
-import ./branch_lanes { Link }
+import ./branch_lanes { Link, Row }
+import ./layout { Layout, Line, Opening, Visit, Visits, Weight }
+
+// The trunks that have a lane, by the index of the row that each starts at.
+pub type Trunks<Id: Key + Owned + Copy> = Map<Size, Trunk<Id>>
 
 pub type Trunk<Id: Key + Owned + Copy> {
   // Each target that's still to come, with the importance of the best link to it.
@@ -32,10 +36,47 @@ pub fn Trunk.links(self) -> List<Link<Id>> {
   @ranked.filter(link => @left.has(link.target)).reversed()
 }
 
+pub fn Trunk.targets(self) -> List<Id> { @links().map(link => link.target) }
+
 // Crosses off the row with this id. Returns false if it isn't a target.
 pub fn Trunk.reach(edit self, id: Id) -> Bool {
   if @left.swap_remove(id) is none { return false }
   last = @ranked.find_last_where(link => @left.has(link.target)) else -1
   @ranked.truncate(last + 1)
   true
+}
+
+// Crosses this row off in every trunk, and says what becomes of those that reach it.
+pub fn visit<Id: Key + Owned + Copy>(edit trunks: Trunks<Id>, id: Id) -> Visits {
+  var visits = Map<Size, Visit>()
+  for start, edit trunk in trunks {
+    if not trunk.reach(id) { continue }
+    visits[start] = if trunk.importance() is some(best) { :goes_on(best) } else { :ends }
+  }
+
+  visits
+}
+
+// Starts the trunk of the row that comes next in the layout, if that row has one.
+pub fn open<Id: Key + Owned + Copy>(
+  edit trunks: Trunks<Id>,
+  row: Row<Id>,
+  layout: Layout<Id>,
+) -> Opening? {
+  if not row.shares_trunk or row.links.is_empty() { return none }
+
+  // On a row of the main line, the first link carries that line.
+  first_link = if layout.main == row.id { 1 } else { 0 }
+  trunk = Trunk.new(row.links[first_link..])
+  if trunk.left.size < 2 { return none }
+  importance = try trunk.importance()
+  trunks[layout.row_count] = trunk
+  Opening { first_link, weight: Weight { importance, row: layout.row_count } }
+}
+
+// Forgets the trunks that have ended or been cut.
+pub fn keep_only<Id: Key + Owned + Copy>(edit trunks: Trunks<Id>, lanes: [Line<Id>?]) {
+  if trunks.is_empty() { return }
+  starts = Set.of(lanes.filter_map(slot => slot?.goal.trunk_start()))
+  trunks.retain((start, _) => starts.has(start))
 }

@@ -1,10 +1,13 @@
 import branch_lanes { Gutter, LaneLimit, Link, Row, Segment }
 
-// Reads rows such as "a>b,c! b c". Each ! after a target adds one to the link's importance.
+// Reads rows such as "a>b,c! b c". Each ! after a target adds one to the link's importance. A
+// row with = in place of > shares a trunk.
 pub fn rows_of(text: Str) -> List<Row<Text>> {
   text.words().map(word => {
-    (id, targets) = word.cut('>')
-    Row<Text> { id, links: if targets is some(list) { list.split(',').map(link_of) } else { [] } }
+    shares_trunk = word.has('=')
+    (id, targets) = if shares_trunk { word.cut('=') } else { word.cut('>') }
+    links: List<Link<Text>> = if targets is some(list) { list.split(',').map(link_of) } else { [] }
+    Row<Text> { id, links, shares_trunk }
   })
 }
 
