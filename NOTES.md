@@ -73,6 +73,6 @@ None.
 - A row's ordinary arriving stub comes first, and then trunks' in label order.
 - A trunk's targets are missing until they come, whether it's whole or cut.
 - A saved state is also refused if a trunk has no lane or shares one, has no target or the same one
-  twice, has the main color, or isn't as important as its best link, or if two trunks are from one
-  row. So is one in which a row is owed a trunk's label twice, out of order, or with a number that
-  an ordinary stub has.
+  twice, has just one though it's from the latest row, has the main color, isn't as important as its
+  best link, or is from the same row as another trunk or side line. So is one in which a row is owed
+  a trunk's label twice, out of order, or with a number that an ordinary stub has.

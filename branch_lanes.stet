@@ -99,7 +99,27 @@ pub type Gutter<Id: Key + Owned + Copy> {
 }
 
 // The state can be kept as JSON between pages, if an Id can. NOTES.md says which are refused.
-pub Gutter<Id: Json> is Json { skip trunks }
+pub Gutter<Id: Json> is Json
+
+internal data Saved<Id: Key + Owned + Copy> {
+  layout: Layout<Id>,
+  stubs: Stubs<Id>,
+  trunks: Trunks<Id> = Map(),
+}
+
+// A state with no trunks is written as it was before there were any.
+Saved<Id: Json> is Json { omits_defaults = true }
+
+pub Gutter<Id> is StandIn {
+  fn stand_in(self) -> Saved<Id> { Saved { layout: @layout, stubs: @stubs, trunks: @trunks } }
+
+  rejection = "has trunks that don't fit its lanes"
+
+  fn from_stand_in(take saved: Saved<Id>) -> Gutter<Id>? {
+    if not trunks.fit(saved.trunks, saved.layout) { return none }
+    Gutter { layout: saved.layout, stubs: saved.stubs, trunks: saved.trunks }
+  }
+}
 
 // No real list counts this high, and a forged count near Size's limit would overflow.
 internal const max_saved_count = 1 << 53

@@ -480,26 +480,47 @@ fn Layout.close_gaps(edit self) {
 }
 
 pub data SavedLine<Id: Key + Owned + Copy> { target: Id, color: Size, weight: Weight }
+pub data SavedTrunk { color: Size, weight: Weight }
 
 fn saved_line<Id: Key + Owned + Copy>(slot: Line<Id>?) -> SavedLine<Id>? {
   line = try slot
-  match line.goal {
-    :row(target) => SavedLine { target, color: line.color, weight: line.weight }
-    :trunk(_) => panic("a trunk can't be saved yet")
-  }
+  :row(target) = line.goal else return none
+  SavedLine { target, color: line.color, weight: line.weight }
 }
 
-fn loaded_line<Id: Key + Owned + Copy>(slot: SavedLine<Id>?) -> Line<Id>? {
+fn saved_trunk<Id: Key + Owned + Copy>(slot: Line<Id>?) -> SavedTrunk? {
   line = try slot
-  Line { goal: :row(line.target), color: line.color, weight: line.weight }
+  if line.goal is :trunk(_) { SavedTrunk { color: line.color, weight: line.weight } } else { none }
 }
 
+// Trunks have a list of their own, by lane, since a line with no target means something else: the
+// target is an optional id that's none. That list is left out if there are no trunks.
 pub data Saved<Id: Key + Owned + Copy> {
   max_lanes: LaneLimit,
   lanes: List<SavedLine<Id>?>,
+  trunks: List<SavedTrunk?>? = none,
   main: Id?,
   row_count: Size,
   last_color: Size,
+}
+
+// Puts the two lists together. Returns none if they don't fit.
+fn Saved.lines(self) -> List<Line<Id>?>? {
+  if @trunks is some(trunks) and trunks.size != @lanes.size { return none }
+
+  var lines = List<Line<Id>?>()
+  for lane, slot in @lanes {
+    if @trunks is some(trunks) and trunks[lane] is some(trunk) {
+      if slot is not none { return none }
+      lines.push(Line { goal: :trunk(trunk.weight.row), color: trunk.color, weight: trunk.weight })
+    } else if slot is some(line) {
+      lines.push(Line { goal: :row(line.target), color: line.color, weight: line.weight })
+    } else {
+      lines.push(none)
+    }
+  }
+
+  lines
 }
 
 spec fn Layout.is_saved_as(self, saved: Saved<Id>) -> Bool {
@@ -510,9 +531,11 @@ spec fn Layout.is_saved_as(self, saved: Saved<Id>) -> Bool {
 // lanes.
 pub Layout<Id> is StandIn {
   fn stand_in(self) -> Saved<Id> {
+    trunks = @lanes.map(slot => saved_trunk(slot))
     Saved {
       max_lanes: @max_lanes,
       lanes: @lanes.map(slot => saved_line(slot)),
+      trunks: if trunks.any(trunk => trunk is not none) { trunks } else { none },
       main: @main,
       row_count: @row_count,
       last_color: @last_color,
@@ -529,7 +552,7 @@ pub Layout<Id> is StandIn {
       if layout.is_settled() and layout.is_saved_as(old saved) { result is not none }
     }
 
-    lanes = saved.lanes.map(slot => loaded_line(slot))
+    lanes = try saved.lines()
     Saved { max_lanes, main, row_count, last_color, .. } = take saved
     if lanes.size > max_lanes or max(row_count, last_color) > max_saved_count { return none }
     if lanes.size > 0 and lanes[lanes.size - 1] is none { return none }

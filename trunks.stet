@@ -1,7 +1,7 @@
 // Remembers which targets each trunk has still to reach. A trunk may have very many, so they're
 // kept out of the lanes, which are copied for every row.
 
-import ./branch_lanes { Link, Row }
+import ./branch_lanes { Link, Row, main_color }
 import ./layout { Layout, Line, Opening, Visit, Visits, Weight }
 
 // The trunks that have a lane, by the index of the row that each starts at.
@@ -46,6 +46,36 @@ pub fn Trunk.reach(edit self, id: Id) -> Bool {
   true
 }
 
+pub Trunk<Id> is StandIn {
+  fn stand_in(self) -> List<Link<Id>> { @links() }
+
+  rejection = "has the same target twice"
+
+  fn from_stand_in(take links: List<Link<Id>>) -> Trunk<Id>? {
+    trunk = Trunk.new(links)
+    if trunk.left.size == links.size { trunk } else { none }
+  }
+}
+
+// Whether a drawing could have these trunks in this layout's lanes.
+pub fn fit<Id: Key + Owned + Copy>(trunks: Trunks<Id>, layout: Layout<Id>) -> Bool {
+  starts = starts_in(layout.lanes)
+  layout.lanes.all(slot => if slot is some(line) { fit_line(trunks, line) } else { true })
+    and trunks.all((start, trunk) => {
+      is_new = start + 1 == layout.row_count
+      starts.has(start) and (not is_new or trunk.left.size >= 2)
+    })
+}
+
+// A trunk is as important as its best link, and its row has no other line but the main one.
+fn fit_line<Id: Key + Owned + Copy>(trunks: Trunks<Id>, line: Line<Id>) -> Bool {
+  match line.goal {
+    :row(_) => line.color == main_color or not trunks.has(line.weight.row)
+    :trunk(start) =>
+      trunks.get(start) is some(trunk) and trunk.importance() == line.weight.importance
+  }
+}
+
 // Crosses this row off in every trunk, and says what becomes of those that reach it.
 pub fn visit<Id: Key + Owned + Copy>(edit trunks: Trunks<Id>, id: Id) -> Visits {
   var visits = Map<Size, Visit>()
@@ -77,6 +107,10 @@ pub fn open<Id: Key + Owned + Copy>(
 // Forgets the trunks that have ended or been cut.
 pub fn keep_only<Id: Key + Owned + Copy>(edit trunks: Trunks<Id>, lanes: [Line<Id>?]) {
   if trunks.is_empty() { return }
-  starts = Set.of(lanes.filter_map(slot => slot?.goal.trunk_start()))
+  starts = starts_in(lanes)
   trunks.retain((start, _) => starts.has(start))
+}
+
+fn starts_in<Id: Key + Owned + Copy>(lanes: [Line<Id>?]) -> Set<Size> {
+  Set.of(lanes.filter_map(slot => slot?.goal.trunk_start()))
 }

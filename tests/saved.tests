@@ -85,3 +85,77 @@ test "a saved line whose target is left out leads to the row whose id is none" {
   expect json.encode(loaded) == text
   expect loaded.add(Row<Int?> { id: none }).segments == [:arrives(1)]
 }
+
+test "a trunk goes on after saving, whether it's whole or cut" {
+  max_lanes = each(1, 2)
+  var whole = Gutter<Text>.new(max_lanes), paged = Gutter<Text>.new(max_lanes)
+  first = paged.add_page(rows_of("p=a,b,c a"))
+  var loaded = json.decode<Gutter<Text>>(json.encode(paged))
+  expect loaded.missing_targets() == Set<Text>.of(["b", "c"])
+  expect first + loaded.add_page(rows_of("b c")) == whole.add_page(rows_of("p=a,b,c a b c"))
+}
+
+fn saved_with_trunks() -> Text {
+  var gutter = Gutter<Text>.new(4, main: "m")
+  _ = gutter.add_page(rows_of("m=n,a!!,b,c! a=x,y"))
+  json.encode(gutter)
+}
+
+const first_trunk = `{"color":1,"weight":{"importance":1,"row":0}}`
+const second_trunk = `{"color":2,"weight":{"importance":0,"row":1}}`
+const second_links = `[{"target":"x","importance":0},{"target":"y","importance":0}]`
+
+test "the saved form of trunks stays the same" {
+  expect saved_with_trunks()
+    == `{"layout":{"max_lanes":4,"lanes":[`
+      + `{"target":"n","color":0,"weight":{"importance":0,"row":0}},null,null],`
+      + "\"trunks\":[null,{first_trunk},{second_trunk}],"
+      + `"main":"n","row_count":2,"last_color":2},"stubs":{"labels":[],"last_label":0},`
+      + `"trunks":[[0,[{"target":"c","importance":1},{"target":"b","importance":0}]],`
+      + "[1,{second_links}]]}"
+}
+
+test "a saved state with an impossible trunk is refused" {
+  (good, bad) = each(
+    (`"max_lanes":4`, `"max_lanes":2`),
+    ("[null,{first_trunk}", "[{first_trunk},null"),
+    ("{second_trunk}]", "{second_trunk},null]"),
+    (",{second_trunk}]", "]"),
+    (first_trunk, "null"),
+    (second_trunk, first_trunk.replace(`"color":1`, `"color":2`)),
+    (`"color":1`, `"color":0`),
+    (`"color":1`, `"color":2`),
+    (`"last_color":2`, `"last_color":1`),
+    (`"row_count":2`, `"row_count":1`),
+    (`"importance":1,"row":0`, `"importance":2,"row":0`),
+    (`"target":"b","importance":0`, `"target":"b","importance":2`),
+    (`"target":"b"`, `"target":"c"`),
+    (second_links, "[]"),
+    (second_links, `[{"target":"x","importance":0}]`),
+    (",[1,{second_links}]", ""),
+    ("[1,{second_links}]", "[1,{second_links}],[1,{second_links}]"),
+    ("[1,{second_links}]", "[1,{second_links}],[2,{second_links}]"),
+  )
+
+  expect saved_with_trunks().count(good) == 1
+  expect json.decode<Gutter<Text>>(saved_with_trunks().replace(good, bad)) fails json.Error { .. }
+}
+
+test "a saved trunk can't have the lane that's kept for the main line" {
+  var gutter = Gutter<Text>.new(2)
+  _ = gutter.add_page(rows_of("p=m,a"))
+  text = json.encode(gutter).replace(`"row_count"`, `"main":"m","row_count"`)
+  expect json.decode<Gutter<Text>>(text) fails json.Error { .. }
+}
+
+test "a saved side line can't come from a row that has a trunk" {
+  var gutter = Gutter<Text>.new(2)
+  _ = gutter.add_page(rows_of("p=a,b q>c"))
+  text = json.encode(gutter).replace(`"row":1`, `"row":0`)
+  expect json.decode<Gutter<Text>>(text) fails json.Error { .. }
+}
+
+test "a saved trunk with an altered target is believed" {
+  loaded = json.decode<Gutter<Text>>(saved_with_trunks().replace(`"target":"b"`, `"target":"z"`))
+  expect loaded.missing_targets() == Set<Text>.of(["n", "c", "z", "x", "y"])
+}
