@@ -10,16 +10,18 @@ import ./reader { Reader }
 type Id = u8 where it < 8
 type Importance = Int where -1 <= it <= 1
 type Limit = Int where 1 <= it <= 6
-data Sample { id: Id, links: List<(Id, Importance)> }
+data Sample { id: Id, links: List<(Id, Importance)>, shares_trunk: Bool }
 
 fn Sample.row(self) -> Row<u8> {
-  Row { id: @id, links: @links.map(((target, importance)) => Link<u8> { target, importance }) }
+  links = @links.map(((target, importance)) => Link<u8> { target, importance })
+  Row { id: @id, links, shares_trunk: @shares_trunk }
 }
 
 test "every link can be followed" (samples: List<Sample>, max_lanes: Limit, main: Id?) {
   var gutter = Gutter<u8>.new(max_lanes, main), reader = Reader.new(max_lanes, main)
   for sample in samples {
-    reader.read(sample.row(), gutter.add(sample.row()))
+    row = Row { ..sample.row(), shares_trunk: false }  // The reader can't follow a trunk yet.
+    reader.read(row, gutter.add(row))
     expect gutter.missing_targets() == reader.open_targets()
   }
 }
