@@ -20,8 +20,7 @@ fn Sample.row(self) -> Row<u8> {
 test "every link can be followed" (samples: List<Sample>, max_lanes: Limit, main: Id?) {
   var gutter = Gutter<u8>.new(max_lanes, main), reader = Reader.new(max_lanes, main)
   for sample in samples {
-    row = Row { ..sample.row(), shares_trunk: false }  // The reader can't follow a trunk yet.
-    reader.read(row, gutter.add(row))
+    reader.read(sample.row(), gutter.add(sample.row()))
     expect gutter.missing_targets() == reader.open_targets()
   }
 }
@@ -87,10 +86,8 @@ test "a whole list is refused just if something is missing" (
   expect has_main and dangling.is_empty() and drawn == gutter.add_page(rows)
 }
 
-// Generated lists are short, so this has long ones, in which every link has its target.
-test "a long list can be followed to its end" {
-  max_lanes = each(1, 2, 3, 8, 200)
-  reach = each(2, 10, 100)
+// Generated lists are short, so this makes long ones, in which every link has its target.
+fn long_list(reach: Size, percent_marked: Int) -> List<Row<u8>> {
   var rng = random.new(u64(reach)), rows = List<Row<u8>>()
   for id in 0..250 {
     links = List.filled_by(1 + rng.below(3), _ => Link {
@@ -101,7 +98,14 @@ test "a long list can be followed to its end" {
     rows.push(Row { id: u8(id), links })
   }
 
-  rows.push(Row { id: 250 })
+  for edit row in rows { row.shares_trunk = rng.below(100) < percent_marked }
+
+  rows + [Row { id: 250 }]
+}
+
+test "a long list can be followed to its end" {
+  max_lanes = each(1, 2, 3, 8, 200)
+  rows = long_list(reach: each(2, 10, 100), percent_marked: each(0, 50, 100))
   var reader = Reader.new(max_lanes, 5), model = Model.new(max_lanes, 5)
   for index, drawn in draw(rows, max_lanes, main: 5) {
     reader.read(rows[index], drawn)
@@ -109,4 +113,14 @@ test "a long list can be followed to its end" {
   }
 
   expect reader.open_targets().is_empty()
+}
+
+test "a long list can be saved and loaded after every row" {
+  max_lanes = each(1, 2, 3, 8)
+  rows = long_list(reach: 10, percent_marked: 50)
+  var gutter = Gutter<u8>.new(max_lanes, 5)
+  for index, drawn in draw(rows, max_lanes, main: 5) {
+    expect gutter.add(rows[index]) == drawn
+    gutter = json.decode<Gutter<u8>>(json.encode(gutter))
+  }
 }
