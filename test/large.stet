@@ -1,6 +1,7 @@
 // Draws large lists in a real build, and prints how long each one took.
 
 import branch_lanes { Gutter, LaneLimit, Link, Row }
+import json
 import random
 
 const page_size = 1000
@@ -48,6 +49,33 @@ fn draw_list(name: Str, row_count: Int, max_lanes: LaneLimit, targets_of: fn(Int
   Console.print("{name}: {row_count.with_commas()} rows in {spent.ms()} ms")
 }
 
+// Draws a marked post, and checks that each reply is reached once. With one lane, its trunk is cut.
+fn draw_thread(reply_count: Size, max_lanes: LaneLimit, importance_of: fn(Int) -> Int) {
+  name = "a trunk in {max_lanes.with_noun("lane", "lanes")}"
+  links =
+    List.filled_by(reply_count, at => Link { target: id_of(at), importance: importance_of(at) })
+  began = Clock.monotonic()
+  var gutter = Gutter<Text>.new(max_lanes)
+  _ = gutter.add(Row { id: "post", links, shares_trunk: true })
+  for page, replies in links.chunks(page_size).list() {
+    for row in gutter.add_page(replies.map(link => Row { id: link.target })) {
+      by_trunk = row.segments.count(segment => segment is :taps(_, _) | :arrives(_))
+      by_stub = row.segments.count(segment => segment == :resumes(1))
+      if by_trunk + by_stub != 1 or (max_lanes > 1 and by_stub > 0) {
+        fail Broken { why: "{name}: a reply isn't reached as it should be" }
+      }
+    }
+
+    if page == 0 { gutter = json.decode<Gutter<Text>>(json.encode(gutter)) }
+  }
+
+  if not gutter.missing_targets().is_empty() { fail Broken { why: "{name}: a link is left open" } }
+
+  spent = Clock.monotonic() - began
+  if spent > 10s { fail Broken { why: "{name}: it took {spent}" } }
+  Console.print("{name}: {reply_count.with_commas()} replies in {spent.ms()} ms, with one save")
+}
+
 fn main() {
   var rng = random.new(1)
   draw_list("a history in 8 lanes", 1_000_000, 8, row => [
@@ -59,4 +87,8 @@ fn main() {
   })
 
   draw_list("a gutter of 1,000 lanes", 20_000, 1000, row => [row + 1, row + 1500])
+  for max_lanes in 1..=2 {
+    draw_thread(200_000, max_lanes, _ => 0)
+    draw_thread(200_000, max_lanes, _ => rng.below(1000))
+  }
 }
