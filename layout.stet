@@ -349,7 +349,13 @@ fn Layout.join(edit self, link: Link<Id>) -> Bool {
 }
 
 // Gives a link or a trunk a line of its own, if there's room or it outweighs another line.
-fn Layout.open_line(edit self, take goal: Goal<Id>, weight: Weight, dot: Dot, carries_first: Bool) {
+inline fn Layout.open_line(
+  edit self,
+  take goal: Goal<Id>,
+  weight: Weight,
+  dot: Dot,
+  carries_first: Bool,
+) {
   proved require every lane in 0..@lanes.size { not has_goal(@lanes, lane, goal) }
   proved require @has_lane_for(dot)
   proved require if carries_first { @keeps_color_for(dot, goal) }

@@ -38,7 +38,9 @@ pub fn between<Id: Key + Owned + Copy>(
     row.links_to(id) or was_open(id, row, above, (old stubs).labels)
   }
 
+  single_links = row.links[..opening?.first_link else row.links.size]
   var segments = List<Segment<Id>>()
+  segments.reserve(above.size + single_links.size + 1)
   if stubs.close(row.id) is some(label) { segments.push(:resumes(label)) }
   for label in stubs.close_trunks(row.id) { segments.push(:resumes(label)) }
 
@@ -68,11 +70,13 @@ pub fn between<Id: Key + Owned + Copy>(
     invariant every id, _ in stubs.labels { was_open(id, row, above, (old stubs).labels) }
 
     line = lane else continue
-    if line.reaches(row.id, visits) {
+
+    // Only a trunk can reach the dot from another lane, which saves comparing ids.
+    if (from == dot.lane or line.goal is :trunk(_)) and line.reaches(row.id, visits) {
       segments.push(if from == dot.lane { :arrives(line.color) } else { :taps(from, line.color) })
+      if line.ends_at(row.id, visits) { continue }
     }
 
-    if line.ends_at(row.id, visits) { continue }
     if from != dot.lane and lane_below(below, from, line.goal) is some(to) {
       segments.push(:passes(from, to, line.color))
     } else {
@@ -86,7 +90,7 @@ pub fn between<Id: Key + Owned + Copy>(
     }
   }
 
-  for index, link in row.links[..opening?.first_link else row.links.size] {
+  for index, link in single_links {
     invariant every segment in segments {
       is_true(segment, above, below, row, dot.lane, owed, stubs.labels)
     }

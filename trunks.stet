@@ -77,7 +77,7 @@ fn fit_line<Id: Key + Owned + Copy>(trunks: Trunks<Id>, line: Line<Id>) -> Bool 
 }
 
 // Crosses this row off in every trunk, and says what becomes of those that reach it.
-pub fn visit<Id: Key + Owned + Copy>(edit trunks: Trunks<Id>, id: Id) -> Visits {
+pub inline fn visit<Id: Key + Owned + Copy>(edit trunks: Trunks<Id>, id: Id) -> Visits {
   var visits = Map<Size, Visit>()
   for start, edit trunk in trunks {
     if not trunk.reach(id) { continue }
