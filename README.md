@@ -38,6 +38,10 @@ fn describe(segment: Segment<Text>) -> Text {
     :leaves(_, to, _) => "link to lane {to}"
     :cut_line(_, label, target, _) | :cut_link(_, label, target) => "stub {label} to {target}"
     :resumes(label) => "stub {label} arrives"
+    :opens_trunk(_, to, _) => "trunk to lane {to}"
+    :taps(from, _) => "tap from lane {from}"
+    :cut_trunk(_, label, targets, _) | :cut_trunk_links(_, label, targets) =>
+      "stub {label} to {targets.join(" and ")}"
   }
 }
 ```
@@ -65,6 +69,30 @@ The Gutter is the state for the next page. It's an ordinary value, so you can ke
 page, or save it with `json.encode(gutter)` and load it with `json.decode<Gutter<Text>>(text)`. It
 holds only the links that are still open, however many rows have gone by.
 
+## Threads
+
+Mark a row with `shares_trunk`, and all its links go on one line, its trunk, which taps each target
+as it passes. A post with any number of replies then needs just two lanes.
+
+```stet
+data Post { id: Text, depth: Size, text: Text, replies: List<Text> = [] }
+
+fn row_of(post: Post) -> Row<Text> {
+  links = post.replies.map(target => Link<Text> { target, importance: -post.depth })
+  Row { id: post.id, links, shares_trunk: true }
+}
+```
+
+![A thread in three lanes](demo/thread.svg)
+
+Minus the depth is a good importance in a thread, since it keeps the outer trunks. This one has
+three lanes, so its deepest trunk is cut. A trunk that's cut has one stub, whose label arrives at
+each target that it had left.
+
+On a row of the main line, the first link carries that line, and the others make the trunk. A row
+whose trunk would have fewer than two different targets is drawn as if it weren't marked. A trunk
+never joins another line, and nothing joins it.
+
 ## Painting a row
 
 A drawn row has a `dot` (its lane, counted from 0), a `color`, a `width` in lanes, and `segments`.
@@ -77,11 +105,18 @@ The dot is halfway between the row's top and bottom edges.
 | `leaves(link, to, color)` | A line from the dot to lane `to` at the bottom edge, for the row's link at index `link` |
 | `cut_line(from, label, target, color)` | An arrow from the top edge in lane `from`. End it above the dot's level and turn it aside, since the dot may have taken that lane |
 | `cut_link(link, label, target)` | An arrow out of the dot |
-| `resumes(label)` | An arrow into the dot, which continues every earlier arrow with that label |
+| `resumes(label)` | An arrow into the dot, which continues every earlier arrow with that label. A row may have several: its ordinary one, and then trunks' in label order |
+| `opens_trunk(first_link, to, color)` | A line from the dot to lane `to` at the bottom edge, for all the row's links from index `first_link` on |
+| `taps(from, color)` | A line from the top edge in lane `from` to the dot, which may cross other lanes |
+| `cut_trunk(from, label, targets, color)` | An arrow like `cut_line`'s, which stands for all of `targets` |
+| `cut_trunk_links(first_link, label, targets)` | An arrow out of the dot, for a trunk that got no lane |
+
+A trunk `passes` a row as any line does. At a target it `taps`, or `arrives` if it's in the dot's
+lane. If it has targets left, it also `passes` that row or is cut there.
 
 A color is a number that stays the same along a branch, and is `main_color` for the main line.
 demo/svg.stet is a renderer to start from. `stet build demo/main.stet -o tmp/demo` builds the demo,
-and `tmp/demo 3` prints the picture above, for a limit of 3 lanes.
+and `tmp/demo 3` and `tmp/demo thread 3` print the pictures above, for a limit of 3 lanes.
 
 ## What gets cut
 
@@ -91,8 +126,12 @@ so far. If you know how far your links go, minus that distance makes a good impo
 always gets a lane, even if an important line has to be cut for it. With two lanes or more,
 lane 0 is kept for the main line from the top of the list until that line ends.
 
+A trunk is as old as its row, and as important as the best link that it has left. A link stops
+counting at the top of the row that it reaches.
+
 On one core, a million rows with two links each take about 1.4 seconds in 8 lanes. The time for a
-row grows with its links times the lanes in use.
+row grows with its links times the lanes in use. A marked post with 200,000 replies takes under a
+second, cut or not. Saving or loading the state takes time for each link that's still open.
 
 ## What's proved
 

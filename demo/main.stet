@@ -1,8 +1,10 @@
-// Prints a picture of a document's history, newest first. Its argument is the lane limit.
+// Prints a picture of a document's history, newest first, or with `thread`, of a discussion. The
+// last argument is the lane limit.
 
 import branch_lanes { Gutter, LaneLimit, Link, Row }
 import markup
 import ./svg
+import ./thread
 
 data Revision { id: Text, title: Text, based_on: List<Text>, quotes: List<Text> = [] }
 
@@ -35,20 +37,24 @@ fn picture(max_lanes: LaneLimit) -> Html {
   svg.picture(drawn, history.map(revision => revision.title))
 }
 
-fn lane_limit() -> LaneLimit? {
+fn lane_limit(arg: [u8]) -> LaneLimit? { LaneLimit.of(try arg.to_int()) }
+
+fn chosen_picture() -> Html? {
   match Env.args() {
-    [] => 3
-    [limit] => LaneLimit.of(try limit.to_int())
+    [] => picture(3)
+    ["thread"] => thread.picture(3)
+    ["thread", limit] => thread.picture(try lane_limit(limit))
+    [limit] => picture(try lane_limit(limit))
     else => none
   }
 }
 
 fn main() -> u8 {
-  max_lanes = lane_limit() else {
-    Log.line("usage: demo [MAX_LANES], where MAX_LANES is 1 or more")
+  chosen = chosen_picture() else {
+    Log.line("usage: demo [thread] [MAX_LANES], where MAX_LANES is 1 or more")
     return 2
   }
 
-  Console.print(picture(max_lanes).text())
+  Console.print(chosen.text())
   0
 }

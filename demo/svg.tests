@@ -72,8 +72,11 @@ test "the labels of many cut links are all in the picture" {
 type Id = u8 where it < 8
 type Limit = Int where 1 <= it <= 4
 
-test "every label can be read" (samples: List<(Id, List<Id>)>, max_lanes: Limit) {
-  rows = samples.map(((id, targets)) => Row<Text>("{id}", targets.map(target => "{target}")))
+test "every label can be read" (samples: List<(Id, List<Id>, Bool)>, max_lanes: Limit) {
+  rows = samples.map(((id, targets, shares_trunk)) => {
+    Row<Text>("{id}", targets.map(target => "{target}"), shares_trunk)
+  })
+
   expect_readable_labels(rows, max_lanes)
 }
 
