@@ -14,14 +14,17 @@ pub type Stubs<Id: Key + Owned + Copy> {
   claim every a, label_a in @labels {
     every b, label_b in @labels { a == b or label_a != label_b }
   }
+  claim every _, owed in @trunk_labels { are_rising(owed, @last_label) }
+  claim every _, owed in @trunk_labels {
+    every _, label in @labels { not owed.has(label) }
+  }
 
 pub fn Stubs.new() -> Stubs<Id> { Stubs {} }
 
 // Notes that a link to the target was cut, and returns the label for its stub.
 pub fn Stubs.open(edit self, target: Id) -> Size {
-  claim @labels.get(target) == result
-  claim every id, label in old @labels { @labels.get(id) == label }
-  claim every id, _ in @labels { id == target or (old @labels).has(id) }
+  claim result <= @last_label and every id: Id { @owes(result, id) == (id == target) }
+  claim every id: Id { @awaits(id) == (id == target or (old self).awaits(id)) }
   claim @goes_on_from(old self)
 
   if @labels.get(target) is some(label) { return label }
@@ -35,18 +38,55 @@ pub fn Stubs.close(edit self, id: Id) -> Size? { @labels.swap_remove(id) }
 
 // Notes that a trunk was cut before these targets, and returns the label for its stub.
 pub fn Stubs.open_trunk(edit self, targets: [Id]) -> Size {
+  proved require has_no_repeats(targets)
+  claim old @last_label < result <= @last_label
+  claim every id: Id { @owes(result, id) == targets.has(id) }
+  claim every id: Id { @awaits(id) == (targets.has(id) or (old self).awaits(id)) }
+  claim @goes_on_from(old self)
+
   @last_label += 1
-  for target in targets { @trunk_labels.get_or_insert(target, []).push(@last_label) }
+  for at, target in targets {
+    invariant every id: Id {
+      if targets[..at].has(id) {
+        @trunk_labels.get(id) is some(owed)
+          and owed == labels_of(old @trunk_labels, id) + [@last_label]
+      } else {
+        @trunk_labels.get(id) == (old @trunk_labels).get(id)
+      }
+    }
+
+    @trunk_labels.get_or_insert(target, []).push(@last_label)
+  }
+
   @last_label
 }
 
 // Returns the labels of the trunks' stubs that this row is owed, in rising order.
 pub fn Stubs.close_trunks(edit self, id: Id) -> List<Size> { @trunk_labels.swap_remove(id) else [] }
 
-// Each label has the target that it had earlier, or is above all that had been given out by then.
+// Whether the next row with this id is owed a stub with this label.
+pub spec fn Stubs.owes(self, label: Size, id: Id) -> Bool {
+  @labels.get(id) == label or (@trunk_labels.get(id) is some(owed) and owed.has(label))
+}
+
+pub spec fn Stubs.awaits(self, id: Id) -> Bool { @labels.has(id) or @trunk_labels.has(id) }
+
+// Each label that had been given out earlier is owed to just the rows that it was then.
 pub spec fn Stubs.goes_on_from(self, earlier: Stubs<Id>) -> Bool {
-  @last_label >= earlier.last_label and every id, label in @labels {
-    earlier.labels.get(id) == label or label > earlier.last_label
+  @last_label >= earlier.last_label and every label: Size {
+    every id: Id {
+      if label <= earlier.last_label { @owes(label, id) == earlier.owes(label, id) }
+    }
+  }
+}
+
+spec fn labels_of<Id: Key + Owned + Copy>(labels: Map<Id, List<Size>>, id: Id) -> [Size] {
+  if labels.get(id) is some(owed) { owed } else { [] }
+}
+
+pub spec fn has_no_repeats<Id: Key + Owned + Copy>(ids: [Id]) -> Bool {
+  every j in 0..ids.size {
+    every i in 0..j { ids[i] != ids[j] }
   }
 }
 
@@ -64,6 +104,7 @@ pub Stubs<Id> is StandIn {
   fn stand_in(self) -> Saved<Id> {
     claim result.last_label == @last_label and has_just(@labels, result.labels)
     claim are_in_order(result.labels, result.last_label)
+    claim identical(result.trunk_labels, @trunk_labels) and result.has_good_trunk_labels()
 
     labels = @labels.map((target, label) => (target, label)).sorted_by(entry => entry.1)
     Saved { labels, trunk_labels: @trunk_labels, last_label: @last_label }
@@ -73,12 +114,15 @@ pub Stubs<Id> is StandIn {
 
   fn from_stand_in(take saved: Saved<Id>) -> Stubs<Id>? {
     claim if result is some(loaded) {
-      loaded.last_label == old saved.last_label and has_just(loaded.labels, old saved.labels)
+      loaded.last_label == old saved.last_label
+        and has_just(loaded.labels, old saved.labels)
+        and identical(loaded.trunk_labels, old saved.trunk_labels)
     }
 
     claim (result is not none)
       == (old saved.last_label <= max_saved_count
-        and are_in_order(old saved.labels, old saved.last_label))
+        and are_in_order(old saved.labels, old saved.last_label)
+        and (old saved).has_good_trunk_labels())
 
     if saved.last_label > max_saved_count { return none }
 
@@ -94,10 +138,8 @@ pub Stubs<Id> is StandIn {
     }
 
     taken = Set.of(labels.values())
-    for _, owed in saved.trunk_labels {
-      if not are_rising(owed, saved.last_label) or owed.any(label => taken.has(label)) {
-        return none
-      }
+    if not saved.trunk_labels.all((_, owed) => can_be_owed(owed, saved.last_label, taken)) {
+      return none
     }
 
     Stubs { labels, trunk_labels: saved.trunk_labels, last_label: saved.last_label }
@@ -105,14 +147,36 @@ pub Stubs<Id> is StandIn {
 }
 
 // There's at least one label, and they were all given out, and rise.
-fn are_rising(labels: [Size], last_label: Size) -> Bool {
+spec fn are_rising(labels: [Size], last_label: Int) -> Bool {
+  labels.size > 0 and every j in 0..labels.size {
+    0 < labels[j] <= last_label and every i in 0..j { labels[i] < labels[j] }
+  }
+}
+
+// Whether one row could be owed these labels by trunks, if ordinary stubs have those in `taken`.
+fn can_be_owed(labels: [Size], last_label: Size, taken: Set<Size>) -> Bool {
+  claim result
+    == (are_rising(labels, last_label) and every label in labels { not taken.has(label) })
+
   var previous = 0
-  for label in labels {
-    if not (previous < label <= last_label) { return false }
+  for at, label in labels {
+    invariant if at == 0 {
+      previous == 0
+    } else {
+      previous == labels[at - 1] and are_rising(labels[..at], last_label)
+    }
+
+    if not (previous < label <= last_label) or taken.has(label) { return false }
     previous = label
   }
 
   not labels.is_empty()
+}
+
+spec fn Saved.has_good_trunk_labels(self) -> Bool {
+  every _, owed in @trunk_labels {
+    are_rising(owed, @last_label) and every entry in @labels { not owed.has(entry.1) }
+  }
 }
 
 spec fn has_just<Id: Key + Owned + Copy>(labels: Map<Id, Size>, entries: [(Id, Size)]) -> Bool {

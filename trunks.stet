@@ -3,6 +3,7 @@
 
 import ./branch_lanes { Link, Row, main_color }
 import ./layout { Layout, Line, Opening, Visit, Visits, Weight }
+import ./stubs { has_no_repeats }
 
 // The trunks that have a lane, by the index of the row that each starts at.
 pub type Trunks<Id: Key + Owned + Copy> = Map<Size, Trunk<Id>>
@@ -15,10 +16,40 @@ pub type Trunk<Id: Key + Owned + Copy> {
   // so that no row has to search for it.
   ranked: List<Link<Id>>,
 }
+  claim is_ranking(@ranked, @left)
+  claim if @ranked.last() is some(link) { @left.has(link.target) }
+
+spec fn is_ranking<Id: Key + Owned + Copy>(ranked: [Link<Id>], left: Map<Id, Int>) -> Bool {
+  (every j in 0..ranked.size {
+    every i in 0..j {
+      ranked[i].importance <= ranked[j].importance and ranked[i].target != ranked[j].target
+    }
+  })
+    and (every link in ranked {
+      if left.get(link.target) is some(importance) { importance == link.importance }
+    })
+    and every target, _ in left {
+      any link in ranked { link.target == target }
+    }
+}
+
+// Whether `left` has just the links' targets, each with the importance of the best link to it.
+pub spec fn has_best_of<Id: Key + Owned + Copy>(left: Map<Id, Int>, links: [Link<Id>]) -> Bool {
+  every link in links {
+    left.get(link.target) is some(best) and best >= link.importance
+  }
+    and every target, best in left {
+      any link in links { link.target == target and link.importance == best }
+    }
+}
 
 pub fn Trunk.new(links: [Link<Id>]) -> Trunk<Id> {
+  claim has_best_of(result.left, links)
+
   var left = Map<Id, Int>()
-  for link in links {
+  for at, link in links {
+    invariant has_best_of(left, links[..at])
+
     left[link.target] = max(link.importance, left.get(link.target) else link.importance)
   }
 
@@ -29,21 +60,44 @@ pub fn Trunk.new(links: [Link<Id>]) -> Trunk<Id> {
 }
 
 // The importance of the best link that's left, if any is.
-pub fn Trunk.importance(self) -> Int? { @ranked.last()?.importance }
+pub fn Trunk.importance(self) -> Int? {
+  claim if result is some(best) { @has_importance(best) } else { @left.is_empty() }
+
+  @ranked.last()?.importance
+}
+
+pub spec fn Trunk.has_importance(self, best: Int) -> Bool {
+  every _, importance in @left { importance <= best }
+    and any _, importance in @left { importance == best }
+}
 
 // The links that are left, the most important first, and otherwise in their row's order.
 pub fn Trunk.links(self) -> List<Link<Id>> {
   @ranked.filter(link => @left.has(link.target)).reversed()
 }
 
-pub fn Trunk.targets(self) -> List<Id> { @links().map(link => link.target) }
+pub fn Trunk.targets(self) -> List<Id> {
+  claim every id: Id { result.has(id) == @left.has(id) }
+  claim has_no_repeats(result)
+
+  @links().map(link => link.target)
+}
 
 // Crosses off the row with this id. Returns false if it isn't a target.
 pub fn Trunk.reach(edit self, id: Id) -> Bool {
+  claim result == (old @left).has(id) and @is_rest_of(old self, id)
+
   if @left.swap_remove(id) is none { return false }
   last = @ranked.find_last_where(link => @left.has(link.target)) else -1
   @ranked.truncate(last + 1)
   true
+}
+
+// Whether this is the earlier trunk without its link to the row `reached`.
+pub spec fn Trunk.is_rest_of(self, earlier: Trunk<Id>, reached: Id) -> Bool {
+  every id: Id {
+    @left.get(id) == if id == reached { none } else { earlier.left.get(id) }
+  }
 }
 
 pub Trunk<Id> is StandIn {
