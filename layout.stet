@@ -21,6 +21,11 @@ pub fn Goal.trunk_start(self) -> Size? {
 pub fn Goal.is_row(self, id: Id) -> Bool { self is :row(target) and target == id }
 fn Goal.is_row_of(self, id: Id?) -> Bool { id is some(known) and @is_row(known) }
 
+// A trunk is as old as its row.
+spec fn Goal.suits(self, weight: Weight) -> Bool {
+  if self is :trunk(start) { start == weight.row } else { true }
+}
+
 // All the links to one goal share a line, which weighs as much as the heaviest of them.
 pub data Line<Id: Key + Owned + Copy> { goal: Goal<Id>, color: Size, weight: Weight }
 
@@ -67,7 +72,9 @@ pub type Layout<Id: Key + Owned + Copy> {
   claim keeps_lane_0(@lanes, @main, @max_lanes)
   claim has_right_colors(@lanes, @main, @last_color)
   claim every lane in 0..@lanes.size {
-    if @lanes[lane] is some(line) { line.weight.row <= @row_count }
+    if @lanes[lane] is some(line) {
+      line.weight.row <= @row_count and line.goal.suits(line.weight)
+    }
   }
 
 // No two lines have the same goal, or the same color.
@@ -149,6 +156,9 @@ spec fn Layout.goes_on_from(self, earlier: Layout<Id>) -> Bool {
 
 // A link stops counting at the top of the row that it reaches, so this comes before `advance`.
 pub fn Layout.reweigh(edit self, visits: Visits) {
+  claim @has_same_frame_as(old self)
+  claim every lane in 0..@lanes.size { @lanes[lane] == reweighed((old @lanes)[lane], visits) }
+
   if visits.is_empty() { return }
   for edit slot in @lanes {
     if edit slot is some(line)
@@ -161,6 +171,7 @@ pub fn Layout.reweigh(edit self, visits: Visits) {
 
 // Moves past one row, and returns its dot.
 pub fn Layout.advance(edit self, row: Row<Id>, visits: Visits, opening: Opening?) -> Dot {
+  proved require if opening is some(trunk) { @can_open(trunk, row) }
   claim @max_lanes == old @max_lanes and result.lane < @max_lanes
   claim @is_settled() and result.lane <= (old @lanes).size + 1
   claim every lane in 0..(old @lanes).size {
@@ -185,9 +196,14 @@ pub fn Layout.advance(edit self, row: Row<Id>, visits: Visits, opening: Opening?
 
   // A line or a link goes without a lane only if there's no room for it.
   claim @row_count == old @row_count + 1
-  claim every link in row.links { @is_fair_to(:row(link.target), (old self).weight_of(link)) }
+  claim if opening is some(trunk) {
+    @is_fair_to(:trunk(old @row_count), trunk.weight)
+  } else {
+    every link in row.links { @is_fair_to(:row(link.target), (old self).weight_of(link)) }
+  }
+
   claim every lane in 0..(old @lanes).size {
-    if (old @lanes)[lane] is some(line) and not line.goal.is_row(row.id) {
+    if (old @lanes)[lane] is some(line) and not line.ends_at(row.id, visits) {
       if lane == result.lane {
         (old self).is_full_for(line.weight)
       } else {
@@ -199,16 +215,13 @@ pub fn Layout.advance(edit self, row: Row<Id>, visits: Visits, opening: Opening?
   // No line gets a target or a weight that no link gave it.
   claim every lane in 0..@lanes.size {
     if @lanes[lane] is some(line) {
-      line.stands_for_link(row, old @row_count) or any from in 0..(old @lanes).size {
-        from != result.lane
-          and (old @lanes)[from] is some(earlier)
-          and earlier.goal == line.goal
-          and earlier.weight == line.weight
+      line.starts_at(row, old @row_count, opening) or any from in 0..(old @lanes).size {
+        from != result.lane and (old @lanes)[from] == line and not line.ends_at(row.id, visits)
       }
     }
   }
 
-  claim (old self).gives_dot_color(row.id, result)
+  claim (old self).gives_dot_color(row.id, result, reaches(old @lanes, result.lane, row.id, visits))
     and max(result.color, old @last_color) <= @last_color
   claim every lane in 0..@lanes.size {
     if @lanes[lane] is some(line) { (old self).gives_line_color(line, row, result) }
@@ -216,12 +229,32 @@ pub fn Layout.advance(edit self, row: Row<Id>, visits: Visits, opening: Opening?
 
   dot = if @main == row.id { @follow_main(row) } else { @place_dot(row.id, visits) }
   @end_trunks(row.id, visits)
+  spec cleared = self
+  prove @made_way_for(dot, old self, row, visits)
   if opening is some(trunk) {
-    @open_line(:trunk(@row_count), trunk.weight, dot, carries_first: trunk.first_link == 0)
+    @open_trunk(trunk, dot)
   } else {
     // Joins come first, so that no line is cut before it has the weight that this row gives it.
     @join_links(row)
     @open_links(row, dot)
+  }
+
+  prove every lane in 0..cleared.lanes.size {
+    if cleared.lanes[lane] is some(line) {
+      @carries(lane, line.goal, line.weight) or @has_no_room_for(line.goal, line.weight)
+    }
+  }
+
+  prove every lane in 0..@lanes.size {
+    if @lanes[lane] is some(line) {
+      line.starts_at(row, @row_count, opening) or has_at(cleared.lanes, lane, line)
+    }
+  }
+
+  prove every lane in 0..@lanes.size {
+    if @lanes[lane] is some(line) { (old self).gives_line_color(line, row, dot) }
+  } by {
+    cases opening is none
   }
 
   @close_gaps()
@@ -229,8 +262,32 @@ pub fn Layout.advance(edit self, row: Row<Id>, visits: Visits, opening: Opening?
   dot
 }
 
+fn Layout.open_trunk(edit self, trunk: Opening, dot: Dot) {
+  proved require @has_lane_for(dot) and trunk.weight.row == @row_count
+  proved require every lane in 0..@lanes.size { not has_goal(@lanes, lane, :trunk(@row_count)) }
+  proved require if trunk.first_link == 0 { @keeps_color_for(dot, :trunk(@row_count)) }
+  claim @goes_on_from(old self) and @keeps_what_fits(old self)
+  claim @is_fair_to(:trunk(@row_count), trunk.weight)
+  claim every lane in 0..@lanes.size {
+    if @lanes[lane] is some(line) and not has_at(old @lanes, lane, line) {
+      line.goal == :trunk(@row_count)
+        and line.weight == trunk.weight
+        and if trunk.first_link == 0 {
+          line.color == dot.color
+        } else {
+          line.color > old @last_color
+        }
+    }
+  }
+
+  @open_line(:trunk(@row_count), trunk.weight, dot, carries_first: trunk.first_link == 0)
+}
+
 // Frees the lanes of the trunks whose last target is this row.
 fn Layout.end_trunks(edit self, id: Id, visits: Visits) {
+  claim @has_same_frame_as(old self)
+  claim every lane in 0..@lanes.size { @lanes[lane] == unless_ended((old @lanes)[lane], visits) }
+
   if visits.is_empty() { return }
   for edit slot in @lanes {
     if slot is some(line) and line.goal is :trunk(_) and line.ends_at(id, visits) { slot = none }
@@ -316,10 +373,11 @@ fn Layout.place_dot(edit self, id: Id, visits: Visits) -> Dot {
   claim @row_count == old @row_count
     and @keeps_color_for(result, none)
     and result.color != main_color
-  claim (old self).gives_dot_color(id, result) and @last_color >= old @last_color
+  claim (old self).gives_dot_color(id, result, reaches(old @lanes, result.lane, id, visits))
+    and @last_color >= old @last_color
   claim @lanes[result.lane] is none and @differs_only_in(result.lane, old self)
   claim if result.lane < (old @lanes).size and (old @lanes)[result.lane] is some(line) {
-    line.goal.is_row(id) or (old self).is_full_for(line.weight)
+    line.ends_at(id, visits) or (old self).is_full_for(line.weight)
   }
 
   lane = lane_to(@lanes, id)
@@ -357,7 +415,7 @@ inline fn Layout.open_line(
   carries_first: Bool,
 ) {
   proved require every lane in 0..@lanes.size { not has_goal(@lanes, lane, goal) }
-  proved require @has_lane_for(dot)
+  proved require @has_lane_for(dot) and weight.row == @row_count and goal.suits(weight)
   proved require if carries_first { @keeps_color_for(dot, goal) }
   claim @goes_on_from(old self) and @has_lane_for(dot)
   claim @stays_fair(old self) and @is_fair_to(old goal, weight)
@@ -512,10 +570,19 @@ pub data Saved<Id: Key + Owned + Copy> {
 
 // Puts the two lists together. Returns none if they don't fit.
 fn Saved.lines(self) -> List<Line<Id>?>? {
-  if @trunks is some(trunks) and trunks.size != @lanes.size { return none }
+  claim if result is some(lines) { @has_lines(lines) }
+  claim every layout: Layout<Id> {
+    if @has_lines(layout.lanes) { result == layout.lanes }
+  }
+
+  if @trunks is some(trunks) and (trunks.size != @lanes.size or trunks.all(slot => slot is none)) {
+    return none
+  }
 
   var lines = List<Line<Id>?>()
   for lane, slot in @lanes {
+    invariant lines.size == lane and every done in 0..lane { @has_line(done, lines[done]) }
+
     if @trunks is some(trunks) and trunks[lane] is some(trunk) {
       if slot is not none { return none }
       lines.push(Line { goal: :trunk(trunk.weight.row), color: trunk.color, weight: trunk.weight })
@@ -529,6 +596,25 @@ fn Saved.lines(self) -> List<Line<Id>?>? {
   lines
 }
 
+spec fn Saved.has_lines(self, lines: [Line<Id>?]) -> Bool {
+  lines.size == @lanes.size
+    and every lane in 0..lines.size { @has_line(lane, lines[lane]) }
+    and if @trunks is some(trunks) {
+      trunks.size == lines.size and any slot in trunks { slot is not none }
+    }
+}
+
+spec fn Saved.has_line(self, lane: Int, slot: Line<Id>?) -> Bool {
+  0 <= lane < @lanes.size
+    and @lanes[lane] == saved_line(slot)
+    and (if slot is some(line) { line.goal.suits(line.weight) })
+    and if @trunks is some(trunks) {
+      lane < trunks.size and trunks[lane] == saved_trunk(slot)
+    } else {
+      saved_trunk(slot) is none
+    }
+}
+
 spec fn Layout.is_saved_as(self, saved: Saved<Id>) -> Bool {
   identical(@stand_in(), saved) and max(@row_count, @last_color) <= max_saved_count
 }
@@ -537,6 +623,8 @@ spec fn Layout.is_saved_as(self, saved: Saved<Id>) -> Bool {
 // lanes.
 pub Layout<Id> is StandIn {
   fn stand_in(self) -> Saved<Id> {
+    claim result.has_lines(@lanes)
+
     trunks = @lanes.map(slot => saved_trunk(slot))
     Saved {
       max_lanes: @max_lanes,

@@ -14,6 +14,37 @@ pub spec fn Line.stands_for_link(self, row: Row<Id>, index: Int) -> Bool {
   }
 }
 
+// Whether the row at `index` gave the line its goal and its weight. A row with a trunk starts no
+// other line but the main one.
+pub spec fn Line.starts_at(self, row: Row<Id>, index: Size, opening: Opening?) -> Bool {
+  if @goal is :trunk(start) {
+    start == index and opening?.weight == @weight
+  } else {
+    @stands_for_link(row, index)
+      and (opening is none
+        or (@color == main_color
+          and @goal.is_row_of(row.links.first()?.target)
+          and opening?.first_link == 1))
+  }
+}
+
+pub spec fn reaches<Id: Key + Owned + Copy>(
+  lanes: [Line<Id>?],
+  lane: Int,
+  id: Id,
+  visits: Visits,
+) -> Bool {
+  0 <= lane < lanes.size and lanes[lane] is some(line) and line.reaches(id, visits)
+}
+
+// Whether this could be the trunk of the next row.
+pub spec fn Layout.can_open(self, trunk: Opening, row: Row<Id>) -> Bool {
+  every lane in 0..@lanes.size { not has_goal(@lanes, lane, :trunk(@row_count)) }
+    and trunk.weight.row == @row_count
+    and trunk.first_link < row.links.size
+    and trunk.first_link == if @main == row.id { 1 } else { 0 }
+}
+
 // Whether the lane has the main line, or a line that weighs at least this much.
 pub spec fn Layout.holds(self, lane: Int, weight: Weight) -> Bool {
   0 <= lane < @lanes.size
@@ -51,11 +82,11 @@ pub spec fn Layout.carries_on(self, from: Int, line: Line<Id>) -> Bool {
 }
 
 // The color of the next row's dot: the main line's, that of the line that arrives, or a new one.
-pub spec fn Layout.gives_dot_color(self, id: Id, dot: Dot) -> Bool {
+pub spec fn Layout.gives_dot_color(self, id: Id, dot: Dot, has_arrival: Bool) -> Bool {
   if @main == id {
     dot.color == main_color
-  } else if leads_to(@lanes, dot.lane, id) {
-    @lanes[dot.lane]?.color == dot.color
+  } else if has_arrival {
+    dot.lane < @lanes.size and @lanes[dot.lane]?.color == dot.color
   } else {
     dot.color > @last_color
   }
@@ -77,7 +108,8 @@ pub spec fn Layout.gives_line_color(self, line: Line<Id>, row: Row<Id>, dot: Dot
 }
 
 spec fn Layout.gives_new_line_color(self, line: Line<Id>, row: Row<Id>, dot: Dot) -> Bool {
-  if line.goal.is_row_of(row.links.first()?.target) {
+  if line.goal.is_row_of(row.links.first()?.target)
+      or (line.goal is :trunk(_) and dot.color != main_color) {
     line.color == dot.color
   } else {
     line.color > max(@last_color, dot.color)
@@ -88,6 +120,55 @@ spec fn Layout.gives_new_line_color(self, line: Line<Id>, row: Row<Id>, dot: Dot
 
 spec fn has_at<Id: Key + Owned + Copy>(lanes: [Line<Id>?], lane: Int, line: Line<Id>) -> Bool {
   0 <= lane < lanes.size and lanes[lane] == line
+}
+
+// Whether nothing differs but what's in the lanes.
+pub spec fn Layout.has_same_frame_as(self, earlier: Layout<Id>) -> Bool {
+  @max_lanes == earlier.max_lanes
+    and @lanes.size == earlier.lanes.size
+    and @main == earlier.main
+    and @row_count == earlier.row_count
+    and @last_color == earlier.last_color
+}
+
+pub spec fn reweighed<Id: Key + Owned + Copy>(slot: Line<Id>?, visits: Visits) -> Line<Id>? {
+  line = try slot
+  if line.goal is :trunk(start) and visits.get(start) is some(:goes_on(importance)) {
+    Line { ..line, weight: Weight { ..line.weight, importance } }
+  } else {
+    line
+  }
+}
+
+spec fn unless_ended<Id: Key + Owned + Copy>(slot: Line<Id>?, visits: Visits) -> Line<Id>? {
+  if slot?.goal is some(:trunk(start)) and visits.get(start) == :ends { none } else { slot }
+}
+
+// The only lines that are gone are those that were in the dot's lane, ended or joined the main
+// line.
+spec fn Layout.made_way_for(
+  self,
+  dot: Dot,
+  earlier: Layout<Id>,
+  row: Row<Id>,
+  visits: Visits,
+) -> Bool {
+  (every lane in 0..earlier.lanes.size {
+    if earlier.lanes[lane] is some(line) and lane != dot.lane and not line.ends_at(row.id, visits) {
+      has_at(@lanes, lane, line) or (line.goal.is_row_of(@main) and @has_main_line())
+    }
+  })
+    and every lane in 0..@lanes.size {
+      if @lanes[lane] is some(line) {
+        if lane == dot.lane {
+          earlier.main == row.id
+            and line.color == main_color
+            and line.stands_for_link(row, @row_count)
+        } else {
+          has_at(earlier.lanes, lane, line) and not line.ends_at(row.id, visits)
+        }
+      }
+    }
 }
 
 spec fn Layout.differs_only_in(self, changed: Int, earlier: Layout<Id>) -> Bool {

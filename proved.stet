@@ -247,7 +247,7 @@ spec fn is_colored_right(
   drawn: DrawnRow<Text>,
 ) -> Bool {
   dot = Dot { lane: drawn.dot, color: drawn.color }
-  above.gives_dot_color(row.id, dot)
+  above.gives_dot_color(row.id, dot, drawn.segments.any(segment => segment is :arrives(_)))
     and below.last_color >= max(above.last_color, dot.color)
     and every segment in drawn.segments { has_right_color(segment, above.lanes, below.lanes, dot) }
     and every slot in below.lanes {
