@@ -82,6 +82,9 @@ pub fn Segment.link(self) -> Size? {
   }
 }
 
+// Whether a segment runs into the dot.
+internal fn Segment.meets_dot(self) -> Bool { self is :arrives(_) | :taps(_, _) | :resumes(_) }
+
 // What to draw beside one row. `dot` is the lane of its dot, and `width` is how many lanes it
 // needs.
 pub data DrawnRow<Id: Key + Owned + Copy> {
@@ -97,6 +100,7 @@ pub type Gutter<Id: Key + Owned + Copy> {
   stubs: Stubs<Id>,
   trunks: Trunks<Id> = Map(),
 }
+  claim trunks.fit(@trunks, @layout)
 
 // The state can be kept as JSON between pages, if an Id can. NOTES.md says which are refused.
 pub Gutter<Id: Json> is Json
@@ -116,7 +120,7 @@ pub Gutter<Id> is StandIn {
   rejection = "has trunks that don't fit its lanes"
 
   fn from_stand_in(take saved: Saved<Id>) -> Gutter<Id>? {
-    if not trunks.fit(saved.trunks, saved.layout) { return none }
+    if not trunks.are_possible(saved.trunks, saved.layout) { return none }
     Gutter { layout: saved.layout, stubs: saved.stubs, trunks: saved.trunks }
   }
 }
@@ -363,6 +367,13 @@ internal spec fn Gutter.awaits_main(self, id: Id) -> Bool { @layout.main == id }
 
 internal spec fn Row.links_to(self, id: Id) -> Bool {
   any link in @links { link.target == id }
+}
+
+// The index of the first link that's on the row's trunk, if it has one.
+internal spec fn Row.first_shared_link(self, is_main: Bool) -> Size? {
+  first: Size = if is_main { 1 } else { 0 }
+  has_two_targets = any link in first..@links.size { @links[link].target != @links[first].target }
+  if @shares_trunk and has_two_targets { first } else { none }
 }
 
 internal spec fn comes_after<Id: Key + Owned + Copy>(rows: [Row<Id>], index: Int, id: Id) -> Bool {

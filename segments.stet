@@ -1,8 +1,8 @@
 // Works out a row's segments from the lanes above and below it. Whatever has no lane below is cut.
 
 import ./branch_lanes { Row, Segment }
-import ./layout { Dot, Goal, Line, Opening, Visits, has_goal, lane_to, leads_to }
-import ./stubs { Stubs }
+import ./layout { Dot, Goal, Line, Opening, Visits, has_goal, lane_to, leads_to, reaches }
+import ./stubs { Stubs, has_no_repeats }
 import ./trunks { Trunks }
 
 pub fn between<Id: Key + Owned + Copy>(
@@ -19,55 +19,64 @@ pub fn between<Id: Key + Owned + Copy>(
     if leads_to(above, lane, row.id) { lane == dot.lane }
   }
 
+  proved require every lane in 0..above.size {
+    if above[lane]?.goal is some(:trunk(start)) { trunks.has(start) }
+  }
+
+  proved require if opening is some(trunk) {
+    trunk.first_link < row.links.size and trunks.has(trunk.weight.row)
+  }
+
   claim every segment in result {
-    is_true(segment, above, below, row, dot.lane, (old stubs).labels.get(row.id), stubs.labels)
+    is_true(segment, above, below, row, dot.lane, visits, opening, trunks)
   }
 
-  claim every lane in 0..above.size {
-    if above[lane] is not none { result.any(segment => segment.top_lane(dot.lane) == lane) }
+  claim every segment in result { has_right_label(segment, row.id, old stubs, stubs) }
+  claim every segment in result {
+    not is_needless_cut(segment, above, below, dot.lane, opening)
   }
 
-  claim every segment in result { not is_needless_cut(segment, below, dot.lane) }
-  claim every link in 0..row.links.size { result.any(segment => segment.link() == link) }
-  claim if (old stubs).labels.get(row.id) is some(label) { result.has(:resumes(label)) }
-  claim every id, label in (old stubs).labels { id == row.id or stubs.labels.get(id) == label }
   claim every segment in result { has_right_color(segment, above, below, dot) }
+  claim resume_all(result, old stubs, row.id)
   claim are_different(result, dot.lane)
   claim reuses_no_label(old stubs, stubs, row.id)
-  claim every id, _ in stubs.labels {
-    row.links_to(id) or was_open(id, row, above, (old stubs).labels)
+  claim awaits_nothing_new(old stubs, stubs, row, above, trunks)
+  claim every lane in 0..above.size {
+    draw_line(result, above[lane], lane, row.id, dot.lane, visits)
   }
+
+  claim every link in 0..(opening?.first_link else row.links.size) {
+    result.any(segment => segment.link() == link)
+  }
+
+  claim if opening is some(trunk) { result.any(segment => segment.link() == trunk.first_link) }
 
   single_links = row.links[..opening?.first_link else row.links.size]
   var segments = List<Segment<Id>>()
   segments.reserve(above.size + single_links.size + 1)
-  if stubs.close(row.id) is some(label) { segments.push(:resumes(label)) }
-  for label in stubs.close_trunks(row.id) { segments.push(:resumes(label)) }
-
-  spec owed = (old stubs).labels.get(row.id)
+  resume(edit segments, edit stubs, row.id)
   for from, lane in above {
     invariant every segment in segments {
-      is_true(segment, above, below, row, dot.lane, owed, stubs.labels)
+      is_true(segment, above, below, row, dot.lane, visits, opening, trunks)
     }
 
-    invariant every done in 0..from {
-      if above[done] is not none { segments.any(segment => segment.top_lane(dot.lane) == done) }
-    }
-
-    invariant every segment in segments { not is_needless_cut(segment, below, dot.lane) }
-    invariant if owed is some(label) { segments.has(:resumes(label)) }
-    invariant every id, label in (old stubs).labels {
-      id == row.id or stubs.labels.get(id) == label
+    invariant every segment in segments { has_right_label(segment, row.id, old stubs, stubs) }
+    invariant every segment in segments {
+      not is_needless_cut(segment, above, below, dot.lane, opening)
     }
 
     invariant every segment in segments { has_right_color(segment, above, below, dot) }
+    invariant resume_all(segments, old stubs, row.id)
     invariant are_different(segments, dot.lane)
     invariant reuses_no_label(old stubs, stubs, row.id)
+    invariant awaits_nothing_new(old stubs, stubs, row, above, trunks)
+    invariant every done in 0..from {
+      draw_line(segments, above[done], done, row.id, dot.lane, visits)
+    }
+
     invariant every segment in segments {
       segment.link() is none and (segment.top_lane(dot.lane) else -1) < from
     }
-
-    invariant every id, _ in stubs.labels { was_open(id, row, above, (old stubs).labels) }
 
     line = lane else continue
 
@@ -92,27 +101,25 @@ pub fn between<Id: Key + Owned + Copy>(
 
   for index, link in single_links {
     invariant every segment in segments {
-      is_true(segment, above, below, row, dot.lane, owed, stubs.labels)
+      is_true(segment, above, below, row, dot.lane, visits, opening, trunks)
     }
 
-    invariant every done in 0..above.size {
-      if above[done] is not none { segments.any(segment => segment.top_lane(dot.lane) == done) }
-    }
-
-    invariant every done in 0..index { segments.any(segment => segment.link() == done) }
-    invariant every segment in segments { not is_needless_cut(segment, below, dot.lane) }
-    invariant if owed is some(label) { segments.has(:resumes(label)) }
-    invariant every id, label in (old stubs).labels {
-      id == row.id or stubs.labels.get(id) == label
+    invariant every segment in segments { has_right_label(segment, row.id, old stubs, stubs) }
+    invariant every segment in segments {
+      not is_needless_cut(segment, above, below, dot.lane, opening)
     }
 
     invariant every segment in segments { has_right_color(segment, above, below, dot) }
+    invariant resume_all(segments, old stubs, row.id)
     invariant are_different(segments, dot.lane)
     invariant reuses_no_label(old stubs, stubs, row.id)
-    invariant every segment in segments { (segment.link() else -1) < index }
-    invariant every id, _ in stubs.labels {
-      row.links_to(id) or was_open(id, row, above, (old stubs).labels)
+    invariant awaits_nothing_new(old stubs, stubs, row, above, trunks)
+    invariant every done in 0..above.size {
+      draw_line(segments, above[done], done, row.id, dot.lane, visits)
     }
+
+    invariant every done in 0..index { segments.any(segment => segment.link() == done) }
+    invariant every segment in segments { (segment.link() else -1) < index }
 
     if lane_to(below, link.target) is some(to) and below[to] is some(line) {
       segments.push(:leaves(index, to, if index == 0 { dot.color } else { line.color }))
@@ -135,6 +142,23 @@ pub fn between<Id: Key + Owned + Copy>(
   segments
 }
 
+// Starts a row's segments with the stubs that it's owed.
+fn resume<Id: Key + Owned + Copy>(edit segments: List<Segment<Id>>, edit stubs: Stubs<Id>, id: Id) {
+  proved require segments.is_empty()
+  claim every segment in segments { segment is :resumes(label) and (old stubs).owes(label, id) }
+  claim every j in 0..segments.size {
+    every i in 0..j { segments[i] != segments[j] }
+  }
+
+  claim resume_all(segments, old stubs, id) and reuses_no_label(old stubs, stubs, id)
+  claim every other: Id {
+    stubs.awaits(other) == (other != id and (old stubs).awaits(other))
+  }
+
+  if stubs.close(id) is some(label) { segments.push(:resumes(label)) }
+  for label in stubs.close_trunks(id) { segments.push(:resumes(label)) }
+}
+
 // Where the line in lane `from` goes on. It can only have stayed, shifted by one lane or joined the
 // main line, and trying just those keeps a wide gutter fast.
 fn lane_below<Id: Key + Owned + Copy>(below: [Line<Id>?], from: Size, goal: Goal<Id>) -> Size? {
@@ -144,48 +168,127 @@ fn lane_below<Id: Key + Owned + Copy>(below: [Line<Id>?], from: Size, goal: Goal
   none
 }
 
-// Whether both ends of a segment agree on where it leads. `owed` is the label of the stubs that
-// were waiting for this row, and `labels` has those that are waiting after it.
+// Whether both ends of a segment agree on where it leads.
 pub spec fn is_true<Id: Key + Owned + Copy>(
   segment: Segment<Id>,
   above: [Line<Id>?],
   below: [Line<Id>?],
   row: Row<Id>,
   dot: Int,
-  owed: Size?,
-  labels: Map<Id, Size>,
+  visits: Visits,
+  opening: Opening?,
+  trunks: Trunks<Id>,
 ) -> Bool {
+  single_links = min(opening?.first_link else row.links.size, row.links.size)
   match segment {
-    :arrives(_) => leads_to(above, dot, row.id)
+    :arrives(_) => reaches(above, dot, row.id, visits)
+    :taps(from, _) => from != dot and reaches(above, from, row.id, visits)
     :passes(from, to, _) => from != dot
       and from < above.size
       and above[from] is some(line)
-      and not line.goal.is_row(row.id)
+      and not line.ends_at(row.id, visits)
       and has_goal(below, to, line.goal)
-    :leaves(link, to, _) => link < row.links.size and leads_to(below, to, row.links[link].target)
-    :cut_line(from, label, target, _) =>
-      leads_to(above, from, target) and target != row.id and labels.get(target) == label
-    :cut_link(link, label, target) =>
-      link < row.links.size and row.links[link].target == target and labels.get(target) == label
-    :resumes(label) => owed == label
-    else => false
+    :leaves(link, to, _) => link < single_links and leads_to(below, to, row.links[link].target)
+    :cut_line(from, _, target, _) => leads_to(above, from, target) and target != row.id
+    :cut_link(link, _, target) => link < single_links and row.links[link].target == target
+    :resumes(_) => true
+    :opens_trunk(first_link, to, _) => opening is some(trunk)
+      and trunk.first_link == first_link
+      and has_goal(below, to, :trunk(trunk.weight.row))
+    :cut_trunk(from, _, targets, _) => from < above.size
+      and above[from]?.goal is some(:trunk(start))
+      and visits.get(start) != :ends
+      and are_left(targets, trunks, start)
+    :cut_trunk_links(first_link, _, targets) => opening is some(trunk)
+      and trunk.first_link == first_link
+      and are_left(targets, trunks, trunk.weight.row)
   }
 }
 
-// Whether a segment cuts a line that goes on below, or a link whose target has a line.
-pub spec fn is_needless_cut<Id: Key + Owned + Copy>(
+// Whether these are just the targets that a trunk has left, each once.
+spec fn are_left<Id: Key + Owned + Copy>(targets: [Id], trunks: Trunks<Id>, start: Size) -> Bool {
+  has_no_repeats(targets)
+    and trunks.get(start) is some(trunk)
+    and every id: Id { targets.has(id) == trunk.left.has(id) }
+}
+
+// A stub that arrives at the row `id` was owed to it. One that starts there is owed to just the
+// targets that it names, and a trunk's has a new label.
+pub spec fn has_right_label<Id: Key + Owned + Copy>(
   segment: Segment<Id>,
-  below: [Line<Id>?],
-  dot: Int,
+  id: Id,
+  above: Stubs<Id>,
+  below: Stubs<Id>,
 ) -> Bool {
   match segment {
-    :cut_line(from, _, target, _) => from != dot
-      and (leads_to(below, from, target)
-        or leads_to(below, from - 1, target)
-        or leads_to(below, 0, target))
+    :resumes(label) => above.owes(label, id)
+    :cut_line(_, label, target, _) | :cut_link(_, label, target) => label <= below.last_label
+      and every each: Id { below.owes(label, each) == (each == target) }
+    :cut_trunk(_, label, targets, _) | :cut_trunk_links(_, label, targets) => above.last_label
+        < label
+        <= below.last_label
+      and every each: Id { below.owes(label, each) == targets.has(each) }
+    :arrives(_) | :passes(_, _, _) | :leaves(_, _, _) | :taps(_, _) | :opens_trunk(_, _, _) => true
+  }
+}
+
+// Whether a segment cuts a line that goes on below, or a link that has a line.
+pub spec fn is_needless_cut<Id: Key + Owned + Copy>(
+  segment: Segment<Id>,
+  above: [Line<Id>?],
+  below: [Line<Id>?],
+  dot: Int,
+  opening: Opening?,
+) -> Bool {
+  match segment {
+    :cut_line(from, _, _, _) | :cut_trunk(from, _, _, _) => from != dot
+      and from < above.size
+      and above[from] is some(line)
+      and (has_goal(below, from, line.goal)
+        or has_goal(below, from - 1, line.goal)
+        or has_goal(below, 0, line.goal))
     :cut_link(_, _, target) => any lane in 0..below.size { leads_to(below, lane, target) }
+    :cut_trunk_links(_, _, _) => opening is some(trunk)
+      and any lane in 0..below.size { has_goal(below, lane, :trunk(trunk.weight.row)) }
     :arrives(_) | :passes(_, _, _) | :leaves(_, _, _) | :resumes(_) => false
-    else => false
+    :taps(_, _) | :opens_trunk(_, _, _) => false
+  }
+}
+
+// The line in `lane` runs into the dot if it reaches the row `id`, and goes on unless it ends
+// there.
+spec fn draw_line<Id: Key + Owned + Copy>(
+  segments: [Segment<Id>],
+  slot: Line<Id>?,
+  lane: Int,
+  id: Id,
+  dot: Size,
+  visits: Visits,
+) -> Bool {
+  line = slot else return true
+  (not line.reaches(id, visits) or start_in(segments, lane, dot, meets_dot: true))
+    and (line.ends_at(id, visits) or start_in(segments, lane, dot, meets_dot: false))
+}
+
+pub spec fn start_in<Id: Key + Owned + Copy>(
+  segments: [Segment<Id>],
+  lane: Int,
+  dot: Size,
+  meets_dot: Bool,
+) -> Bool {
+  any segment in segments {
+    segment.top_lane(dot) == lane and segment.meets_dot() == meets_dot
+  }
+}
+
+// Whether every stub that the row `id` is owed arrives.
+pub spec fn resume_all<Id: Key + Owned + Copy>(
+  segments: [Segment<Id>],
+  stubs: Stubs<Id>,
+  id: Id,
+) -> Bool {
+  every label: Size {
+    if stubs.owes(label, id) { segments.has(:resumes(label)) }
   }
 }
 
@@ -209,31 +312,53 @@ pub spec fn has_right_color<Id: Key + Owned + Copy>(
   }
 }
 
-// No two segments start in the same lane or for the same link, and only one resumes.
+// No two segments start in the same lane or for the same link, unless just one of them runs into
+// the dot, and no stub arrives twice.
 pub spec fn are_different<Id: Key + Owned + Copy>(segments: [Segment<Id>], dot: Size) -> Bool {
   every j in 0..segments.size {
     every i in 0..j {
       segments[i].top_lane(dot) != segments[j].top_lane(dot)
         or segments[i].link() != segments[j].link()
+        or segments[i].meets_dot() != segments[j].meets_dot()
+        or (segments[i] is :resumes(a) and segments[j] is :resumes(b) and a != b)
     }
   }
 }
 
-// No label changes its target, and the one that was matched at the row `id` is gone.
+// No label changes its targets, but for losing the row `id`, where it was matched.
 pub spec fn reuses_no_label<Id: Key + Owned + Copy>(
   above: Stubs<Id>,
   below: Stubs<Id>,
   id: Id,
 ) -> Bool {
-  below.goes_on_from(above) and if below.labels.get(id) is some(label) { label > above.last_label }
+  below.last_label >= above.last_label
+    and every each: Id {
+      if above.awaits(each) and each != id { below.awaits(each) }
+    }
+    and every label: Size {
+      every each: Id {
+        if label <= above.last_label {
+          below.owes(label, each) == (above.owes(label, each) and each != id)
+        }
+      }
+    }
 }
 
-// Whether a line or a stub from above leads past this row to `id`.
-spec fn was_open<Id: Key + Owned + Copy>(
-  id: Id,
+// A stub is owed only to the target of one of the row's links, of a trunk, or of a line or a stub
+// from above that leads past the row.
+spec fn awaits_nothing_new<Id: Key + Owned + Copy>(
+  earlier: Stubs<Id>,
+  stubs: Stubs<Id>,
   row: Row<Id>,
   above: [Line<Id>?],
-  labels: Map<Id, Size>,
+  trunks: Trunks<Id>,
 ) -> Bool {
-  id != row.id and (labels.has(id) or any lane in 0..above.size { leads_to(above, lane, id) })
+  every id: Id {
+    if stubs.awaits(id) {
+      row.links_to(id)
+        or (any _, trunk in trunks { trunk.left.has(id) })
+        or (id != row.id
+          and (earlier.awaits(id) or any lane in 0..above.size { leads_to(above, lane, id) }))
+    }
+  }
 }

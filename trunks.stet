@@ -2,7 +2,7 @@
 // kept out of the lanes, which are copied for every row.
 
 import ./branch_lanes { Link, Row, main_color }
-import ./layout { Layout, Line, Opening, Visit, Visits, Weight }
+import ./layout { Layout, Line, Opening, Visit, Visits, Weight, has_goal }
 import ./stubs { has_no_repeats }
 
 // The trunks that have a lane, by the index of the row that each starts at.
@@ -112,9 +112,34 @@ pub Trunk<Id> is StandIn {
 }
 
 // Whether a drawing could have these trunks in this layout's lanes.
-pub fn fit<Id: Key + Owned + Copy>(trunks: Trunks<Id>, layout: Layout<Id>) -> Bool {
+pub spec fn fit<Id: Key + Owned + Copy>(trunks: Trunks<Id>, layout: Layout<Id>) -> Bool {
+  (every lane in 0..layout.lanes.size {
+    if layout.lanes[lane] is some(line) {
+      line.weight.row < layout.row_count and match line.goal {
+        :row(_) => line.color == main_color or not trunks.has(line.weight.row)
+        :trunk(start) =>
+          trunks.get(start) is some(trunk) and trunk.has_importance(line.weight.importance)
+      }
+    }
+  })
+    and every start, trunk in trunks {
+      has_trunk(layout.lanes, start) and (start + 1 != layout.row_count or trunk.left.size >= 2)
+    }
+}
+
+spec fn has_trunk<Id: Key + Owned + Copy>(lanes: [Line<Id>?], start: Size) -> Bool {
+  any lane in 0..lanes.size { has_goal(lanes, lane, :trunk(start)) }
+}
+
+// This checks loaded trunks in one pass.
+pub fn are_possible<Id: Key + Owned + Copy>(trunks: Trunks<Id>, layout: Layout<Id>) -> Bool {
+  claim result == fit(trunks, layout)
+
   starts = starts_in(layout.lanes)
-  layout.lanes.all(slot => if slot is some(line) { fit_line(trunks, line) } else { true })
+  layout.lanes.all(slot => {
+    line = slot else return true
+    line.weight.row < layout.row_count and fit_line(trunks, line)
+  })
     and trunks.all((start, trunk) => {
       is_new = start + 1 == layout.row_count
       starts.has(start) and (not is_new or trunk.left.size >= 2)
@@ -132,13 +157,40 @@ fn fit_line<Id: Key + Owned + Copy>(trunks: Trunks<Id>, line: Line<Id>) -> Bool 
 
 // Crosses this row off in every trunk, and says what becomes of those that reach it.
 pub inline fn visit<Id: Key + Owned + Copy>(edit trunks: Trunks<Id>, id: Id) -> Visits {
+  claim every start: Size {
+    was_visited((old trunks).get(start), trunks.get(start), id, result.get(start))
+  }
+
   var visits = Map<Size, Visit>()
   for start, edit trunk in trunks {
+    invariant every each: Size {
+      if _rest.has(each) {
+        identical(trunks.get(each), (old trunks).get(each)) and not visits.has(each)
+      } else {
+        was_visited((old trunks).get(each), trunks.get(each), id, visits.get(each))
+      }
+    }
+
     if not trunk.reach(id) { continue }
     visits[start] = if trunk.importance() is some(best) { :goes_on(best) } else { :ends }
   }
 
   visits
+}
+
+spec fn was_visited<Id: Key + Owned + Copy>(
+  earlier: Trunk<Id>?,
+  later: Trunk<Id>?,
+  id: Id,
+  visit: Visit?,
+) -> Bool {
+  before = earlier else return later is none and visit is none
+  after = later else return false
+  after.is_rest_of(before, id) and before.left.has(id) == (visit is not none) and match visit {
+    none => true
+    some(:ends) => after.left.is_empty()
+    some(:goes_on(best)) => after.has_importance(best)
+  }
 }
 
 // Starts the trunk of the row that comes next in the layout, if that row has one.
@@ -147,6 +199,22 @@ pub fn open<Id: Key + Owned + Copy>(
   row: Row<Id>,
   layout: Layout<Id>,
 ) -> Opening? {
+  claim result?.first_link == row.first_shared_link(is_main: layout.main == row.id)
+  claim if result is some(opening) {
+    opening.first_link < row.links.size
+      and opening.weight.row == layout.row_count
+      and trunks.get(layout.row_count) is some(trunk)
+      and trunk.left.size >= 2
+      and has_best_of(trunk.left, row.links[opening.first_link..])
+      and trunk.has_importance(opening.weight.importance)
+  }
+
+  claim every start: Size {
+    if start != layout.row_count or result is none {
+      identical(trunks.get(start), (old trunks).get(start))
+    }
+  }
+
   if not row.shares_trunk or row.links.is_empty() { return none }
 
   // On a row of the main line, the first link carries that line.
@@ -160,11 +228,21 @@ pub fn open<Id: Key + Owned + Copy>(
 
 // Forgets the trunks that have ended or been cut.
 pub fn keep_only<Id: Key + Owned + Copy>(edit trunks: Trunks<Id>, lanes: [Line<Id>?]) {
+  claim every start: Size {
+    if has_trunk(lanes, start) {
+      identical(trunks.get(start), (old trunks).get(start))
+    } else {
+      not trunks.has(start)
+    }
+  }
+
   if trunks.is_empty() { return }
   starts = starts_in(lanes)
   trunks.retain((start, _) => starts.has(start))
 }
 
 fn starts_in<Id: Key + Owned + Copy>(lanes: [Line<Id>?]) -> Set<Size> {
+  claim every start: Size { result.has(start) == has_trunk(lanes, start) }
+
   Set.of(lanes.filter_map(slot => slot?.goal.trunk_start()))
 }
