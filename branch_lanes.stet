@@ -8,8 +8,10 @@ pub module
 // No list of rows can cause a bad index.
 must only panic explicitly
 
+part proofs/add
+
 import json { Json }
-import ./layout { Layout, leads_to }
+import ./layout { Dot, Layout, Opening, Visits, Weight }
 import ./segments
 import ./stubs { Stubs }
 import ./trunks { Trunks }
@@ -143,51 +145,55 @@ pub fn Gutter.max_lanes(self) -> LaneLimit { @layout.max_lanes }
 pub fn Gutter.add(edit self, row: Row<Id>) -> DrawnRow<Id> {
   claim @max_lanes() == (old self).max_lanes() and result.dot < result.width <= @max_lanes()
   claim every segment in result.segments { segment.fits(result.width) }
+  claim @layout.row_count == (old @layout).row_count + 1
 
   // Only a line that leads to this row touches its dot.
   claim every segment in result.segments {
     match segment {
       :passes(from, _, _) => from != result.dot
       :arrives(_) => (old self).has_line(result.dot, row.id)
+      :taps(from, _) =>
+        from != result.dot and (old self).has_trunk(from) and (old self).has_line(from, row.id)
       :resumes(label) => (old self).has_stub(label, row.id)
-      :leaves(link, _, _) | :cut_link(link, _, _) => link < row.links.size
-      :cut_line(_, _, _, _) => true
-      else => false
+      else => true
     }
   }
 
-  // A line that leads to this row ends at its dot.
-  claim if (old self).has_line(result.dot, row.id) {
-    result.segments.any(segment => segment is :arrives(_))
+  // A line or a stub that leads to this row runs into its dot, and a line to another row goes on.
+  claim segments.resume_all(result.segments, old @stubs, row.id)
+  claim result.draws_lines_of(old self, row.id)
+
+  // Each link is drawn, by itself or on the row's trunk.
+  spec shared = row.first_shared_link(is_main: (old self).awaits_main(row.id))
+
+  claim result.draws_links_of(row)
+  claim every segment in result.segments {
+    match segment {
+      :leaves(link, _, _) | :cut_link(link, _, _) =>
+        link < min(shared else row.links.size, row.links.size)
+      :opens_trunk(link, _, _) | :cut_trunk_links(link, _, _) => shared == link
+      else => true
+    }
+  }
+
+  // Both ends of a segment lead to the same rows.
+  claim every segment in result.segments { @continues_line(segment, old self, row.id) }
+  claim every segment in result.segments { @continues_link(segment, row) }
+  claim every segment in result.segments {
+    segments.has_right_label(segment, row.id, old @stubs, @stubs)
   }
 
   // A line or a link is cut only if the gutter is full of lines that deserve their lanes as much.
   // For a line that's in the dot's way, that's the gutter above the row.
   claim every segment in result.segments {
-    match segment {
-      :cut_line(from, _, _, _) => (old @layout).lanes[from] is some(line)
-        and if from == result.dot {
-          (old @layout).is_full_for(line.weight)
-        } else {
-          @layout.is_full_for(line.weight)
-        }
-      :cut_link(link, _, _) => @layout.is_full_for((old @layout).weight_of(row.links[link]))
-      :arrives(_) | :passes(_, _, _) | :leaves(_, _, _) | :resumes(_) => true
-      else => false
-    }
+    @cuts_line_fairly(segment, old self, row.id, result.dot)
   }
 
-  // A line weighs as much as each link that's on it.
-  claim every segment in result.segments {
-    match segment {
-      :passes(from, to, _) =>
-        (old @layout).lanes[from] is some(line) and @layout.carries(to, line.goal, line.weight)
-      :leaves(link, to, _) =>
-        @layout.carries(to, :row(row.links[link].target), (old @layout).weight_of(row.links[link]))
-      :arrives(_) | :cut_line(_, _, _, _) | :cut_link(_, _, _) | :resumes(_) => true
-      else => false
-    }
-  }
+  claim every segment in result.segments { @cuts_link_fairly(segment, old self, row) }
+
+  // A line weighs as much as each link that's on it, and has no weight that a link didn't give it.
+  claim every segment in result.segments { @keeps_weights(segment, old self, row) }
+  claim @has_weights_from(old self, row)
 
   // Nothing is drawn twice, and a line is left open only where a segment reaches the bottom edge.
   claim segments.are_different(result.segments, result.dot)
@@ -201,14 +207,12 @@ pub fn Gutter.add(edit self, row: Row<Id>) -> DrawnRow<Id> {
     @is_open(id) == (row.links_to(id) or ((old self).is_open(id) and id != row.id))
   }
 
-  // A label is used up once its stubs are matched.
-  claim every segment in result.segments {
-    if segment is :resumes(label) { @has_used_up(label) }
-  }
+  // A label keeps its targets until each is matched, and never gets another.
+  claim segments.reuses_no_label(old @stubs, @stubs, row.id)
 
-  claim every label: Size {
-    if (old self).has_used_up(label) { @has_used_up(label) }
-  }
+  // A color stays the same along a branch, and a new branch gets one that's above all the earlier
+  // ones.
+  claim result.is_colored_right(old @layout, @layout, row, (old self).has_line(result.dot, row.id))
 
   // A row of the main line is in lane 0, and its first link carries the line on there.
   claim if (old self).awaits_main(row.id) { result.dot == 0 }
@@ -238,15 +242,45 @@ pub fn Gutter.add(edit self, row: Row<Id>) -> DrawnRow<Id> {
   @layout.reweigh(visits)
   opening = trunks.open(edit @trunks, row, @layout)
   above = copy @layout.lanes
+  spec top = @layout
+  prove every slot in above {
+    if slot is some(line) and not line.ends_at(row.id, visits) { trunks.suit(@trunks, line) }
+  }
+
   dot = @layout.advance(row, visits, opening)
+  prove every slot in @layout.lanes {
+    if slot is some(line) { trunks.suit(@trunks, line) }
+  }
+
   pieces = segments.between(above, @layout.lanes, row, dot, visits, opening, @trunks, edit @stubs)
+  prove every segment in pieces { is_fair(segment, top, @layout, row, dot.lane, opening) } by {
+    cases segment
+  }
+
+  spec trunks_drawn = @trunks
   trunks.keep_only(edit @trunks, @layout.lanes)
-  DrawnRow {
+  drawn = DrawnRow {
     dot: dot.lane,
     color: dot.color,
     width: max(dot.lane + 1, max(above.size, @layout.lanes.size)),
     segments: pieces,
   }
+
+  spec step = Step {
+    before: old self,
+    row,
+    visits,
+    opening,
+    top,
+    trunks: trunks_drawn,
+    after: self,
+    drawn,
+  }
+
+  proof step_is_right(step)
+  proof main_line_is_straight(step)
+  proof colors_are_right(step)
+  drawn
 }
 
 // Draws the next page, which may have any number of rows.
@@ -282,7 +316,17 @@ pub fn Gutter.missing_targets(self) -> Set<Id> {
 
   targets.extend(@stubs.labels.keys())
   targets.extend(@stubs.trunk_labels.keys())
-  for _, trunk in @trunks { targets.extend(trunk.left.keys()) }
+  spec others = targets
+  for _, trunk in @trunks {
+    invariant every id: Id {
+      targets.has(id)
+        == (others.has(id)
+          or any start, each in @trunks { not _rest.has(start) and each.left.has(id) })
+    }
+
+    targets.extend(trunk.left.keys())
+  }
+
   targets
 }
 
@@ -346,20 +390,186 @@ pub fn draw<Id: Key + Owned + Copy>(
 
 internal spec fn Gutter.state(self) -> Layout<Id> { @layout }
 
+// The weight of the best link to `target` that the line in `lane` has left, if it has one.
+internal spec fn Gutter.weight_to(self, lane: Int, target: Id) -> Weight? {
+  if not (0 <= lane < @layout.lanes.size) { return none }
+  line = try @layout.lanes[lane]
+  match line.goal {
+    :row(id) => if id == target { line.weight } else { none }
+    :trunk(start) => {
+      trunk = try @trunks.get(start)
+      Weight { importance: try trunk.left.get(target), row: start }
+    }
+  }
+}
+
+// Whether the lane has a line or a trunk that leads to the target.
 internal spec fn Gutter.has_line(self, lane: Int, target: Id) -> Bool {
-  leads_to(@layout.lanes, lane, target)
+  @weight_to(lane, target) is not none
 }
 
-internal spec fn Gutter.has_stub(self, label: Int, target: Id) -> Bool {
-  @stubs.labels.get(target) == label
+internal spec fn Gutter.has_trunk(self, lane: Int) -> Bool {
+  0 <= lane < @layout.lanes.size and @layout.lanes[lane]?.goal is some(:trunk(_))
 }
 
-internal spec fn Gutter.has_used_up(self, label: Int) -> Bool {
-  label <= @stubs.last_label and every _, open in @stubs.labels { open != label }
+// Whether the lane leads to the target, by the main line or a link that's at least this heavy.
+internal spec fn Gutter.carries(self, lane: Int, target: Id, weight: Weight) -> Bool {
+  @weight_to(lane, target) is some(best)
+    and (best.is_at_least(weight) or @layout.lanes[lane]?.color == main_color)
 }
+
+// The same, for any target but the row `id`.
+spec fn Gutter.carries_past(self, lane: Int, id: Id, weight: Weight) -> Bool {
+  any target: Id { target != id and @carries(lane, target, weight) }
+}
+
+// Whether the gutter is full at the top of the row `id`, where links to it have stopped counting.
+internal spec fn Gutter.is_full_above(self, id: Id, weight: Weight) -> Bool {
+  @layout.lanes.size == @max_lanes() and every lane in 0..@layout.lanes.size {
+    @carries_past(lane, id, weight) or (lane == 0 and @layout.main is not none and @max_lanes() > 1)
+  }
+}
+
+// Whether a segment from the top edge leads on to just what its line has left after the row `id`.
+spec fn Gutter.continues_line(self, segment: Segment<Id>, above: Gutter<Id>, id: Id) -> Bool {
+  match segment {
+    :passes(from, to, _) => (any target: Id { @has_line(to, target) }) and every target: Id {
+      @has_line(to, target) == (above.has_line(from, target) and target != id)
+    }
+    :cut_line(from, _, target, _) => target != id
+      and above.has_line(from, target)
+      and every each: Id { each == target or not above.has_line(from, each) }
+    :cut_trunk(from, _, targets, _) => not targets.is_empty() and every target: Id {
+      targets.has(target) == (above.has_line(from, target) and target != id)
+    }
+    else => true
+  }
+}
+
+// Whether a segment from the dot leads on to just the targets of the links that it starts.
+spec fn Gutter.continues_link(self, segment: Segment<Id>, row: Row<Id>) -> Bool {
+  match segment {
+    :leaves(link, to, _) => link < row.links.size
+      and @has_line(to, row.links[link].target)
+      and every id: Id { id == row.links[link].target or not @has_line(to, id) }
+    :cut_link(link, _, target) => row.links.get(link)?.target == target
+    :opens_trunk(first, to, _) => every id: Id {
+      @has_line(to, id) == row.shares_link_to(id, first)
+    }
+    :cut_trunk_links(first, _, targets) => every id: Id {
+      targets.has(id) == row.shares_link_to(id, first)
+    }
+    else => true
+  }
+}
+
+spec fn Gutter.cuts_line_fairly(
+  self,
+  segment: Segment<Id>,
+  above: Gutter<Id>,
+  id: Id,
+  dot: Size,
+) -> Bool {
+  if segment is :cut_line(from, _, _, _) | :cut_trunk(from, _, _, _) {
+    every weight: Weight {
+      if above.carries_past(from, id, weight) {
+        if from == dot { above.is_full_above(id, weight) } else { @layout.is_full_for(weight) }
+      }
+    }
+  } else {
+    true
+  }
+}
+
+spec fn Gutter.cuts_link_fairly(
+  self,
+  segment: Segment<Id>,
+  above: Gutter<Id>,
+  row: Row<Id>,
+) -> Bool {
+  every link in 0..row.links.size {
+    if segment is :cut_link(_, _, _) | :cut_trunk_links(_, _, _) and segment.starts(link) {
+      @layout.is_full_for(above.layout.weight_of(row.links[link]))
+    }
+  }
+}
+
+spec fn Gutter.keeps_weights(self, segment: Segment<Id>, above: Gutter<Id>, row: Row<Id>) -> Bool {
+  match segment {
+    :passes(from, to, _) => every id: Id {
+      every weight: Weight {
+        if id != row.id and above.carries(from, id, weight) { @carries(to, id, weight) }
+      }
+    }
+    :leaves(_, to, _) | :opens_trunk(_, to, _) => every link in 0..row.links.size {
+      if segment.starts(link) {
+        @carries(to, row.links[link].target, above.layout.weight_of(row.links[link]))
+      }
+    }
+    else => true
+  }
+}
+
+// Each link that's in a lane is one of the row's, or was in a lane above it and leads past it.
+spec fn Gutter.has_weights_from(self, above: Gutter<Id>, row: Row<Id>) -> Bool {
+  every lane in 0..@layout.lanes.size {
+    every id: Id {
+      if @weight_to(lane, id) is some(weight) { above.gives_weight(row, id, weight) }
+    }
+  }
+}
+
+spec fn Gutter.gives_weight(self, row: Row<Id>, id: Id, weight: Weight) -> Bool {
+  (weight.row == @layout.row_count and row.has_link(id, weight.importance))
+    or (id != row.id and any from in 0..@layout.lanes.size { @weight_to(from, id) == weight })
+}
+
+spec fn DrawnRow.is_colored_right(
+  self,
+  above: Layout<Id>,
+  below: Layout<Id>,
+  row: Row<Id>,
+  has_arrival: Bool,
+) -> Bool {
+  dot = Dot { lane: @dot, color: @color }
+  above.gives_dot_color(row.id, dot, has_arrival)
+    and below.last_color >= max(above.last_color, dot.color)
+    and every segment in @segments {
+      segments.has_right_color(segment, above.lanes, below.lanes, dot)
+    }
+    and every slot in below.lanes {
+      if slot is some(line) { above.gives_line_color(line, row, dot) }
+    }
+}
+
+spec fn DrawnRow.draws_lines_of(self, above: Gutter<Id>, id: Id) -> Bool {
+  every lane in 0..above.layout.lanes.size {
+    every target: Id {
+      if above.has_line(lane, target) {
+        segments.start_in(@segments, lane, @dot, meets_dot: target == id)
+      }
+    }
+  }
+}
+
+spec fn DrawnRow.draws_links_of(self, row: Row<Id>) -> Bool {
+  every link in 0..row.links.size {
+    any segment in @segments { segment.starts(link) }
+  }
+}
+
+internal spec fn Gutter.has_stub(self, label: Size, target: Id) -> Bool {
+  @stubs.owes(label, target)
+}
+
+internal spec fn Gutter.has_trunk_stub(self, label: Size, target: Id) -> Bool {
+  @stubs.trunk_labels.get(target) is some(owed) and owed.has(label)
+}
+
+internal spec fn Gutter.has_given_out(self, label: Size) -> Bool { label <= @stubs.last_label }
 
 internal spec fn Gutter.is_open(self, id: Id) -> Bool {
-  @stubs.labels.has(id) or any lane in 0..@layout.lanes.size { @has_line(lane, id) }
+  @stubs.awaits(id) or any lane in 0..@layout.lanes.size { @has_line(lane, id) }
 }
 
 // Whether this is the id of the main line's next row.
@@ -367,6 +577,15 @@ internal spec fn Gutter.awaits_main(self, id: Id) -> Bool { @layout.main == id }
 
 internal spec fn Row.links_to(self, id: Id) -> Bool {
   any link in @links { link.target == id }
+}
+
+internal spec fn Row.has_link(self, id: Id, importance: Int) -> Bool {
+  any link in @links { link.target == id and link.importance == importance }
+}
+
+// Whether one of the links from index `first` on leads to `id`.
+internal spec fn Row.shares_link_to(self, id: Id, first: Size) -> Bool {
+  any link in first..@links.size { @links[link].target == id }
 }
 
 // The index of the first link that's on the row's trunk, if it has one.
@@ -391,6 +610,15 @@ internal spec fn is_awaited<Id: Key + Owned + Copy>(rows: [Row<Id>], id: Id) -> 
 spec fn Gutter.has_open_links_of(self, rows: [Row<Id>], before: Gutter<Id>) -> Bool {
   every id: Id {
     @is_open(id) == (is_awaited(rows, id) or (before.is_open(id) and not comes_after(rows, -1, id)))
+  }
+}
+
+// Whether a segment is the start of the row's link at this index.
+internal fn Segment.starts(self, link: Int) -> Bool {
+  if self is :opens_trunk(first, _, _) | :cut_trunk_links(first, _, _) {
+    first <= link
+  } else {
+    @link() == link
   }
 }
 

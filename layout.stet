@@ -196,6 +196,7 @@ pub fn Layout.advance(edit self, row: Row<Id>, visits: Visits, opening: Opening?
 
   // A line or a link goes without a lane only if there's no room for it.
   claim @row_count == old @row_count + 1
+  claim (old self).prefers_ending_line(result.lane, row.id, visits)
   claim if opening is some(trunk) {
     @is_fair_to(:trunk(old @row_count), trunk.weight)
   } else {
@@ -375,6 +376,7 @@ fn Layout.place_dot(edit self, id: Id, visits: Visits) -> Dot {
     and result.color != main_color
   claim (old self).gives_dot_color(id, result, reaches(old @lanes, result.lane, id, visits))
     and @last_color >= old @last_color
+  claim (old self).prefers_ending_line(result.lane, id, visits)
   claim @lanes[result.lane] is none and @differs_only_in(result.lane, old self)
   claim if result.lane < (old @lanes).size and (old @lanes)[result.lane] is some(line) {
     line.ends_at(id, visits) or (old self).is_full_for(line.weight)

@@ -81,6 +81,18 @@ pub spec fn Layout.carries_on(self, from: Int, line: Line<Id>) -> Bool {
     or (line.goal.is_row_of(@main) and @has_main_line())
 }
 
+// If any line ends at the next row, its dot displaces no other.
+pub spec fn Layout.prefers_ending_line(self, dot: Size, id: Id, visits: Visits) -> Bool {
+  every lane in 0..@lanes.size {
+    if @lanes[lane] is some(line)
+        and line.ends_at(id, visits)
+        and dot < @lanes.size
+        and @lanes[dot] is some(chosen) {
+      chosen.ends_at(id, visits)
+    }
+  }
+}
+
 // The color of the next row's dot: the main line's, that of the line that arrives, or a new one.
 pub spec fn Layout.gives_dot_color(self, id: Id, dot: Dot, has_arrival: Bool) -> Bool {
   if @main == id {

@@ -2,18 +2,18 @@
 // Gutter or from any state that one can be in. The package's users can't import this file.
 
 import ./branch_lanes {
-  DrawnRow, Gutter, LaneLimit, Row, Segment, comes_after, draw, is_awaited, max_saved_count,
-  one_by_one,
+  DrawnRow, Gutter, LaneLimit, Row, Segment, comes_after, draw, is_awaited, line_has_link,
+  max_saved_count, one_by_one,
 }
-import ./layout { Dot, Layout, Weight }
-import ./segments { has_right_color }
+import ./layout { Layout, Weight }
 import ./stubs { Stubs }
+import ./trunks { Trunk }
 
 // Where a reader's finger is, between two rows.
 type Place = lane(Size) | stub(label: Size)
 
-// Someone who follows a link, by looking only at the segments, reaches its target's dot and touches
-// no other on the way.
+// Someone who follows a link, by looking only at the segments, reaches its target's dot. Unless
+// it's on a trunk, which `trace_trunk` covers, they touch no other on the way.
 pub fn trace_link(
   edit gutter: Gutter<Text>,
   source: Row<Text>,
@@ -25,19 +25,78 @@ pub fn trace_link(
   require every row in between { row.id != target.id }
   claim result
 
-  first =
-    gutter.add(source).segments.first_where(segment => segment.link() == link) else return false
+  first = gutter.add(source).segments.first_where(segment => segment.starts(link)) else return false
+  is_trunk = starts_trunk(first)
   var place = end_of(first) else return false
   for row in between {
-    invariant match place {
-      :lane(lane) => gutter.has_line(lane, target.id)
-      :stub(label) => gutter.has_stub(label, target.id)
-    }
+    invariant leads_to(gutter, place, target.id)
+    invariant is_trunk or every id: Text { id == target.id or not leads_to(gutter, place, id) }
 
-    place = go_past(gutter.add(row), place) else return false
+    drawn = gutter.add(row)
+    if not is_trunk and reaches_dot(drawn, place) { return false }
+    place = go_past(drawn, place) else return false
   }
 
-  ends_at_dot(gutter.add(target), place)
+  reaches_dot(gutter.add(target), place)
+}
+
+// Someone who follows a trunk, and its stub if it's cut, finds that it runs into the dot of the
+// next row with each of its links' targets, and no other. `are_different` says that it's just once.
+pub fn trace_trunk(edit gutter: Gutter<Text>, source: Row<Text>, later: [Row<Text>]) -> Bool {
+  claim result
+
+  first = gutter.add(source).segments.first_where(starts_trunk) else return true
+  first_link = first.link() else return false
+  var place = end_of(first), left = targets_from(source, first_link)
+  for row in later {
+    invariant every id: Text {
+      left.has(id) == (place is some(at) and leads_to(gutter, at, id))
+    }
+
+    invariant if place is some(:stub(label)) { gutter.has_given_out(label) }
+
+    at = place else {
+      if left.has(row.id) { return false }
+      continue
+    }
+
+    drawn = gutter.add(row)
+    prove reaches_dot(drawn, at) == left.has(row.id) by { cases at }
+    if reaches_dot(drawn, at) != left.has(row.id) { return false }
+    _ = left.swap_remove(row.id)
+    place = go_past(drawn, at)
+    prove every id: Text {
+      left.has(id) == (place is some(next) and leads_to(gutter, next, id))
+    } by {
+      cases at
+    }
+
+    prove if place is some(:lane(lane)) {
+      any id: Text { gutter.has_line(lane, id) and left.has(id) }
+    }
+
+    if left.is_empty() and place is some(:lane(_)) { return false }
+  }
+
+  true
+}
+
+fn targets_from(row: Row<Text>, first_link: Size) -> Set<Text> {
+  require first_link <= row.links.size
+  claim every id: Text { result.has(id) == row.shares_link_to(id, first_link) }
+
+  Set.of(row.links[first_link..].map(link => link.target))
+}
+
+fn starts_trunk(segment: Segment<Text>) -> Bool {
+  segment is :opens_trunk(_, _, _) | :cut_trunk_links(_, _, _)
+}
+
+spec fn leads_to(gutter: Gutter<Text>, place: Place, id: Text) -> Bool {
+  match place {
+    :lane(lane) => gutter.has_line(lane, id)
+    :stub(label) => gutter.has_stub(label, id)
+  }
 }
 
 fn end_of(segment: Segment<Text>) -> Place? {
@@ -49,39 +108,55 @@ fn end_of(segment: Segment<Text>) -> Place? {
   }
 }
 
-// Returns none if the trail is lost, or runs into this row's dot.
+// Returns none if the trail ends or is lost, or passes through this row's dot.
 fn go_past(drawn: DrawnRow<Text>, place: Place) -> Place? {
-  match place {
-    :lane(lane) => {
-      segment = try drawn.segments.first_where(each => each.top_lane(drawn.dot) == lane)
-      if segment is :passes(_, _, _) and lane == drawn.dot { none } else { end_of(segment) }
-    }
-    :stub(label) => if drawn.segments.has(:resumes(label)) { none } else { place }
-  }
+  :lane(lane) = place else return place
+  segment = try way_on(drawn, lane)
+  if segment is :passes(_, _, _) and lane == drawn.dot { none } else { end_of(segment) }
 }
 
-fn ends_at_dot(drawn: DrawnRow<Text>, place: Place) -> Bool {
+// The segment that takes the line in this lane past the row, or cuts it.
+fn way_on(drawn: DrawnRow<Text>, lane: Size) -> Segment<Text>? {
+  drawn.segments.first_where(each => each.top_lane(drawn.dot) == lane and not each.meets_dot())
+}
+
+fn reaches_dot(drawn: DrawnRow<Text>, place: Place) -> Bool {
   match place {
-    :lane(lane) => lane == drawn.dot and drawn.segments.any(segment => segment is :arrives(_))
+    :lane(lane) => drawn.segments.any(each => each.top_lane(drawn.dot) == lane and each.meets_dot())
     :stub(label) => drawn.segments.has(:resumes(label))
   }
 }
 
-// Once a pair of stubs is matched, no later stub has its label, even if its target's id comes
-// again.
+// Once a label is matched at its last target, no later stub has it, even if that id comes again.
+// Only a trunk's label has more than one target.
 pub fn retire_label(
   edit gutter: Gutter<Text>,
   target: Row<Text>,
   label: Size,
   later: [Row<Text>],
 ) -> Bool {
-  claim result
+  claim result or any id: Text { id != target.id and (old gutter).has_trunk_stub(label, id) }
 
+  spec is_last = every id: Text { id == target.id or not gutter.has_trunk_stub(label, id) }
   if not gutter.add(target).segments.has(:resumes(label)) { return true }
   for row in later {
-    invariant gutter.has_used_up(label)
+    invariant if is_last {
+      gutter.has_given_out(label) and every id: Text { not gutter.has_stub(label, id) }
+    }
 
     drawn = gutter.add(row)
+    prove if is_last {
+      every id: Text { not gutter.has_stub(label, id) }
+    }
+
+    prove every segment in drawn.segments {
+      if is_last {
+        segment != :resumes(label) and end_of(segment) != :stub(label)
+      }
+    } by {
+      cases segment
+    }
+
     if drawn.segments.any(
       segment => segment == :resumes(label) or end_of(segment) == :stub(label)
     ) {
@@ -105,11 +180,12 @@ pub fn draw_nothing_extra(
   var gutter = Gutter<Text>.new(max_lanes, main)
   _ = gutter.add_page(earlier)
   spec above = gutter
+  prove every id: Text { above.is_open(id) == is_awaited(earlier, id) }
   drawn = gutter.add(row)
   proof_only(
     every segment in drawn.segments {
       match segment {
-        :arrives(_) | :resumes(_) => is_awaited(earlier, row.id)
+        :arrives(_) | :resumes(_) | :taps(_, _) => is_awaited(earlier, row.id)
         :passes(from, to, _) => any id: Text {
           is_awaited(earlier, id)
             and id != row.id
@@ -124,7 +200,16 @@ pub fn draw_nothing_extra(
           link < row.links.size and gutter.has_line(to, row.links[link].target)
         :cut_link(link, label, id) =>
           row.links.get(link)?.target == id and gutter.has_stub(label, id)
-        else => false
+        :cut_trunk(from, label, targets, _) => not targets.is_empty() and every id in targets {
+          is_awaited(earlier, id)
+            and id != row.id
+            and above.has_line(from, id)
+            and gutter.has_stub(label, id)
+        }
+        :opens_trunk(first, to, _) => first < row.links.size
+          and every id: Text { gutter.has_line(to, id) == row.shares_link_to(id, first) }
+        :cut_trunk_links(first, label, _) => first < row.links.size
+          and every id: Text { gutter.has_stub(label, id) == row.shares_link_to(id, first) }
       }
     }
   )
@@ -143,18 +228,17 @@ pub fn trace_to_cut(
   claim result
 
   spec weight = Weight { importance: source.links[link].importance, row: gutter.state().row_count }
-  first = gutter.add(source).segments.first_where(segment => segment.link() == link)
+  first = gutter.add(source).segments.first_where(segment => segment.starts(link))
     else return proof_only(false)
-  :leaves(_, start, _) = first else return proof_only(gutter.state().is_full_for(weight))
+  some(:lane(start)) = end_of(first) else return proof_only(gutter.state().is_full_for(weight))
   var lane = start
   for row in between {
-    invariant gutter.state().carries(lane, :row(source.links[link].target), weight)
+    invariant gutter.carries(lane, source.links[link].target, weight)
 
-    spec above = gutter.state()
+    spec above = gutter
     drawn = gutter.add(row)
-    segment = drawn.segments.first_where(each => each.top_lane(drawn.dot) == lane)
-      else return proof_only(false)
-    if lane == drawn.dot { return proof_only(above.is_full_for(weight)) }
+    segment = way_on(drawn, lane) else return proof_only(false)
+    if lane == drawn.dot { return proof_only(above.is_full_above(row.id, weight)) }
     :passes(_, to, _) = segment else return proof_only(gutter.state().is_full_for(weight))
     lane = to
   }
@@ -166,6 +250,13 @@ pub fn trace_to_cut(
 // whose target is still to come.
 pub fn weigh_lines(max_lanes: LaneLimit, main: Text?, rows: [Row<Text>]) -> Gutter<Text> {
   claim has_real_weights(result, rows)
+  claim every lane, slot in result.state().lanes {
+    if slot is some(line) {
+      any id: Text { result.weight_to(lane, id) == line.weight }
+    }
+  } by {
+    line_has_link(result, lane)
+  }
 
   var gutter = Gutter<Text>.new(max_lanes, main)
   for at, row in rows {
@@ -178,12 +269,13 @@ pub fn weigh_lines(max_lanes: LaneLimit, main: Text?, rows: [Row<Text>]) -> Gutt
 }
 
 spec fn has_real_weights(gutter: Gutter<Text>, rows: [Row<Text>]) -> Bool {
-  gutter.state().row_count == rows.size and every slot in gutter.state().lanes {
-    if slot is some(line) {
-      line.weight.row < rows.size
-        and line.stands_for_link(rows[line.weight.row], line.weight.row)
-        and line.goal is :row(target)
-        and not comes_after(rows, line.weight.row, target)
+  gutter.state().row_count == rows.size and every lane in 0..gutter.state().lanes.size {
+    every id: Text {
+      if gutter.weight_to(lane, id) is some(weight) {
+        weight.row < rows.size
+          and rows[weight.row].has_link(id, weight.importance)
+          and not comes_after(rows, weight.row, id)
+      }
     }
   }
 }
@@ -229,30 +321,7 @@ pub fn trace_main_line(
   // So the target meets this function's requirements in its turn.
   prove gutter.awaits_main(target.id)
   last = gutter.add(target)
-  last.dot == 0 and ends_at_dot(last, :lane(0))
-}
-
-// A color stays the same along a branch, and a new branch gets one that's above all the earlier
-// ones.
-pub fn color_row(edit gutter: Gutter<Text>, row: Row<Text>) -> DrawnRow<Text> {
-  claim is_colored_right((old gutter).state(), gutter.state(), row, result)
-
-  gutter.add(row)
-}
-
-spec fn is_colored_right(
-  above: Layout<Text>,
-  below: Layout<Text>,
-  row: Row<Text>,
-  drawn: DrawnRow<Text>,
-) -> Bool {
-  dot = Dot { lane: drawn.dot, color: drawn.color }
-  above.gives_dot_color(row.id, dot, drawn.segments.any(segment => segment is :arrives(_)))
-    and below.last_color >= max(above.last_color, dot.color)
-    and every segment in drawn.segments { has_right_color(segment, above.lanes, below.lanes, dot) }
-    and every slot in below.lanes {
-      if slot is some(line) { above.gives_line_color(line, row, dot) }
-    }
+  last.dot == 0 and reaches_dot(last, :lane(0))
 }
 
 // In a list that `draw` accepts, no line runs off the bottom, and the last row starts no stub. This
@@ -273,6 +342,25 @@ proof fn closed_run_ends(gutter: Gutter<Text>, rows: [Row<Text>]) {
       and every id: Text { not run.gutter.is_open(id) } {
     every segment in last.segments { end_of(segment) is none }
   }
+
+  if one_by_one(gutter, rows) is some(run)
+      and run.drawn.last() is some(last)
+      and rows.last() is some(row) {
+    prove every segment in last.segments {
+      match segment {
+        :passes(_, to, _) => any id: Text { run.gutter.has_line(to, id) and run.gutter.is_open(id) }
+        :cut_line(_, _, id, _) | :cut_link(_, _, id) => run.gutter.is_open(id)
+        :cut_trunk(_, label, targets, _) => targets.size > 0
+          and run.gutter.has_stub(label, targets[0])
+          and run.gutter.is_open(targets[0])
+        :leaves(link, _, _) | :opens_trunk(link, _, _) | :cut_trunk_links(link, _, _) =>
+          link < row.links.size and run.gutter.is_open(row.links[link].target)
+        else => true
+      }
+    } by {
+      cases segment
+    }
+  }
 }
 
 // Lanes come back from their saved form as they were. Writing that form as JSON is only tested.
@@ -289,6 +377,20 @@ pub fn reload_stubs(kept: Stubs<Text>) -> Stubs<Text>? {
   claim if result is some(loaded) { loaded == kept } else { kept.last_label > max_saved_count }
 
   Stubs<Text>.from_stand_in(kept.stand_in())
+}
+
+// A trunk comes back from its saved form with the targets that it had, each as important as before.
+pub fn reload_trunk(kept: Trunk<Text>) -> Trunk<Text>? {
+  claim result is some(loaded) and loaded.left == kept.left
+
+  Trunk<Text>.from_stand_in(kept.stand_in())
+}
+
+// The trunks of a real state are never refused for not fitting its lanes.
+pub fn reload_gutter(kept: Gutter<Text>) -> Gutter<Text>? {
+  claim result is some(loaded) and identical(loaded, kept)
+
+  Gutter<Text>.from_stand_in(kept.stand_in())
 }
 
 // Splitting a page anywhere changes neither the drawing nor the state that's left, and so the same

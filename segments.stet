@@ -223,7 +223,8 @@ pub spec fn has_right_label<Id: Key + Owned + Copy>(
   match segment {
     :resumes(label) => above.owes(label, id)
     :cut_line(_, label, target, _) | :cut_link(_, label, target) => label <= below.last_label
-      and every each: Id { below.owes(label, each) == (each == target) }
+      and below.owes(label, target)
+      and every each: Id { each == target or not below.owes(label, each) }
     :cut_trunk(_, label, targets, _) | :cut_trunk_links(_, label, targets) => above.last_label
         < label
         <= below.last_label
@@ -257,7 +258,7 @@ pub spec fn is_needless_cut<Id: Key + Owned + Copy>(
 
 // The line in `lane` runs into the dot if it reaches the row `id`, and goes on unless it ends
 // there.
-spec fn draw_line<Id: Key + Owned + Copy>(
+pub spec fn draw_line<Id: Key + Owned + Copy>(
   segments: [Segment<Id>],
   slot: Line<Id>?,
   lane: Int,
@@ -346,7 +347,7 @@ pub spec fn reuses_no_label<Id: Key + Owned + Copy>(
 
 // A stub is owed only to the target of one of the row's links, of a trunk, or of a line or a stub
 // from above that leads past the row.
-spec fn awaits_nothing_new<Id: Key + Owned + Copy>(
+pub spec fn awaits_nothing_new<Id: Key + Owned + Copy>(
   earlier: Stubs<Id>,
   stubs: Stubs<Id>,
   row: Row<Id>,

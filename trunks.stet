@@ -43,12 +43,20 @@ pub spec fn has_best_of<Id: Key + Owned + Copy>(left: Map<Id, Int>, links: [Link
     }
 }
 
+spec fn have_different_targets<Id: Key + Owned + Copy>(links: [Link<Id>]) -> Bool {
+  every j in 0..links.size {
+    every i in 0..j { links[i].target != links[j].target }
+  }
+}
+
 pub fn Trunk.new(links: [Link<Id>]) -> Trunk<Id> {
   claim has_best_of(result.left, links)
+  claim if have_different_targets(links) { result.left.size == links.size }
 
   var left = Map<Id, Int>()
   for at, link in links {
     invariant has_best_of(left, links[..at])
+    invariant if have_different_targets(links) { left.size == at }
 
     left[link.target] = max(link.importance, left.get(link.target) else link.importance)
   }
@@ -73,6 +81,8 @@ pub spec fn Trunk.has_importance(self, best: Int) -> Bool {
 
 // The links that are left, the most important first, and otherwise in their row's order.
 pub fn Trunk.links(self) -> List<Link<Id>> {
+  claim has_best_of(@left, result) and have_different_targets(result)
+
   @ranked.filter(link => @left.has(link.target)).reversed()
 }
 
@@ -106,6 +116,12 @@ pub Trunk<Id> is StandIn {
   rejection = "has the same target twice"
 
   fn from_stand_in(take links: List<Link<Id>>) -> Trunk<Id>? {
+    claim if result is some(trunk) {
+      has_best_of(trunk.left, old links)
+    } else {
+      not have_different_targets(old links)
+    }
+
     trunk = Trunk.new(links)
     if trunk.left.size == links.size { trunk } else { none }
   }
@@ -115,16 +131,21 @@ pub Trunk<Id> is StandIn {
 pub spec fn fit<Id: Key + Owned + Copy>(trunks: Trunks<Id>, layout: Layout<Id>) -> Bool {
   (every lane in 0..layout.lanes.size {
     if layout.lanes[lane] is some(line) {
-      line.weight.row < layout.row_count and match line.goal {
-        :row(_) => line.color == main_color or not trunks.has(line.weight.row)
-        :trunk(start) =>
-          trunks.get(start) is some(trunk) and trunk.has_importance(line.weight.importance)
-      }
+      line.weight.row < layout.row_count and suit(trunks, line)
     }
   })
     and every start, trunk in trunks {
       has_trunk(layout.lanes, start) and (start + 1 != layout.row_count or trunk.left.size >= 2)
     }
+}
+
+// A trunk is as important as its best link, and its row has no other line but the main one.
+pub spec fn suit<Id: Key + Owned + Copy>(trunks: Trunks<Id>, line: Line<Id>) -> Bool {
+  match line.goal {
+    :row(_) => line.color == main_color or not trunks.has(line.weight.row)
+    :trunk(start) =>
+      trunks.get(start) is some(trunk) and trunk.has_importance(line.weight.importance)
+  }
 }
 
 spec fn has_trunk<Id: Key + Owned + Copy>(lanes: [Line<Id>?], start: Size) -> Bool {
@@ -146,7 +167,6 @@ pub fn are_possible<Id: Key + Owned + Copy>(trunks: Trunks<Id>, layout: Layout<I
     })
 }
 
-// A trunk is as important as its best link, and its row has no other line but the main one.
 fn fit_line<Id: Key + Owned + Copy>(trunks: Trunks<Id>, line: Line<Id>) -> Bool {
   match line.goal {
     :row(_) => line.color == main_color or not trunks.has(line.weight.row)
@@ -178,7 +198,7 @@ pub inline fn visit<Id: Key + Owned + Copy>(edit trunks: Trunks<Id>, id: Id) -> 
   visits
 }
 
-spec fn was_visited<Id: Key + Owned + Copy>(
+pub spec fn was_visited<Id: Key + Owned + Copy>(
   earlier: Trunk<Id>?,
   later: Trunk<Id>?,
   id: Id,
