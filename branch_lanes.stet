@@ -308,26 +308,22 @@ pub fn Gutter.add_page(edit self, rows: [Row<Id>]) -> List<DrawnRow<Id>> {
 pub fn Gutter.missing_targets(self) -> Set<Id> {
   claim every id: Id { result.has(id) == @is_open(id) }
 
-  var targets = Set.of(@layout.lanes.filter_map(lane => if lane?.goal is some(:row(id)) {
-    some(id)
-  } else {
-    none
-  }))
-
+  var targets = Set<Id>()
+  for lane in 0..@layout.lanes.size { targets.extend(@targets_in(lane)) }
   targets.extend(@stubs.labels.keys())
   targets.extend(@stubs.trunk_labels.keys())
-  spec others = targets
-  for _, trunk in @trunks {
-    invariant every id: Id {
-      targets.has(id)
-        == (others.has(id)
-          or any start, each in @trunks { not _rest.has(start) and each.left.has(id) })
-    }
-
-    targets.extend(trunk.left.keys())
-  }
-
   targets
+}
+
+fn Gutter.targets_in(self, lane: Size) -> List<Id> {
+  require lane < @layout.lanes.size
+  claim every id: Id { result.has(id) == @has_line(lane, id) }
+
+  line = @layout.lanes[lane] else return []
+  match line.goal {
+    :row(id) => [id]
+    :trunk(start) => @trunks[start].left.keys()
+  }
 }
 
 // Why a whole list can't be drawn. `row` and `link` are indexes.

@@ -254,8 +254,6 @@ pub fn Layout.advance(edit self, row: Row<Id>, visits: Visits, opening: Opening?
 
   prove every lane in 0..@lanes.size {
     if @lanes[lane] is some(line) { (old self).gives_line_color(line, row, dot) }
-  } by {
-    cases opening is none
   }
 
   @close_gaps()
@@ -583,8 +581,6 @@ fn Saved.lines(self) -> List<Line<Id>?>? {
 
   var lines = List<Line<Id>?>()
   for lane, slot in @lanes {
-    invariant lines.size == lane and every done in 0..lane { @has_line(done, lines[done]) }
-
     if @trunks is some(trunks) and trunks[lane] is some(trunk) {
       if slot is not none { return none }
       lines.push(Line { goal: :trunk(trunk.weight.row), color: trunk.color, weight: trunk.weight })

@@ -34,6 +34,18 @@ pub fn trace_link(
 
     drawn = gutter.add(row)
     if not is_trunk and reaches_dot(drawn, place) { return false }
+
+    // Whichever segment goes on from this lane still leads to the target.
+    prove every segment in drawn.segments {
+      if place is :lane(lane)
+          and segment.top_lane(drawn.dot) == lane
+          and end_of(segment) is some(next) {
+        leads_to(gutter, next, target.id)
+      }
+    } by {
+      cases segment
+    }
+
     place = go_past(drawn, place) else return false
   }
 

@@ -159,13 +159,7 @@ fn can_be_owed(labels: [Size], last_label: Size, taken: Set<Size>) -> Bool {
     == (are_rising(labels, last_label) and every label in labels { not taken.has(label) })
 
   var previous = 0
-  for at, label in labels {
-    invariant if at == 0 {
-      previous == 0
-    } else {
-      previous == labels[at - 1] and are_rising(labels[..at], last_label)
-    }
-
+  for label in labels {
     if not (previous < label <= last_label) or taken.has(label) { return false }
     previous = label
   }

@@ -194,8 +194,6 @@ proof fn link_starts<Id: Key + Owned + Copy>(step: Step<Id>, segment: Segment<Id
   claim if segment is not :passes(_, _, _) {
     step.after.keeps_weights(segment, step.before, step.row)
   }
-
-  trunk_has_links(step)
 }
 
 proof fn weights_are_real<Id: Key + Owned + Copy>(step: Step<Id>) {
@@ -254,22 +252,6 @@ proof fn lane_is_entered<Id: Key + Owned + Copy>(step: Step<Id>, lane: Size) {
         any segment in step.drawn.segments { segment.starts(link) and segment.ends_in(lane) }
       }
     }
-
-    prove every from in 0..step.top.lanes.size {
-      if from != step.drawn.dot
-          and step.top.lanes[from] == line
-          and not line.ends_at(step.row.id, step.visits) {
-        any segment in step.drawn.segments {
-          segment.top_lane(step.drawn.dot) == from and segment.ends_in(lane)
-        }
-      }
-    }
-
-    prove if step.opening is some(opening) and line.goal == :trunk(opening.weight.row) {
-      any segment in step.drawn.segments {
-        segment.starts(opening.first_link) and segment.ends_in(lane)
-      }
-    }
   }
 }
 
@@ -306,12 +288,6 @@ proof fn colors_are_right<Id: Key + Owned + Copy>(step: Step<Id>) {
     step.row,
     step.before.has_line(step.drawn.dot, step.row.id),
   )
-
-  if step.drawn.dot < step.top.lanes.size { top_is_right(step, step.drawn.dot) }
-  prove every lane in 0..step.top.lanes.size {
-    step.top.lanes[lane]?.color == step.before.layout.lanes[lane]?.color
-      and step.top.lanes[lane]?.goal == step.before.layout.lanes[lane]?.goal
-  }
 }
 
 proof fn step_is_right<Id: Key + Owned + Copy>(step: Step<Id>) {
@@ -349,16 +325,6 @@ proof fn step_is_right<Id: Key + Owned + Copy>(step: Step<Id>) {
     nothing_else_opens(step, id)
   }
 
-  prove every lane in 0..step.top.lanes.size {
-    every id: Id {
-      if step.before.has_line(lane, id) {
-        segments.start_in(step.drawn.segments, lane, step.drawn.dot, meets_dot: id == step.row.id)
-      }
-    }
-  } by {
-    top_is_right(step, lane)
-  }
-
   prove every segment in step.drawn.segments { step.is_continuous(segment) } by {
     line_goes_on(step, segment)
     link_starts(step, segment)
@@ -376,10 +342,5 @@ internal proof fn line_has_link<Id: Key + Owned + Copy>(gutter: Gutter<Id>, lane
 
   if gutter.layout.lanes[lane] is some(line) {
     if line.goal is :row(id) { prove gutter.weight_to(lane, id) == line.weight }
-    if line.goal is :trunk(start) and gutter.trunks.get(start) is some(trunk) {
-      prove every id, importance in trunk.left {
-        gutter.weight_to(lane, id) == Weight { importance, row: start }
-      }
-    }
   }
 }
