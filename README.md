@@ -139,7 +139,10 @@ These hold for any rows and any state, loaded or not, except where they name a n
 proved for ids that are Text, and for calls that return. proved.stet has the rules that span rows.
 
 - Following a link's segments leads to its target's dot, along lines or through a stub and its
-  match, provided that the target comes. Once a label is matched, no later row uses it.
+  match, provided that the target comes. Once a label is matched at its last target, no later row
+  uses it.
+- A marked row has a trunk just if that would have two different targets. The trunk and its stubs
+  run into the dot of each row that its links lead to, once, and into no other.
 - Nothing extra is drawn. Starting from a new Gutter, every segment is a piece of a link that you
   gave. No row draws a line or a link twice, and no line starts from nowhere.
 - No dot or segment is outside the lane limit.
@@ -148,11 +151,11 @@ proved for ids that are Text, and for calls that return. proved.stet has the rul
 - Splitting a page anywhere gives the same drawing and the same state.
 - The main line starts at the row that you chose. With two lanes or more, it goes from dot to dot in
   lane 0, and is never bent or cut.
-- A link is cut only where every lane is the main line's, or has a line that's more important, or
-  as important and no older. That's at the row's bottom edge, or at its top edge if the line makes
-  way for the dot. With two lanes or more, lane 0 counts as the main line's even before that starts.
-  Starting from a new Gutter, each line's importance and age are those of a link that you gave, to
-  that line's target.
+- A link is cut only where every lane is the main line's, or has a line that's more important, or as
+  important and no older. That's at the row's bottom edge, or at its top edge if the line makes way
+  for the dot, where a trunk's link to that row no longer counts. With two lanes or more, lane 0
+  counts as the main line's even before that starts. Starting from a new Gutter, each line's
+  importance and age are those of a link that you gave, to a target that the line has left.
 - A line keeps its color until it ends, is cut or joins the main line, and its segments have that
   color. So does the dot that it arrives at, unless that's on the main line. A row's first link
   leaves in the dot's color, which a line that it starts keeps. Any other new branch gets a new
@@ -162,8 +165,9 @@ proved for ids that are Text, and for calls that return. proved.stet has the rul
   those are the ids that were linked to and haven't come since.
 - `draw` refuses a list just if `main` or a link's target is missing, and names one that is.
   Otherwise it returns what a new Gutter draws for those rows, with no line or stub left open.
-- The lanes and the stubs that a row leaves are accepted from their saved form, and come back
-  unchanged, while the counts of rows, colors and labels are at most 2^53.
+- The lanes, the stubs and the trunks that a row leaves are accepted from their saved form, while
+  the counts of rows, colors and labels are at most 2^53. Lanes and stubs come back unchanged, and a
+  trunk with the same targets, each as important as it was.
 - No index is out of range.
 
 These are checked at run time:
@@ -177,7 +181,8 @@ and a plain model of the layout:
 
 - which free lane a dot or a line takes, when a line shifts, and that `width` is no more than needed
 - which line or link is cut when several tie in both importance and age
-- that labels count up from 1, and the order of a row's segments
+- that labels count up from 1, that two trunks cut in one row get different ones, and the order of a
+  row's segments and of a stub's targets
 - making a row from a list of targets
 - writing and reading the JSON, and that a state which was saved and loaded goes on with the same
   drawing
