@@ -183,6 +183,7 @@ and a plain model of the layout:
 - which line or link is cut when several tie in both importance and age
 - that labels count up from 1, that two trunks cut in one row get different ones, and the order of a
   row's segments and of a stub's targets
+- that a trunk with one target left joins no line, and that none joins it
 - making a row from a list of targets
 - writing and reading the JSON, and that a state which was saved and loaded goes on with the same
   drawing
