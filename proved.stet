@@ -35,12 +35,13 @@ pub fn trace_link(
     drawn = gutter.add(row)
     if not is_trunk and reaches_dot(drawn, place) { return false }
 
-    // Whichever segment goes on from this lane still leads to the target.
+    // Whichever segment goes on from this lane still leads to the target, and to no new row.
     prove every segment in drawn.segments {
       if place is :lane(lane)
           and segment.top_lane(drawn.dot) == lane
           and end_of(segment) is some(next) {
         leads_to(gutter, next, target.id)
+          and (is_trunk or every id: Text { id == target.id or not leads_to(gutter, next, id) })
       }
     } by {
       cases segment
