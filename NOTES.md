@@ -2,7 +2,13 @@
 
 ## Open questions about the spec
 
-None.
+- What should happen when the count comes round to a label that's still in use? Read to the letter,
+  "1 to 99, and then 1, 2 again" gives it out twice, and its stubs then seem to lead to a row that
+  wasn't linked. Rules 1 and 7 outrank that, so the count skips it, and goes above the setting if
+  every number up to that is in use. So `a>b,c,d b c d` in one lane, starting over after 1, has
+  labels 1 and 2, and the setting isn't a hard limit on a label's width.
+- May the row at which a label last arrives give it out again? It does for now, since a stub only
+  ever leads to a later row. But that row then shows one number on two stubs that don't match.
 
 ## Rules that must always hold
 
@@ -15,6 +21,9 @@ None.
 6. A link is cut only when there is no room for it, and never in favor of a less important one,
    other than the main line. A row's dot and the main line's lane take up room too.
 7. A trunk and its stubs reach every row that its links lead to, once each, and no other row.
+8. Having labels start over changes only the numbers on stubs, and the order of those that arrive at
+   a row. Every dot, line, color and cut is as it is without the setting.
+9. Without that setting, a label is never used again after its last target.
 
 ## Other rules
 
@@ -30,8 +39,8 @@ None.
   to it. Drawing a whole list refuses that.
 - Stubs take no lane. All the cut links to one row share a label, and one stub at that row, unless
   they're on a trunk.
-- Labels count up from 1, and are never used again. Within a row, the lines that are cut get theirs
-  from lane 0 outward, and then the row's own links.
+- Labels count up from 1. Within a row, the lines that are cut get theirs from lane 0 outward, and
+  then the row's own links.
 - A line that was cut stays cut, even if a lane frees up. A later link to its target may get a line.
 - A link that only ties with a line doesn't displace it. Among lines that tie, the outermost is cut.
 - A dot that needs a lane displaces the lightest line before its own row's links count. One of those
@@ -69,10 +78,23 @@ None.
   counting at the top of the row that it reaches. A trunk that's cut at a target still reaches it.
 - A trunk that's cut, or gets no lane, has one stub with a label of its own, and stays cut. The stub
   lists the targets that are left, the most important first, and otherwise in the order of the links.
-  Each gets an arriving stub with that label, which is never used after the last of them.
+  Each gets an arriving stub with that label.
 - A row's ordinary arriving stub comes first, and then trunks' in label order.
 - A trunk's targets are missing until they come, whether it's whole or cut.
 - A saved state is also refused if a trunk has no lane or shares one, has no target or the same one
   twice, has just one though it's from the latest row, has the main color, isn't as important as its
   best link, or is from the same row as another trunk or side line. So is one in which a row is owed
   a trunk's label twice, out of order, or with a number that an ordinary stub has.
+
+### Labels that start over
+
+- A drawing may be given the number after which labels start over, which is 1 or more. Ordinary
+  stubs and trunks' share the one count, and cut links that share a label move it on once.
+- A label is in use from its first stub until it arrives at its last target. That row may give it
+  out again, since its arriving stubs come first.
+- A new label is the next number after the latest new one that isn't in use, if there's one up to
+  the setting. Otherwise it's the lowest that isn't in use, even if that's above the setting.
+- Trunks' stubs arrive by their numbers, lowest first, whichever was cut first.
+- The setting and the place in the count are saved. A state with no setting goes on counting up.
+- A saved state is also refused if its setting is below 1, or its place is a number that wasn't
+  given out yet. With a setting, the trunks' labels that a row is owed may be in any order.
