@@ -19,6 +19,9 @@ import ./trunks { Trunks }
 // The most lanes that a gutter may have.
 pub type LaneLimit = Int where it >= 1
 
+// The number after which labels start over.
+pub type LabelLimit = Int where it >= 1
+
 // The color of the main line, which nothing else has.
 pub const main_color = 0
 

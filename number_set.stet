@@ -31,6 +31,12 @@ pub fn NumberSet.new() -> NumberSet {
 
 pub spec fn NumberSet.has(self, number: Size) -> Bool { is_set(@words, 0, number) }
 
+pub fn NumberSet.contains(self, number: Size) -> Bool {
+  claim result == @has(number)
+
+  ((word_at(@words, 0, number / 64) >> (number % 64)) & 1) == 1
+}
+
 // Adds a number or removes it.
 pub fn NumberSet.set(edit self, number: Size, is_member: Bool) {
   claim every each: Size {

@@ -12,7 +12,7 @@ test "it matches a plain set" (changes: List<Change>, start: Number) {
 
     var missing: Size = start
     while plain.has(missing) { missing += 1 }
-    expect numbers.first_missing(start) == missing
+    expect numbers.first_missing(start) == missing and numbers.contains(start) == plain.has(start)
   }
 }
 
