@@ -42,7 +42,8 @@ pub fn Row.new(take id: Id, targets: [Id], shares_trunk: Bool = false) -> Row<Id
 }
 
 // A piece of a line, within one row. A color is a number that stays the same along a branch.
-// Stubs that match have the same label, which no other target or trunk ever gets.
+// Stubs that match have the same label. No other target or trunk ever gets it, unless labels start
+// over, and then only once it has arrived at its last target.
 pub type Segment<Id: Key + Owned + Copy> =
   // From the top edge straight down to the dot.
   | arrives(color: Size)
@@ -54,7 +55,8 @@ pub type Segment<Id: Key + Owned + Copy> =
   | cut_line(from: Size, label: Size, target: Id, color: Size)
   // A stub from the dot, for a link that got no lane.
   | cut_link(link: Size, label: Size, target: Id)
-  // A stub into the dot, which continues all the earlier stubs with its label.
+  // A stub into the dot, which continues the stubs in earlier rows that its label was last given
+  // to.
   | resumes(label: Size)
   // From a trunk's lane at the top edge to the dot. If the trunk has targets left, it also passes
   // or is cut.
@@ -134,12 +136,17 @@ pub Gutter<Id> is StandIn {
 internal const max_saved_count = 1 << 53
 
 // `main` is the id of the main line's first row. From there, the line follows each row's first
-// link.
-pub fn Gutter.new(max_lanes: LaneLimit, take main: Id? = none) -> Gutter<Id> {
+// link. Labels count up from 1, and start over after `restart_labels_after`. They skip any that's
+// still in use, and so go above that number if all those up to it are.
+pub fn Gutter.new(
+  max_lanes: LaneLimit,
+  take main: Id? = none,
+  restart_labels_after: LabelLimit? = none,
+) -> Gutter<Id> {
   claim result.max_lanes() == max_lanes
   claim if old main is some(id) { result.awaits_main(id) }
 
-  Gutter { layout: Layout.new(max_lanes, main), stubs: Stubs.new() }
+  Gutter { layout: Layout.new(max_lanes, main), stubs: Stubs.new(restart_labels_after) }
 }
 
 pub fn Gutter.max_lanes(self) -> LaneLimit { @layout.max_lanes }
@@ -347,6 +354,7 @@ pub fn draw<Id: Key + Owned + Copy>(
   rows: [Row<Id>],
   max_lanes: LaneLimit,
   main: Id? = none,
+  restart_labels_after: LabelLimit? = none,
 ) -> List<DrawnRow<Id>> fails Problem {
   spec has_main = main is none or any row in rows { main == row.id }
   spec has_targets = every index, row in rows {
@@ -364,14 +372,14 @@ pub fn draw<Id: Key + Owned + Copy>(
 
   // The drawing is the one that a new Gutter gives, and it leaves no line or stub open.
   claim if succeeds {
-    one_by_one(Gutter<Id>.new(max_lanes, main), rows) is some(run)
+    one_by_one(Gutter<Id>.new(max_lanes, main, restart_labels_after), rows) is some(run)
       and identical(run.drawn, result)
       and every id: Id { not run.gutter.is_open(id) }
   }
 
   if main is some(id) and not rows.any(row => row.id == id) { fail :missing_main }
 
-  var gutter = Gutter<Id>.new(max_lanes, main)
+  var gutter = Gutter<Id>.new(max_lanes, main, restart_labels_after)
   drawn = gutter.add_page(rows)
   missing = gutter.missing_targets()
 

@@ -1,14 +1,20 @@
 // Remembers which rows are owed the second half of a pair of stubs.
 
 import json { Json }
-import ./branch_lanes { max_saved_count }
+import ./branch_lanes { LabelLimit, max_saved_count }
+import ./cycle { Count, Cycle }
 
 // All the cut links to one target share a label, so that the target needs just one stub. But a
 // trunk has a label of its own, which each of its targets is owed.
 pub type Stubs<Id: Key + Owned + Copy> {
   pub readonly labels: Map<Id, Size> = Map(),
   pub readonly trunk_labels: Map<Id, List<Size>> = Map(),
+
+  // The highest label that has been given out.
   pub readonly last_label: Size = 0,
+
+  // It's none if labels only count up.
+  pub readonly cycle: Cycle? = none,
 }
   claim every _, label in @labels { 0 < label <= @last_label }
   claim every a, label_a in @labels {
@@ -19,7 +25,11 @@ pub type Stubs<Id: Key + Owned + Copy> {
     every _, label in @labels { not owed.has(label) }
   }
 
-pub fn Stubs.new() -> Stubs<Id> { Stubs {} }
+pub fn Stubs.new(restarts_after: LabelLimit? = none) -> Stubs<Id> {
+  Stubs {
+    cycle: restarts_after.map(limit => Cycle.new(Count { restarts_after: limit, latest: 0 })),
+  }
+}
 
 // Notes that a link to the target was cut, and returns the label for its stub.
 pub fn Stubs.open(edit self, target: Id) -> Size {
@@ -28,13 +38,29 @@ pub fn Stubs.open(edit self, target: Id) -> Size {
   claim @goes_on_from(old self)
 
   if @labels.get(target) is some(label) { return label }
+  label = @next_label()
+  @labels[target] = label
+  if edit @cycle is some(cycle) { cycle.hold(label) }
+  label
+}
+
+fn Stubs.next_label(edit self) -> Size {
+  if edit @cycle is some(cycle) {
+    label = cycle.next()
+    @last_label = max(@last_label, label)
+    return label
+  }
+
   @last_label += 1
-  @labels[target] = @last_label
   @last_label
 }
 
 // Returns the label of the stub that this row is owed, if any link to it was cut.
-pub fn Stubs.close(edit self, id: Id) -> Size? { @labels.swap_remove(id) }
+pub fn Stubs.close(edit self, id: Id) -> Size? {
+  label = try @labels.swap_remove(id)
+  if edit @cycle is some(cycle) { cycle.release(label) }
+  label
+}
 
 // Notes that a trunk was cut before these targets, and returns the label for its stub.
 pub fn Stubs.open_trunk(edit self, targets: [Id]) -> Size {
@@ -44,25 +70,33 @@ pub fn Stubs.open_trunk(edit self, targets: [Id]) -> Size {
   claim every id: Id { @awaits(id) == (targets.has(id) or (old self).awaits(id)) }
   claim @goes_on_from(old self)
 
-  @last_label += 1
+  label = @next_label()
   for at, target in targets {
     invariant every id: Id {
       if targets[..at].has(id) {
-        @trunk_labels.get(id) is some(owed)
-          and owed == labels_of(old @trunk_labels, id) + [@last_label]
+        @trunk_labels.get(id) is some(owed) and owed == labels_of(old @trunk_labels, id) + [label]
       } else {
         @trunk_labels.get(id) == (old @trunk_labels).get(id)
       }
     }
 
-    @trunk_labels.get_or_insert(target, []).push(@last_label)
+    @trunk_labels.get_or_insert(target, []).push(label)
+    if edit @cycle is some(cycle) { cycle.hold(label) }
   }
 
-  @last_label
+  label
 }
 
 // Returns the labels of the trunks' stubs that this row is owed, in rising order.
-pub fn Stubs.close_trunks(edit self, id: Id) -> List<Size> { @trunk_labels.swap_remove(id) else [] }
+pub fn Stubs.close_trunks(edit self, id: Id) -> List<Size> {
+  var owed = @trunk_labels.swap_remove(id) else return []
+  if edit @cycle is some(cycle) {
+    for label in owed { cycle.release(label) }
+    owed.sort()
+  }
+
+  owed
+}
 
 // Whether the next row with this id is owed a stub with this label.
 pub spec fn Stubs.owes(self, label: Size, id: Id) -> Bool {

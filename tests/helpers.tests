@@ -27,7 +27,7 @@ pub fn sketch(text: Str, max_lanes: LaneLimit = 9, main: Text? = none) -> List<T
   })
 }
 
-fn describe(segment: Segment<Text>) -> Text {
+pub fn describe(segment: Segment<Text>) -> Text {
   match segment {
     :arrives(_) => ">*"
     :passes(from, to, _) => "{from}>{to}"
