@@ -129,9 +129,10 @@ pub data Saved<Id: Key + Owned + Copy> {
   labels: List<(Id, Size)>,
   trunk_labels: Map<Id, List<Size>> = Map(),
   last_label: Size,
+  count: Count? = none,
 }
 
-// A state with no trunks is written as it was before there were any.
+// A state with no trunks, or whose labels only count up, is written as it was before those came.
 pub Saved<Id: Json> is Json { omits_defaults = true }
 
 pub Stubs<Id> is StandIn {
@@ -141,7 +142,7 @@ pub Stubs<Id> is StandIn {
     claim identical(result.trunk_labels, @trunk_labels) and result.has_good_trunk_labels()
 
     labels = @labels.map((target, label) => (target, label)).sorted_by(entry => entry.1)
-    Saved { labels, trunk_labels: @trunk_labels, last_label: @last_label }
+    Saved { labels, trunk_labels: @trunk_labels, last_label: @last_label, count: @cycle?.count }
   }
 
   rejection = "has labels that no drawing could have"
@@ -159,6 +160,7 @@ pub Stubs<Id> is StandIn {
         and (old saved).has_good_trunk_labels())
 
     if saved.last_label > max_saved_count { return none }
+    if saved.count is some(count) and count.latest > saved.last_label { return none }
 
     var labels = Map<Id, Size>(), previous = 0
     for at, (target, label) in saved.labels {
@@ -172,12 +174,33 @@ pub Stubs<Id> is StandIn {
     }
 
     taken = Set.of(labels.values())
-    if not saved.trunk_labels.all((_, owed) => can_be_owed(owed, saved.last_label, taken)) {
-      return none
-    }
+    if not saved.trunk_labels.all((_, owed) => saved.allows(owed, taken)) { return none }
 
-    Stubs { labels, trunk_labels: saved.trunk_labels, last_label: saved.last_label }
+    cycle = saved.count.map(count => cycle_of(count, labels, saved.trunk_labels))
+    Stubs { labels, trunk_labels: saved.trunk_labels, last_label: saved.last_label, cycle }
   }
+}
+
+// Which labels are in use isn't saved, but worked out again from the stubs.
+fn cycle_of<Id: Key + Owned + Copy>(
+  count: Count,
+  labels: Map<Id, Size>,
+  trunk_labels: Map<Id, List<Size>>,
+) -> Cycle {
+  var cycle = Cycle.new(count)
+  for _, label in labels { cycle.hold(label) }
+  for _, owed in trunk_labels {
+    for label in owed { cycle.hold(label) }
+  }
+
+  cycle
+}
+
+// A row's labels are in the order that its trunks were cut, so they may not rise if they start
+// over.
+fn Saved.allows(self, owed: [Size], taken: Set<Size>) -> Bool {
+  if @count is none { return can_be_owed(owed, @last_label, taken) }
+  can_be_owed(owed.sorted(), @last_label, taken)
 }
 
 // There's at least one label, and they were all given out, and rise.

@@ -1,4 +1,4 @@
-import branch_lanes { Gutter, Row, main_color }
+import branch_lanes { Gutter, Row, draw, main_color }
 import json
 import ./helpers { rows_of }
 
@@ -158,4 +158,57 @@ test "a saved side line can't come from a row that has a trunk" {
 test "a saved trunk with an altered target is believed" {
   loaded = json.decode<Gutter<Text>>(saved_with_trunks().replace(`"target":"b"`, `"target":"z"`))
   expect loaded.missing_targets() == Set<Text>.of(["n", "c", "z", "x", "y"])
+}
+
+test "a state from before labels could start over goes on counting up" {
+  text = `{"layout":{"max_lanes":1,"lanes":[],"row_count":5,"last_color":5},`
+    + `"stubs":{"labels":[["d",2]],"last_label":2}}`
+
+  var loaded = json.decode<Gutter<Text>>(text)
+  expect json.encode(loaded) == text
+  drawn = loaded.add_page(rows_of("d e>f z f"))
+  expect drawn[0].segments == [:resumes(2)] and drawn[2].segments is [:cut_line(0, 3, "f", _)]
+}
+
+test "labels that start over are the same if the state is saved after every row" {
+  after = each(1, 2, 3, Int.max_value())
+  rows = rows_of("a>b x b c>d y d p=e,f q=e,f r>f z e f")
+  var gutter = Gutter<Text>.new(1, restart_labels_after: after)
+  for index, drawn in draw(rows, 1, restart_labels_after: after) {
+    expect gutter.add(rows[index]) == drawn
+    gutter = json.decode<Gutter<Text>>(json.encode(gutter))
+  }
+}
+
+fn saved_with_count() -> Text {
+  var gutter = Gutter<Text>.new(1, restart_labels_after: 3)
+  _ = gutter.add_page(rows_of("a>b x b c>d y d p=e,f q=e,f r>f z"))
+  json.encode(gutter)
+}
+
+test "the saved form of labels that start over stays the same" {
+  expect saved_with_count()
+    == `{"layout":{"max_lanes":1,"lanes":[],"row_count":10,"last_color":10},`
+      + `"stubs":{"labels":[["f",2]],"trunk_labels":{"e":[3,1],"f":[3,1]},"last_label":3,`
+      + `"count":{"restarts_after":3,"latest":2}}}`
+}
+
+test "a saved state with an impossible count or label is refused" {
+  (good, bad) = each(
+    (`"restarts_after":3`, `"restarts_after":0`),
+    (`"restarts_after":3`, `"restarts_after":-1`),
+    (`"restarts_after":3,`, ""),
+    (`"latest":2`, `"latest":4`),
+    (`"latest":2`, `"latest":-1`),
+    (`,"latest":2`, ""),
+    (`["f",2]`, `["f",4]`),
+    (`"e":[3,1]`, `"e":[]`),
+    (`"e":[3,1]`, `"e":[3,0]`),
+    (`"e":[3,1]`, `"e":[4,1]`),
+    (`"e":[3,1]`, `"e":[3,2]`),
+    (`"e":[3,1]`, `"e":[3,1,3]`),
+  )
+
+  expect saved_with_count().count(good) == 1
+  expect json.decode<Gutter<Text>>(saved_with_count().replace(good, bad)) fails json.Error { .. }
 }
