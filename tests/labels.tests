@@ -86,3 +86,7 @@ test "labels go above the setting only while all those up to it are in use" {
 test "the row at which a label last arrives may give it out again" {
   expect stubs("a>b x>c b c", after: 1) == ["x 0>(1)", "b (1)>* 0>(1)", "c (1)>*"]
 }
+
+test "the setting is 1 or more" {
+  expect LabelLimit.of(each(0, -1)) is none and LabelLimit.of(1) == 1
+}

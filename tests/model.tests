@@ -25,10 +25,13 @@ pub type Model {
 
   // The label of a trunk that was cut, with each target that it has yet to reach.
   owed: List<(Size, u8)> = [],
-  label_count: Size = 0,
+  latest_label: Size = 0,
+  restarts_after: Size?,
 }
 
-pub fn Model.new(max_lanes: Size, main: u8?) -> Model { Model { max_lanes, main } }
+pub fn Model.new(max_lanes: Size, main: u8?, restarts_after: Size?) -> Model {
+  Model { max_lanes, main, restarts_after }
+}
 
 pub fn Model.add(edit self, row: Row<u8>) -> DrawnRow<u8> {
   above = @in_lane_order()
@@ -128,7 +131,7 @@ fn Model.in_lane_order(self) -> List<(Name, Line)> {
 fn Model.arriving_stubs(edit self, id: u8) -> List<Segment<u8>> {
   var segments = List<Segment<u8>>()
   if @labels.swap_remove(id) is some(label) { segments.push(:resumes(label)) }
-  for (label, target) in @owed {
+  for (label, target) in @owed.sorted() {
     if target == id { segments.push(:resumes(label)) }
   }
 
@@ -189,19 +192,35 @@ fn ranked(links: [Link<u8>]) -> List<u8> {
 }
 
 fn Model.trunk_label(edit self, targets: [u8]) -> Size {
-  @label_count += 1
-  for target in targets { @owed.push((@label_count, target)) }
+  @move_count_on()
+  for target in targets { @owed.push((@latest_label, target)) }
 
-  @label_count
+  @latest_label
 }
 
 fn Model.label(edit self, target: u8) -> Size {
   if not @labels.has(target) {
-    @label_count += 1
-    @labels[target] = @label_count
+    @move_count_on()
+    @labels[target] = @latest_label
   }
 
   @labels[target]
+}
+
+fn Model.move_count_on(edit self) {
+  limit = @restarts_after else {
+    @latest_label += 1
+    return
+  }
+
+  in_use = @labels.values() + @owed.map(entry => entry.0)
+  for _ in 0..limit {
+    @latest_label = if @latest_label < limit { @latest_label + 1 } else { 1 }
+    if not in_use.has(@latest_label) { return }
+  }
+
+  @latest_label = limit + 1
+  while in_use.has(@latest_label) { @latest_label += 1 }
 }
 
 pub fn without_colors(drawn: DrawnRow<u8>) -> DrawnRow<u8> {

@@ -22,13 +22,16 @@ pub type Reader {
   // The targets that each cut trunk has yet to reach, by its label.
   cut_trunks: Map<Int, Set<u8>> = Map(),
   matched_labels: Set<Int> = Set(),
+  labels_restart: Bool,
 
   // The color of the line in each lane of the latest bottom edge.
   colors: Map<Int, Int> = Map(),
   used_colors: Set<Int> = Set(),
 }
 
-pub fn Reader.new(max_lanes: Int, main: u8?) -> Reader { Reader { max_lanes, main } }
+pub fn Reader.new(max_lanes: Int, main: u8?, labels_restart: Bool) -> Reader {
+  Reader { max_lanes, main, labels_restart }
+}
 
 pub fn Reader.read(edit self, row: Row<u8>, drawn: DrawnRow<u8>) {
   expect drawn.dot < drawn.width <= @max_lanes
@@ -127,6 +130,11 @@ fn Reader.read_arrivals(edit self, id: u8, drawn: DrawnRow<u8>) {
       }
       else => {}
     }
+  }
+
+  if @labels_restart {
+    @matched_labels.clear()
+    @cut_trunks.retain((_, targets) => not targets.is_empty())
   }
 
   // No stub goes unanswered.
