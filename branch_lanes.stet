@@ -143,7 +143,7 @@ pub fn Gutter.new(
   take main: Id? = none,
   restart_labels_after: LabelLimit? = none,
 ) -> Gutter<Id> {
-  claim result.max_lanes() == max_lanes
+  claim result.max_lanes() == max_lanes and result.label_limit() == restart_labels_after
   claim if old main is some(id) { result.awaits_main(id) }
 
   Gutter { layout: Layout.new(max_lanes, main), stubs: Stubs.new(restart_labels_after) }
@@ -217,8 +217,10 @@ pub fn Gutter.add(edit self, row: Row<Id>) -> DrawnRow<Id> {
     @is_open(id) == (row.links_to(id) or ((old self).is_open(id) and id != row.id))
   }
 
-  // A label keeps its targets until each is matched, and never gets another.
+  // A label keeps its targets until each is matched, and gets no other until then. Unless labels
+  // start over, it never does.
   claim segments.reuses_no_label(old @stubs, @stubs, row.id)
+  claim segments.start_all(result.segments, old @stubs, @stubs, row.id)
 
   // A color stays the same along a branch, and a new branch gets one that's above all the earlier
   // ones.
@@ -575,6 +577,8 @@ internal spec fn Gutter.has_trunk_stub(self, label: Size, target: Id) -> Bool {
 
 internal spec fn Gutter.has_given_out(self, label: Size) -> Bool { label <= @stubs.last_label }
 
+internal fn Gutter.label_limit(self) -> LabelLimit? { @stubs.restarts_after() }
+
 internal spec fn Gutter.is_open(self, id: Id) -> Bool {
   @stubs.awaits(id) or any lane in 0..@layout.lanes.size { @has_line(lane, id) }
 }
@@ -626,6 +630,14 @@ internal fn Segment.starts(self, link: Int) -> Bool {
     first <= link
   } else {
     @link() == link
+  }
+}
+
+internal fn Segment.starts_stub(self, label: Size) -> Bool {
+  match self {
+    :cut_line(_, own, _, _) | :cut_link(_, own, _) => own == label
+    :cut_trunk(_, own, _, _) | :cut_trunk_links(_, own, _) => own == label
+    else => false
   }
 }
 

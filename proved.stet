@@ -2,8 +2,8 @@
 // Gutter or from any state that one can be in. The package's users can't import this file.
 
 import ./branch_lanes {
-  DrawnRow, Gutter, LaneLimit, Row, Segment, comes_after, draw, is_awaited, line_has_link,
-  max_saved_count, one_by_one,
+  DrawnRow, Gutter, LabelLimit, LaneLimit, Row, Segment, comes_after, draw, is_awaited,
+  line_has_link, max_saved_count, one_by_one,
 }
 import ./layout { Layout, Weight }
 import ./stubs { Stubs }
@@ -55,6 +55,7 @@ pub fn trace_link(
 
 // Someone who follows a trunk, and its stub if it's cut, finds that it runs into the dot of the
 // next row with each of its links' targets, and no other. `are_different` says that it's just once.
+// If labels start over, they stop where its label is given out again, after its last target.
 pub fn trace_trunk(edit gutter: Gutter<Text>, source: Row<Text>, later: [Row<Text>]) -> Bool {
   claim result
 
@@ -73,10 +74,26 @@ pub fn trace_trunk(edit gutter: Gutter<Text>, source: Row<Text>, later: [Row<Tex
       continue
     }
 
+    spec above = gutter
     drawn = gutter.add(row)
     prove reaches_dot(drawn, at) == left.has(row.id) by { cases at }
     if reaches_dot(drawn, at) != left.has(row.id) { return false }
     _ = left.swap_remove(row.id)
+    if gutter.label_limit() is not none
+        and left.is_empty()
+        and at is :stub(label)
+        and drawn.segments.any(segment => segment.starts_stub(label)) {
+      return true
+    }
+
+    prove every id: Text { left.has(id) == (id != row.id and leads_to(above, at, id)) }
+    prove if left.keys().first() is some(id) { left.has(id) } else { left.is_empty() }
+    prove if at is :stub(label) {
+      every id: Text { left.has(id) == gutter.has_stub(label, id) }
+    } by {
+      cases left.is_empty()
+    }
+
     place = go_past(drawn, at)
     prove every id: Text {
       left.has(id) == (place is some(next) and leads_to(gutter, next, id))
@@ -140,19 +157,54 @@ fn reaches_dot(drawn: DrawnRow<Text>, place: Place) -> Bool {
   }
 }
 
-// Once a label is matched at its last target, no later stub has it, even if that id comes again.
-// Only a trunk's label has more than one target.
+// Until a stub's target comes, its label is on no stub that names another row, or arrives at one,
+// unless the label led there already.
+pub fn keep_label(
+  edit gutter: Gutter<Text>,
+  label: Size,
+  target: Text,
+  between: [Row<Text>],
+  row: Row<Text>,
+) -> DrawnRow<Text> {
+  proved require gutter.has_stub(label, target)
+  require row.id != target and every each in between { each.id != target }
+  claim every segment in result.segments {
+    match segment {
+      :resumes(own) => own != label or (old gutter).has_stub(label, row.id)
+      :cut_line(_, own, id, _) | :cut_link(_, own, id) => own != label or id == target
+      :cut_trunk(_, own, _, _) | :cut_trunk_links(_, own, _) => own != label
+      else => true
+    }
+  }
+
+  for each in between {
+    invariant gutter.has_stub(label, target) and every id: Text {
+      if gutter.has_stub(label, id) { (old gutter).has_stub(label, id) }
+    }
+
+    _ = gutter.add(each)
+  }
+
+  drawn = gutter.add(row)
+  prove gutter.has_stub(label, target)
+  drawn
+}
+
+// Unless labels start over, once one is matched at its last target, no later stub has it, even if
+// that id comes again. Only a trunk's label has more than one target.
 pub fn retire_label(
   edit gutter: Gutter<Text>,
   target: Row<Text>,
   label: Size,
   later: [Row<Text>],
 ) -> Bool {
+  require gutter.label_limit() is none
   claim result or any id: Text { id != target.id and (old gutter).has_trunk_stub(label, id) }
 
   spec is_last = every id: Text { id == target.id or not gutter.has_trunk_stub(label, id) }
   if not gutter.add(target).segments.has(:resumes(label)) { return true }
   for row in later {
+    invariant gutter.label_limit() is none
     invariant if is_last {
       gutter.has_given_out(label) and every id: Text { not gutter.has_stub(label, id) }
     }
@@ -185,12 +237,13 @@ pub fn retire_label(
 pub fn draw_nothing_extra(
   max_lanes: LaneLimit,
   main: Text?,
+  label_limit: LabelLimit?,
   earlier: [Row<Text>],
   row: Row<Text>,
 ) -> ProofOnly<Bool> {
   claim result
 
-  var gutter = Gutter<Text>.new(max_lanes, main)
+  var gutter = Gutter<Text>.new(max_lanes, main, label_limit)
   _ = gutter.add_page(earlier)
   spec above = gutter
   prove every id: Text { above.is_open(id) == is_awaited(earlier, id) }
@@ -261,7 +314,12 @@ pub fn trace_to_cut(
 
 // No line keeps its lane by a made-up weight. Each has the importance and the row of a real link,
 // whose target is still to come.
-pub fn weigh_lines(max_lanes: LaneLimit, main: Text?, rows: [Row<Text>]) -> Gutter<Text> {
+pub fn weigh_lines(
+  max_lanes: LaneLimit,
+  main: Text?,
+  label_limit: LabelLimit?,
+  rows: [Row<Text>],
+) -> Gutter<Text> {
   claim has_real_weights(result, rows)
   claim every lane, slot in result.state().lanes {
     if slot is some(line) {
@@ -271,7 +329,7 @@ pub fn weigh_lines(max_lanes: LaneLimit, main: Text?, rows: [Row<Text>]) -> Gutt
     line_has_link(result, lane)
   }
 
-  var gutter = Gutter<Text>.new(max_lanes, main)
+  var gutter = Gutter<Text>.new(max_lanes, main, label_limit)
   for at, row in rows {
     invariant has_real_weights(gutter, rows[..at])
 
@@ -295,11 +353,16 @@ spec fn has_real_weights(gutter: Gutter<Text>, rows: [Row<Text>]) -> Bool {
 
 // The main line starts at the row that was chosen, however far down that is. The gutter that's left
 // is one that `trace_main_line` can start from.
-pub fn reach_main_line(max_lanes: LaneLimit, main: Text, earlier: [Row<Text>]) -> Gutter<Text> {
+pub fn reach_main_line(
+  max_lanes: LaneLimit,
+  main: Text,
+  label_limit: LabelLimit?,
+  earlier: [Row<Text>],
+) -> Gutter<Text> {
   require every row in earlier { row.id != main }
   claim result.awaits_main(main) and result.max_lanes() == max_lanes
 
-  var gutter = Gutter<Text>.new(max_lanes, main)
+  var gutter = Gutter<Text>.new(max_lanes, main, label_limit)
   for row in earlier { _ = gutter.add(row) }
 
   gutter
@@ -339,12 +402,17 @@ pub fn trace_main_line(
 
 // In a list that `draw` accepts, no line runs off the bottom, and the last row starts no stub. This
 // call also has `draw`'s own claims proved for Text.
-pub fn draw_to_the_end(rows: [Row<Text>], max_lanes: LaneLimit, main: Text?) -> Bool {
+pub fn draw_to_the_end(
+  rows: [Row<Text>],
+  max_lanes: LaneLimit,
+  main: Text?,
+  label_limit: LabelLimit?,
+) -> Bool {
   claim result
 
-  drawn = draw(rows, max_lanes, main) catch _ { return true }
+  drawn = draw(rows, max_lanes, main, label_limit) catch _ { return true }
   last = drawn.last() else return rows.is_empty()
-  proof closed_run_ends(Gutter<Text>.new(max_lanes, main), rows)
+  proof closed_run_ends(Gutter<Text>.new(max_lanes, main, label_limit), rows)
   last.segments.all(segment => end_of(segment) is none)
 }
 
@@ -385,9 +453,17 @@ pub fn reload_lanes(kept: Layout<Text>) -> Layout<Text>? {
   Layout<Text>.from_stand_in(kept.stand_in())
 }
 
-// Stubs come back from their saved form, each with the label that it had.
+// Stubs come back from their saved form, each with the label that it had, and so does the count.
+// The type's claims say that the rest of its cycle follows from those.
 pub fn reload_stubs(kept: Stubs<Text>) -> Stubs<Text>? {
-  claim if result is some(loaded) { loaded == kept } else { kept.last_label > max_saved_count }
+  claim if result is some(loaded) {
+    loaded.labels == kept.labels
+      and loaded.trunk_labels == kept.trunk_labels
+      and loaded.last_label == kept.last_label
+      and loaded.cycle?.count == kept.cycle?.count
+  } else {
+    kept.last_label > max_saved_count
+  }
 
   Stubs<Text>.from_stand_in(kept.stand_in())
 }

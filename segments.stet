@@ -20,11 +20,13 @@ pub fn between<Id: Key + Owned + Copy>(
   }
 
   proved require every lane in 0..above.size {
-    if above[lane]?.goal is some(:trunk(start)) { trunks.has(start) }
+    if above[lane]?.goal is some(:trunk(start)) {
+      visits.get(start) == :ends or has_targets(trunks, start)
+    }
   }
 
   proved require if opening is some(trunk) {
-    trunk.first_link < row.links.size and trunks.has(trunk.weight.row)
+    trunk.first_link < row.links.size and has_targets(trunks, trunk.weight.row)
   }
 
   claim every segment in result {
@@ -40,6 +42,7 @@ pub fn between<Id: Key + Owned + Copy>(
   claim resume_all(result, old stubs, row.id)
   claim are_different(result, dot.lane)
   claim reuses_no_label(old stubs, stubs, row.id)
+  claim start_all(result, old stubs, stubs, row.id)
   claim awaits_nothing_new(old stubs, stubs, row, above, trunks)
   claim every lane in 0..above.size {
     draw_line(result, above[lane], lane, row.id, dot.lane, visits)
@@ -69,6 +72,7 @@ pub fn between<Id: Key + Owned + Copy>(
     invariant resume_all(segments, old stubs, row.id)
     invariant are_different(segments, dot.lane)
     invariant reuses_no_label(old stubs, stubs, row.id)
+    invariant start_all(segments, old stubs, stubs, row.id)
     invariant awaits_nothing_new(old stubs, stubs, row, above, trunks)
     invariant every done in 0..from {
       draw_line(segments, above[done], done, row.id, dot.lane, visits)
@@ -113,6 +117,7 @@ pub fn between<Id: Key + Owned + Copy>(
     invariant resume_all(segments, old stubs, row.id)
     invariant are_different(segments, dot.lane)
     invariant reuses_no_label(old stubs, stubs, row.id)
+    invariant start_all(segments, old stubs, stubs, row.id)
     invariant awaits_nothing_new(old stubs, stubs, row, above, trunks)
     invariant every done in 0..above.size {
       draw_line(segments, above[done], done, row.id, dot.lane, visits)
@@ -151,6 +156,12 @@ fn resume<Id: Key + Owned + Copy>(edit segments: List<Segment<Id>>, edit stubs: 
   }
 
   claim resume_all(segments, old stubs, id) and reuses_no_label(old stubs, stubs, id)
+  claim every label: Size {
+    every other: Id {
+      stubs.owes(label, other) == (other != id and (old stubs).owes(label, other))
+    }
+  }
+
   claim every other: Id {
     stubs.awaits(other) == (other != id and (old stubs).awaits(other))
   }
@@ -205,6 +216,10 @@ pub spec fn is_true<Id: Key + Owned + Copy>(
   }
 }
 
+spec fn has_targets<Id: Key + Owned + Copy>(trunks: Trunks<Id>, start: Size) -> Bool {
+  trunks.get(start) is some(trunk) and not trunk.left.is_empty()
+}
+
 // Whether these are just the targets that a trunk has left, each once.
 spec fn are_left<Id: Key + Owned + Copy>(targets: [Id], trunks: Trunks<Id>, start: Size) -> Bool {
   has_no_repeats(targets)
@@ -213,7 +228,7 @@ spec fn are_left<Id: Key + Owned + Copy>(targets: [Id], trunks: Trunks<Id>, star
 }
 
 // A stub that arrives at the row `id` was owed to it. One that starts there is owed to just the
-// targets that it names, and a trunk's has a new label.
+// targets that it names, and a trunk's has a label that was free.
 pub spec fn has_right_label<Id: Key + Owned + Copy>(
   segment: Segment<Id>,
   id: Id,
@@ -225,9 +240,11 @@ pub spec fn has_right_label<Id: Key + Owned + Copy>(
     :cut_line(_, label, target, _) | :cut_link(_, label, target) => label <= below.last_label
       and below.owes(label, target)
       and every each: Id { each == target or not below.owes(label, each) }
-    :cut_trunk(_, label, targets, _) | :cut_trunk_links(_, label, targets) => above.last_label
-        < label
+    :cut_trunk(_, label, targets, _) | :cut_trunk_links(_, label, targets) => label
         <= below.last_label
+      and not above.is_taken_past(label, id)
+      and targets.size > 0
+      and below.owes(label, targets[0])
       and every each: Id { below.owes(label, each) == targets.has(each) }
     :arrives(_) | :passes(_, _, _) | :leaves(_, _, _) | :taps(_, _) | :opens_trunk(_, _, _) => true
   }
@@ -293,6 +310,23 @@ pub spec fn resume_all<Id: Key + Owned + Copy>(
   }
 }
 
+// Whether each label that's owed below the row `id` was owed above it too, or has a stub there.
+pub spec fn start_all<Id: Key + Owned + Copy>(
+  segments: [Segment<Id>],
+  above: Stubs<Id>,
+  below: Stubs<Id>,
+  id: Id,
+) -> Bool {
+  every label: Size {
+    every each: Id {
+      if below.owes(label, each) {
+        (each != id and above.owes(label, each))
+          or any segment in segments { segment.starts_stub(label) }
+      }
+    }
+  }
+}
+
 // A segment has the color of its line, but a row's first link has the dot's.
 pub spec fn has_right_color<Id: Key + Owned + Copy>(
   segment: Segment<Id>,
@@ -326,19 +360,20 @@ pub spec fn are_different<Id: Key + Owned + Copy>(segments: [Segment<Id>], dot: 
   }
 }
 
-// No label changes its targets, but for losing the row `id`, where it was matched.
+// No label that's taken changes its targets, but for losing the row `id`, where it was matched.
 pub spec fn reuses_no_label<Id: Key + Owned + Copy>(
   above: Stubs<Id>,
   below: Stubs<Id>,
   id: Id,
 ) -> Bool {
   below.last_label >= above.last_label
+    and below.restarts_after() == above.restarts_after()
     and every each: Id {
       if above.awaits(each) and each != id { below.awaits(each) }
     }
     and every label: Size {
       every each: Id {
-        if label <= above.last_label {
+        if above.is_taken_past(label, id) {
           below.owes(label, each) == (above.owes(label, each) and each != id)
         }
       }

@@ -20,10 +20,45 @@ pub type Stubs<Id: Key + Owned + Copy> {
   claim every a, label_a in @labels {
     every b, label_b in @labels { a == b or label_a != label_b }
   }
-  claim every _, owed in @trunk_labels { are_rising(owed, @last_label) }
+  claim every _, owed in @trunk_labels {
+    are_given_once(owed, @last_label, must_rise: @cycle is none)
+  }
   claim every _, owed in @trunk_labels {
     every _, label in @labels { not owed.has(label) }
   }
+  claim if @cycle is some(cycle) {
+    cycle.count.latest <= @last_label and is_up_to_date(cycle, @labels, @trunk_labels)
+  }
+
+// Whether the cycle knows how many rows each label is owed to.
+spec fn is_up_to_date<Id: Key + Owned + Copy>(
+  cycle: Cycle,
+  labels: Map<Id, Size>,
+  trunk_labels: Map<Id, List<Size>>,
+) -> Bool {
+  every label: Size {
+    cycle.rows_owed(label) == ordinary_rows(labels, label) + trunk_rows(trunk_labels, label)
+  }
+}
+
+spec fn ordinary_rows<Id: Key + Owned + Copy>(labels: Map<Id, Size>, label: Size) -> Int {
+  labels.values().count(each => each == label)
+}
+
+spec fn trunk_rows<Id: Key + Owned + Copy>(labels: Map<Id, List<Size>>, label: Size) -> Int {
+  labels.values().count(owed => owed.has(label))
+}
+
+proof fn rows_are_counted<Id: Key + Owned + Copy>(stubs: Stubs<Id>, label: Size) {
+  claim (ordinary_rows(stubs.labels, label) + trunk_rows(stubs.trunk_labels, label) > 0)
+    == any id: Id { stubs.owes(label, id) }
+
+  prove (ordinary_rows(stubs.labels, label) > 0) == any _, each in stubs.labels { each == label }
+  prove (trunk_rows(stubs.trunk_labels, label) > 0)
+    == any _, owed in stubs.trunk_labels { owed.has(label) }
+  prove every id, each in stubs.labels { each != label or stubs.owes(label, id) }
+  prove every id, owed in stubs.trunk_labels { not owed.has(label) or stubs.owes(label, id) }
+}
 
 pub fn Stubs.new(restarts_after: LabelLimit? = none) -> Stubs<Id> {
   Stubs {
@@ -35,7 +70,12 @@ pub fn Stubs.new(restarts_after: LabelLimit? = none) -> Stubs<Id> {
 pub fn Stubs.open(edit self, target: Id) -> Size {
   claim result <= @last_label and every id: Id { @owes(result, id) == (id == target) }
   claim every id: Id { @awaits(id) == (id == target or (old self).awaits(id)) }
-  claim @goes_on_from(old self)
+  claim @goes_on_from(old self, result)
+  claim if (old @labels).has(target) {
+    identical(self, old self)
+  } else {
+    @counted_to(result, old self)
+  }
 
   if @labels.get(target) is some(label) { return label }
   label = @next_label()
@@ -45,6 +85,14 @@ pub fn Stubs.open(edit self, target: Id) -> Size {
 }
 
 fn Stubs.next_label(edit self) -> Size {
+  claim @counted_to(result, old self)
+
+  prove every label: Size {
+    if @cycle is some(cycle) { (cycle.rows_owed(label) > 0) == @is_taken(label) }
+  } by {
+    rows_are_counted(self, label)
+  }
+
   if edit @cycle is some(cycle) {
     label = cycle.next()
     @last_label = max(@last_label, label)
@@ -57,6 +105,12 @@ fn Stubs.next_label(edit self) -> Size {
 
 // Returns the label of the stub that this row is owed, if any link to it was cut.
 pub fn Stubs.close(edit self, id: Id) -> Size? {
+  claim result == (old @labels).get(id)
+  claim @cycle?.count == (old @cycle)?.count and not @labels.has(id)
+  claim every other: Id {
+    other == id or @labels.get(other) == (old @labels).get(other)
+  }
+
   label = try @labels.swap_remove(id)
   if edit @cycle is some(cycle) { cycle.release(label) }
   label
@@ -65,13 +119,16 @@ pub fn Stubs.close(edit self, id: Id) -> Size? {
 // Notes that a trunk was cut before these targets, and returns the label for its stub.
 pub fn Stubs.open_trunk(edit self, targets: [Id]) -> Size {
   proved require has_no_repeats(targets)
-  claim old @last_label < result <= @last_label
+  claim @counted_to(result, old self)
   claim every id: Id { @owes(result, id) == targets.has(id) }
   claim every id: Id { @awaits(id) == (targets.has(id) or (old self).awaits(id)) }
-  claim @goes_on_from(old self)
+  claim @goes_on_from(old self, result)
 
   label = @next_label()
+  spec counted = self
   for at, target in targets {
+    invariant @cycle?.count == counted.cycle?.count
+    invariant if @cycle is some(cycle) { is_up_to_date(cycle, @labels, @trunk_labels) }
     invariant every id: Id {
       if targets[..at].has(id) {
         @trunk_labels.get(id) is some(owed) and owed == labels_of(old @trunk_labels, id) + [label]
@@ -89,9 +146,27 @@ pub fn Stubs.open_trunk(edit self, targets: [Id]) -> Size {
 
 // Returns the labels of the trunks' stubs that this row is owed, in rising order.
 pub fn Stubs.close_trunks(edit self, id: Id) -> List<Size> {
+  claim every label: Size {
+    result.has(label) == labels_of(old @trunk_labels, id).has(label)
+  }
+
+  claim result.is_empty() or are_given_once(result, @last_label, must_rise: true)
+  claim @cycle?.count == (old @cycle)?.count and not @trunk_labels.has(id)
+  claim every other: Id {
+    other == id or @trunk_labels.get(other) == (old @trunk_labels).get(other)
+  }
+
   var owed = @trunk_labels.swap_remove(id) else return []
   if edit @cycle is some(cycle) {
-    for label in owed { cycle.release(label) }
+    spec before = cycle
+    for at, label in owed {
+      invariant cycle.count == before.count and every each: Size {
+        cycle.rows_owed(each) == before.rows_owed(each) - Int(owed[..at].has(each))
+      }
+
+      cycle.release(label)
+    }
+
     owed.sort()
   }
 
@@ -105,13 +180,48 @@ pub spec fn Stubs.owes(self, label: Size, id: Id) -> Bool {
 
 pub spec fn Stubs.awaits(self, id: Id) -> Bool { @labels.has(id) or @trunk_labels.has(id) }
 
-// Each label that had been given out earlier is owed to just the rows that it was then.
-pub spec fn Stubs.goes_on_from(self, earlier: Stubs<Id>) -> Bool {
-  @last_label >= earlier.last_label and every label: Size {
-    every id: Id {
-      if label <= earlier.last_label { @owes(label, id) == earlier.owes(label, id) }
-    }
+pub fn Stubs.restarts_after(self) -> LabelLimit? { @cycle?.count.restarts_after }
+
+// Whether a new stub can't have this label.
+pub spec fn Stubs.is_taken(self, label: Size) -> Bool {
+  if @cycle is none {
+    label <= @last_label
+  } else {
+    any id: Id { @owes(label, id) }
   }
+}
+
+// The same, once the stubs that the row `id` is owed have arrived.
+pub spec fn Stubs.is_taken_past(self, label: Size, id: Id) -> Bool {
+  if @cycle is none {
+    label <= @last_label
+  } else {
+    any other: Id { other != id and @owes(label, other) }
+  }
+}
+
+// Whether the count has moved on to this label, which was free, and passed no other that was.
+spec fn Stubs.counted_to(self, label: Size, earlier: Stubs<Id>) -> Bool {
+  0 < label <= @last_label
+    and not earlier.is_taken(label)
+    and if earlier.cycle?.count is some(count) {
+      @cycle?.count == Count { ..count, latest: label } and every other: Size {
+        if other > 0 and count.reaches_first(other, label) { earlier.is_taken(other) }
+      }
+    } else {
+      @cycle is none and label == @last_label and label == earlier.last_label + 1
+    }
+}
+
+// Each label is owed to just the rows that it was earlier, unless it's `given` and was free.
+pub spec fn Stubs.goes_on_from(self, earlier: Stubs<Id>, given: Size) -> Bool {
+  @last_label >= earlier.last_label
+    and @restarts_after() == earlier.restarts_after()
+    and every label: Size {
+      every id: Id {
+        if label != given or earlier.is_taken(label) { @owes(label, id) == earlier.owes(label, id) }
+      }
+    }
 }
 
 spec fn labels_of<Id: Key + Owned + Copy>(labels: Map<Id, List<Size>>, id: Id) -> [Size] {
@@ -140,6 +250,7 @@ pub Stubs<Id> is StandIn {
     claim result.last_label == @last_label and has_just(@labels, result.labels)
     claim are_in_order(result.labels, result.last_label)
     claim identical(result.trunk_labels, @trunk_labels) and result.has_good_trunk_labels()
+    claim result.count == @cycle?.count
 
     labels = @labels.map((target, label) => (target, label)).sorted_by(entry => entry.1)
     Saved { labels, trunk_labels: @trunk_labels, last_label: @last_label, count: @cycle?.count }
@@ -152,10 +263,12 @@ pub Stubs<Id> is StandIn {
       loaded.last_label == old saved.last_label
         and has_just(loaded.labels, old saved.labels)
         and identical(loaded.trunk_labels, old saved.trunk_labels)
+        and loaded.cycle?.count == old saved.count
     }
 
     claim (result is not none)
       == (old saved.last_label <= max_saved_count
+        and ((old saved.count)?.latest else 0) <= old saved.last_label
         and are_in_order(old saved.labels, old saved.last_label)
         and (old saved).has_good_trunk_labels())
 
@@ -187,10 +300,33 @@ fn cycle_of<Id: Key + Owned + Copy>(
   labels: Map<Id, Size>,
   trunk_labels: Map<Id, List<Size>>,
 ) -> Cycle {
+  proved require every _, owed in trunk_labels { has_no_repeats(owed) }
+  claim result.count == count and is_up_to_date(result, labels, trunk_labels)
+
   var cycle = Cycle.new(count)
-  for _, label in labels { cycle.hold(label) }
+  for _, label in labels {
+    invariant cycle.count == count and every each: Size {
+      cycle.rows_owed(each) + _rest.entry_list().count(entry => entry.value == each)
+        == ordinary_rows(labels, each)
+    }
+
+    cycle.hold(label)
+  }
+
   for _, owed in trunk_labels {
-    for label in owed { cycle.hold(label) }
+    invariant cycle.count == count and every each: Size {
+      cycle.rows_owed(each) + _rest.entry_list().count(entry => entry.value.has(each))
+        == ordinary_rows(labels, each) + trunk_rows(trunk_labels, each)
+    }
+
+    spec before = cycle
+    for at, label in owed {
+      invariant cycle.count == count and every each: Size {
+        cycle.rows_owed(each) == before.rows_owed(each) + Int(owed[..at].has(each))
+      }
+
+      cycle.hold(label)
+    }
   }
 
   cycle
@@ -199,21 +335,28 @@ fn cycle_of<Id: Key + Owned + Copy>(
 // A row's labels are in the order that its trunks were cut, so they may not rise if they start
 // over.
 fn Saved.allows(self, owed: [Size], taken: Set<Size>) -> Bool {
+  claim result
+    == (are_given_once(owed, @last_label, must_rise: @count is none)
+      and every label in owed { not taken.has(label) })
+
   if @count is none { return can_be_owed(owed, @last_label, taken) }
   can_be_owed(owed.sorted(), @last_label, taken)
 }
 
-// There's at least one label, and they were all given out, and rise.
-spec fn are_rising(labels: [Size], last_label: Int) -> Bool {
+// There's at least one label, and they were all given out, and are all different.
+spec fn are_given_once(labels: [Size], last_label: Int, must_rise: Bool) -> Bool {
   labels.size > 0 and every j in 0..labels.size {
-    0 < labels[j] <= last_label and every i in 0..j { labels[i] < labels[j] }
+    0 < labels[j] <= last_label and every i in 0..j {
+      if must_rise { labels[i] < labels[j] } else { labels[i] != labels[j] }
+    }
   }
 }
 
 // Whether one row could be owed these labels by trunks, if ordinary stubs have those in `taken`.
 fn can_be_owed(labels: [Size], last_label: Size, taken: Set<Size>) -> Bool {
   claim result
-    == (are_rising(labels, last_label) and every label in labels { not taken.has(label) })
+    == (are_given_once(labels, last_label, must_rise: true)
+      and every label in labels { not taken.has(label) })
 
   var previous = 0
   for label in labels {
@@ -226,7 +369,8 @@ fn can_be_owed(labels: [Size], last_label: Size, taken: Set<Size>) -> Bool {
 
 spec fn Saved.has_good_trunk_labels(self) -> Bool {
   every _, owed in @trunk_labels {
-    are_rising(owed, @last_label) and every entry in @labels { not owed.has(entry.1) }
+    are_given_once(owed, @last_label, must_rise: @count is none)
+      and every entry in @labels { not owed.has(entry.1) }
   }
 }
 

@@ -88,7 +88,7 @@ pub fn Trunk.links(self) -> List<Link<Id>> {
 
 pub fn Trunk.targets(self) -> List<Id> {
   claim every id: Id { result.has(id) == @left.has(id) }
-  claim has_no_repeats(result)
+  claim has_no_repeats(result) and result.is_empty() == @left.is_empty()
 
   @links().map(link => link.target)
 }
