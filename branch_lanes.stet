@@ -399,6 +399,10 @@ pub fn draw<Id: Key + Owned + Copy>(
 
 internal spec fn Gutter.state(self) -> Layout<Id> { @layout }
 
+internal spec fn Gutter.has_same_lines_as(self, other: Gutter<Id>) -> Bool {
+  identical(@layout, other.layout) and identical(@trunks, other.trunks)
+}
+
 // The weight of the best link to `target` that the line in `lane` has left, if it has one.
 internal spec fn Gutter.weight_to(self, lane: Int, target: Id) -> Weight? {
   if not (0 <= lane < @layout.lanes.size) { return none }

@@ -232,6 +232,16 @@ pub fn retire_label(
   true
 }
 
+// Gutters that differ only in their labels, and where those start over, give a row the same dot,
+// color and width, and still differ in nothing else.
+pub fn ignore_labels(edit a: Gutter<Text>, edit b: Gutter<Text>, row: Row<Text>) -> Bool {
+  proved require a.has_same_lines_as(b)
+  claim result and a.has_same_lines_as(b)
+
+  (first, second) = (a.add(row), b.add(row))
+  first.dot == second.dot and first.color == second.color and first.width == second.width
+}
+
 // Whatever rows came earlier, each segment of the next one is a piece of a link that was really
 // given, and so nothing runs into the dot of a row that wasn't linked to.
 pub fn draw_nothing_extra(
