@@ -60,10 +60,10 @@ be of any type that a Map's key can.
 
 | Call | What it does |
 |-|-|
-| `Gutter<Id>.new(max_lanes, main)` | Starts a drawing. `max_lanes` is 1 or more, and `main` is optional. |
+| `Gutter<Id>.new(max_lanes, main, restart_labels_after)` | Starts a drawing. `max_lanes` is 1 or more, and the others are optional. |
 | `gutter.add(row)`, `gutter.add_page(rows)` | Draws the next row or page. What has been drawn never changes. |
 | `gutter.missing_targets()` | The ids that were linked to and haven't come. Check it after the last page. |
-| `draw(rows, max_lanes, main)` | Draws a whole list, and fails if a link or `main` leads to no row. |
+| `draw(rows, max_lanes, main, restart_labels_after)` | Draws a whole list, and fails if a link or `main` leads to no row. |
 
 The Gutter is the state for the next page. It's an ordinary value, so you can keep a copy for each
 page, or save it with `json.encode(gutter)` and load it with `json.decode<Gutter<Text>>(text)`. It
@@ -93,6 +93,23 @@ On a row of the main line, the first link carries that line, and the others make
 whose trunk would have fewer than two different targets is drawn as if it weren't marked. A trunk
 never joins another line, and nothing joins it.
 
+## Short labels
+
+Stubs' labels count up from 1. To keep them short in a long list, give the number after which they
+start over, which is 1 or more. With either of these, they go from 1 to 99, and then from 1 again:
+
+```stet
+var gutter = Gutter<Text>.new(3, restart_labels_after: 99)
+drawn = draw(rows, 3, restart_labels_after: 99)
+```
+
+That changes only the numbers on stubs, and the order of those that arrive at a row. The setting and
+the place in the count are saved with the state.
+
+A label is in use until it arrives at its last target. The count skips one that's still in use, so
+that no stub seems to lead to the wrong row. If all 99 are in use at once, a new stub gets the lowest
+free number above 99, so your renderer should still allow for a longer label.
+
 ## Painting a row
 
 A drawn row has a `dot` (its lane, counted from 0), a `color`, a `width` in lanes, and `segments`.
@@ -105,7 +122,7 @@ The dot is halfway between the row's top and bottom edges.
 | `leaves(link, to, color)` | A line from the dot to lane `to` at the bottom edge, for the row's link at index `link` |
 | `cut_line(from, label, target, color)` | An arrow from the top edge in lane `from`. End it above the dot's level and turn it aside, since the dot may have taken that lane |
 | `cut_link(link, label, target)` | An arrow out of the dot |
-| `resumes(label)` | An arrow into the dot, which continues every earlier arrow with that label. A row may have several: its ordinary one, and then trunks' in label order |
+| `resumes(label)` | An arrow into the dot, which continues the arrows in earlier rows that its label was last given to. A row may have several: its ordinary one, and then trunks' in label order |
 | `opens_trunk(first_link, to, color)` | A line from the dot to lane `to` at the bottom edge, for all the row's links from index `first_link` on |
 | `taps(from, color)` | A line from the top edge in lane `from` to the dot, which may cross other lanes |
 | `cut_trunk(from, label, targets, color)` | An arrow like `cut_line`'s, which stands for all of `targets` |
@@ -131,16 +148,23 @@ counting at the top of the row that it reaches.
 
 On one core, a million rows with two links each take about 1.4 seconds in 8 lanes. The time for a
 row grows with its links times the lanes in use. A marked post with 200,000 replies takes under a
-second, cut or not. Saving or loading the state takes time for each link that's still open.
+second, cut or not. Saving or loading the state takes time for each link that's still open. Labels
+that start over add about a tenth to the time. Skipping 200,000 that are in use, at every row,
+doubles it.
 
 ## What's proved
 
-These hold for any rows and any state, loaded or not, except where they name a new Gutter. They're
-proved for ids that are Text, and for calls that return. proved.stet has the rules that span rows.
+These hold for any rows and any state, loaded or not, whether or not labels start over, except where
+they say otherwise. They're proved for ids that are Text, and for calls that return. proved.stet has
+the rules that span rows.
 
 - Following a link's segments leads to its target's dot, along lines or through a stub and its
-  match, provided that the target comes. Once a label is matched at its last target, no later row
-  uses it.
+  match, provided that the target comes. Until then, its label isn't given to a stub that leads
+  elsewhere. Unless labels start over, no row uses a label after its last target.
+- When the count moves on, it skips just the labels that are in use, and goes above
+  `restart_labels_after` only if every number up to that is.
+- That setting changes no dot's lane or color, no row's width, and nothing about the lines that
+  cross from one row to the next.
 - A marked row has a trunk just if that would have two different targets. The trunk and its stubs
   run into the dot of each row that its links lead to, once, and into no other.
 - Nothing extra is drawn. Starting from a new Gutter, every segment is a piece of a link that you
@@ -166,8 +190,8 @@ proved for ids that are Text, and for calls that return. proved.stet has the rul
 - `draw` refuses a list just if `main` or a link's target is missing, and names one that is.
   Otherwise it returns what a new Gutter draws for those rows, with no line or stub left open.
 - The lanes, the stubs and the trunks that a row leaves are accepted from their saved form, while
-  the counts of rows, colors and labels are at most 2^53. Lanes and stubs come back unchanged, and a
-  trunk with the same targets, each as important as it was.
+  the counts of rows, colors and labels are at most 2^53. Lanes, stubs, the setting and the place in
+  the count come back unchanged, and a trunk with the same targets, each as important as it was.
 - No index is out of range.
 
 These are checked at run time:
@@ -181,8 +205,9 @@ and a plain model of the layout:
 
 - which free lane a dot or a line takes, when a line shifts, and that `width` is no more than needed
 - which line or link is cut when several tie in both importance and age
-- that labels count up from 1, that two trunks cut in one row get different ones, and the order of a
-  row's segments and of a stub's targets
+- that labels start at 1, when the count moves on, that two trunks cut in one row get different
+  labels, and the order of a row's segments and of a stub's targets
+- that starting over changes nothing in a row's segments but the labels and their order of arrival
 - that a trunk with one target left joins no line, and that none joins it
 - making a row from a list of targets
 - writing and reading the JSON, and that a state which was saved and loaded goes on with the same
