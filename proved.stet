@@ -35,6 +35,12 @@ pub fn trace_link(
     drawn = gutter.add(row)
     if not is_trunk and reaches_dot(drawn, place) { return false }
 
+    // A stub's label is still in use, so it has got no new target.
+    prove if place is :stub(label) {
+      gutter.has_stub(label, target.id)
+        and (is_trunk or every id: Text { id == target.id or not gutter.has_stub(label, id) })
+    }
+
     // Whichever segment goes on from this lane still leads to the target, and to no new row.
     prove every segment in drawn.segments {
       if place is :lane(lane)
@@ -55,7 +61,7 @@ pub fn trace_link(
 
 // Someone who follows a trunk, and its stub if it's cut, finds that it runs into the dot of the
 // next row with each of its links' targets, and no other. `are_different` says that it's just once.
-// If labels start over, they stop where its label is given out again, after its last target.
+// If labels start over, the trail ends where its label is given out again, after its last target.
 pub fn trace_trunk(edit gutter: Gutter<Text>, source: Row<Text>, later: [Row<Text>]) -> Bool {
   claim result
 

@@ -52,12 +52,6 @@ spec fn trunk_rows<Id: Key + Owned + Copy>(labels: Map<Id, List<Size>>, label: S
 proof fn rows_are_counted<Id: Key + Owned + Copy>(stubs: Stubs<Id>, label: Size) {
   claim (ordinary_rows(stubs.labels, label) + trunk_rows(stubs.trunk_labels, label) > 0)
     == any id: Id { stubs.owes(label, id) }
-
-  prove (ordinary_rows(stubs.labels, label) > 0) == any _, each in stubs.labels { each == label }
-  prove (trunk_rows(stubs.trunk_labels, label) > 0)
-    == any _, owed in stubs.trunk_labels { owed.has(label) }
-  prove every id, each in stubs.labels { each != label or stubs.owes(label, id) }
-  prove every id, owed in stubs.trunk_labels { not owed.has(label) or stubs.owes(label, id) }
 }
 
 pub fn Stubs.new(restarts_after: LabelLimit? = none) -> Stubs<Id> {
