@@ -221,6 +221,11 @@ pub fn Gutter.add(edit self, row: Row<Id>) -> DrawnRow<Id> {
   // start over, it never does.
   claim segments.reuses_no_label(old @stubs, @stubs, row.id)
   claim segments.start_all(result.segments, old @stubs, @stubs, row.id)
+  claim every label: Size {
+    every id: Id {
+      if id != row.id and (old self).has_stub(label, id) { @has_stub(label, id) }
+    }
+  }
 
   // A color stays the same along a branch, and a new branch gets one that's above all the earlier
   // ones.
