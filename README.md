@@ -154,61 +154,81 @@ doubles it.
 
 ## What's proved
 
-These hold for any rows and any state, loaded or not, whether or not labels start over, except where
-they say otherwise. They're proved for ids that are Text, and for calls that return. proved.stet has
-the rules that span rows.
+These rules are proved for ids that are Text, and for calls that return. Unless a rule says
+otherwise, it holds for any rows and any Gutter, new or loaded, whether or not labels start over.
+proved.stet has the rules that span rows.
+
+Links and lanes:
 
 - Following a link's segments leads to its target's dot, along lines or through a stub and its
-  match, provided that the target comes. Until then, its label isn't given to a stub that leads
-  elsewhere. Unless labels start over, no row uses a label after its last target.
-- When the count moves on, it skips just the labels that are in use, and goes above
-  `restart_labels_after` only if every number up to that is.
-- That setting changes no dot's lane or color, no row's width, and nothing about the lines that
-  cross from one row to the next.
-- A marked row has a trunk just if that would have two different targets. The trunk and its stubs
-  run into the dot of each row that its links lead to, once, and into no other.
+  match, provided that the target comes.
+- A marked row has a trunk just if that would have at least two different targets. The trunk and its
+  stubs run into each target's dot once, and into no other.
 - Nothing extra is drawn. Starting from a new Gutter, every segment is a piece of a link that you
   gave. No row draws a line or a link twice, and no line starts from nowhere.
 - No dot or segment is outside the lane limit.
-- A line that passes a row isn't in the dot's lane at the dot's level, and a line or a stub that
-  runs into a dot is one that leads to that row.
-- Splitting a page anywhere gives the same drawing and the same state.
+- A line that passes a row isn't in the dot's lane at the dot's level. Only lines and stubs that
+  lead to a row run into its dot.
 - The main line starts at the row that you chose. With two lanes or more, it goes from dot to dot in
   lane 0, and is never bent or cut.
-- A link is cut only where every lane is the main line's, or has a line that's more important, or as
-  important and no older. That's at the row's bottom edge, or at its top edge if the line makes way
-  for the dot, where a trunk's link to that row no longer counts. With two lanes or more, lane 0
-  counts as the main line's even before that starts. Starting from a new Gutter, each line's
-  importance and age are those of a link that you gave, to a target that the line has left.
-- A line keeps its color until it ends, is cut or joins the main line, and its segments have that
-  color. So does the dot that it arrives at, unless that's on the main line. A row's first link
-  leaves in the dot's color, which a line that it starts keeps. Any other new branch gets a new
-  color. Only the main line has `main_color`, from its first row down, and no two lines that are
-  open at once have the same color.
+
+Cuts:
+
+- A link is cut only when every lane is kept for the main line, or has a line that ranks at least as
+  high: one that's more important, or as important and no older.
+- A line that's cut to make way for a dot is ranked only against the other lines that go on past
+  that row. So a less important link from the dot may then take its lane.
+- Starting from a new Gutter, each line has the importance and age of a link that you gave, whose
+  target is still to come.
+
+Labels:
+
+- A stub's label isn't given to a stub that leads elsewhere, in any row before its last target. If
+  labels start over, that target's own row may give it out again, and so show one number on two
+  stubs that don't match.
+- Unless labels start over, no row uses a label after its last target.
+- The count skips just the labels that are in use. It goes above `restart_labels_after` only if
+  every number up to that is in use.
+- That setting changes no dot's lane or color, no row's width, and no line at the edge between two
+  rows. That the segments within a row differ only in their labels, and in the order of arriving
+  stubs, is only tested.
+
+Colors:
+
+- A line keeps its color until it ends, is cut or joins the main line. A dot that it arrives at has
+  that color too, unless the dot is on the main line.
+- A row's first link leaves in the dot's color, and keeps it if it starts a line. Any other new line
+  gets a new color.
+- Only the main line has `main_color`, and no two lines that are open at once have the same color.
+
+Pages and whole lists:
+
+- Splitting a page anywhere gives the same drawing and the same state, if you keep the Gutter in
+  memory between pages.
+- Turning a Gutter into the fields that are saved, and back, keeps its lines, its stubs, its trunks'
+  targets and their importances, its settings and its place in the count. That holds for up to 2^53
+  rows, colors and labels. Writing and reading those fields as JSON, and getting the same drawing
+  after loading, are only tested.
 - `missing_targets` is just the ids that an open line or stub leads to. Starting from a new Gutter,
   those are the ids that were linked to and haven't come since.
 - `draw` refuses a list just if `main` or a link's target is missing, and names one that is.
   Otherwise it returns what a new Gutter draws for those rows, with no line or stub left open.
-- The lanes, the stubs and the trunks that a row leaves are accepted from their saved form, while
-  the counts of rows, colors and labels are at most 2^53. Lanes, stubs, the setting and the place in
-  the count come back unchanged, and a trunk with the same targets, each as important as it was.
-- No index is out of range.
+- No rows can make the package use an index that's out of range.
 
 These are checked at run time:
 
+- A `max_lanes` or a `restart_labels_after` below 1 panics, so check one that comes from your user.
 - Counts of rows, colors and labels are checked for overflow.
 - A state that's loaded is refused if it breaks one of the rules for it in NOTES.md. That can't show
-  that it's the state you saved: a line with an altered target or importance is believed.
+  that it's the state you saved: one with an altered target or a lost stub is believed.
 
 The rest is only tested, by examples, and on generated lists by a reader that follows the drawing
 and a plain model of the layout:
 
 - which free lane a dot or a line takes, when a line shifts, and that `width` is no more than needed
 - which line or link is cut when several tie in both importance and age
-- that labels start at 1, when the count moves on, that two trunks cut in one row get different
-  labels, and the order of a row's segments and of a stub's targets
-- that starting over changes nothing in a row's segments but the labels and their order of arrival
+- that labels start at 1, which cuts move the count on, and that two trunks cut in one row get
+  different labels
+- the order of a row's segments and of a stub's targets
 - that a trunk with one target left joins no line, and that none joins it
 - making a row from a list of targets
-- writing and reading the JSON, and that a state which was saved and loaded goes on with the same
-  drawing
