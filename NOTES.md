@@ -24,6 +24,7 @@
 8. Having labels start over changes only the numbers on stubs, and the order of those that arrive at
    a row. Every dot, line, color and cut is as it is without the setting.
 9. Without that setting, a label is never used again after its last target.
+10. A program that uses the package can be released, whatever its ids' type.
 
 ## Other rules
 

@@ -56,7 +56,8 @@ dot in lane 0: line arrives
 ```
 
 Rows go in display order. A link leads to the next later row that has its target's id, and an id can
-be of any type that a Map's key can.
+be of any type that a Map's key can. Your program's first release takes half a minute or more, since
+Stet proves part of the package again for your type of id.
 
 | Call | What it does |
 |-|-|
@@ -232,3 +233,6 @@ and a plain model of the layout:
 - the order of a row's segments and of a stub's targets
 - that a trunk with one target left joins no line, and that none joins it
 - making a row from a list of targets
+
+Scripts release programs that use the package: those in test/ for ids that are Text or Int, and
+slow/release_ids.sh for nine more types.

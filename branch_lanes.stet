@@ -5,9 +5,6 @@
 
 pub module
 
-// No list of rows can cause a bad index.
-must only panic explicitly
-
 part proofs/add
 
 import json { Json }

@@ -1,6 +1,10 @@
 // The rules that span several rows. Each is a function that makes the real calls, from a new
 // Gutter or from any state that one can be in. The package's users can't import this file.
 
+// No list of rows can cause a bad index, here or in any module that this imports. In a module that
+// users import, this line would fail their releases, which lack the claims that prove those guards.
+must only panic explicitly
+
 import ./branch_lanes {
   DrawnRow, Gutter, LabelLimit, LaneLimit, Row, Segment, comes_after, draw, is_awaited,
   line_has_link, max_saved_count, one_by_one,
