@@ -83,8 +83,28 @@ test "labels go above the setting only while all those up to it are in use" {
     == ["a *>(1) *>(2)", "c (1)>*", "d (2)>*", "x 0>(1)", "f (1)>*"]
 }
 
-test "the row at which a label last arrives may give it out again" {
-  expect stubs("a>b x>c b c", after: 1) == ["x 0>(1)", "b (1)>* 0>(1)", "c (1)>*"]
+test "a label is in use through the row at which it last arrives" {
+  expect stubs("a>c b>d c d e>f x f", after: 1)
+    == ["b 0>(1)", "c (1)>* 0>(2)", "d (2)>*", "x 0>(1)", "f (1)>*"]
+  expect stubs("a>b x b>c,d c d", after: 1) == ["x 0>(1)", "b (1)>* *>(2)", "d (2)>*"]
+}
+
+test "a label is free from the row after that" {
+  expect stubs("a>b x b>c y c", after: 1) == ["x 0>(1)", "b (1)>*", "y 0>(1)", "c (1)>*"]
+}
+
+test "the count skips a label that arrives at the row" {
+  expect stubs("a>z x b>c y c d>e z e", after: 2)
+    == ["x 0>(1)", "y 0>(2)", "c (2)>*", "z (1)>* 0>(2)", "e (2)>*"]
+}
+
+test "a trunk's label is in use through the row of its last target" {
+  expect stubs("p=a,b x a c>d b d", after: 1)
+    == ["x 0=(1:a,b)", "a (1)>*", "b (1)>* 0>(2)", "d (2)>*"]
+}
+
+test "a cut link to the row's own id doesn't share the label that arrives there" {
+  expect stubs("a>b x b>c,b c b", after: 1) == ["x 0>(1)", "b (1)>* *>(2)", "b (2)>*"]
 }
 
 test "the setting is 1 or more" {

@@ -172,12 +172,25 @@ test "a state from before labels could start over goes on counting up" {
 
 test "labels that start over are the same if the state is saved after every row" {
   after = each(1, 2, 3, Int.max_value())
-  rows = rows_of("a>b x b c>d y d p=e,f q=e,f r>f z e f")
+  rows =
+    rows_of(each("a>b x b c>d y d p=e,f q=e,f r>f z e f", "p=a,b x a c>d b d", "a>b x b>c,d c d"))
+
   var gutter = Gutter<Text>.new(1, restart_labels_after: after)
   for index, drawn in draw(rows, 1, restart_labels_after: after) {
     expect gutter.add(rows[index]) == drawn
     gutter = json.decode<Gutter<Text>>(json.encode(gutter))
   }
+}
+
+test "a label in a saved state stays in use through the row at which it arrives" {
+  text = `{"layout":{"max_lanes":1,"lanes":[{"target":"d","color":2,`
+    + `"weight":{"importance":0,"row":1}}],"row_count":2,"last_color":2},`
+    + `"stubs":{"labels":[["c",1]],"last_label":1,"count":{"restarts_after":1,"latest":1}}}`
+
+  var loaded = json.decode<Gutter<Text>>(text)
+  drawn = loaded.add_page(rows_of("c d e>f x f"))
+  expect drawn[0].segments == [:resumes(1), :cut_line(0, 2, "d", 2)]
+  expect drawn == draw(rows_of("a>c b>d c d e>f x f"), 1, restart_labels_after: 1)[2..]
 }
 
 fn saved_with_count() -> Text {
