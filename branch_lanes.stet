@@ -224,6 +224,13 @@ pub fn Gutter.add(edit self, row: Row<Id>) -> DrawnRow<Id> {
     }
   }
 
+  // No row has the same number on a stub that arrives and on one that leaves.
+  claim every label: Size {
+    if result.segments.has(:resumes(label)) {
+      every segment in result.segments { not segment.starts_stub(label) }
+    }
+  }
+
   // A color stays the same along a branch, and a new branch gets one that's above all the earlier
   // ones.
   claim result.is_colored_right(old @layout, @layout, row, (old self).has_line(result.dot, row.id))

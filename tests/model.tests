@@ -25,6 +25,9 @@ pub type Model {
 
   // The label of a trunk that was cut, with each target that it has yet to reach.
   owed: List<(Size, u8)> = [],
+
+  // The labels that arrive at the latest row.
+  arrived: List<Size> = [],
   latest_label: Size = 0,
   restarts_after: Size?,
 }
@@ -129,14 +132,14 @@ fn Model.in_lane_order(self) -> List<(Name, Line)> {
 }
 
 fn Model.arriving_stubs(edit self, id: u8) -> List<Segment<u8>> {
-  var segments = List<Segment<u8>>()
-  if @labels.swap_remove(id) is some(label) { segments.push(:resumes(label)) }
+  @arrived = []
+  if @labels.swap_remove(id) is some(label) { @arrived.push(label) }
   for (label, target) in @owed.sorted() {
-    if target == id { segments.push(:resumes(label)) }
+    if target == id { @arrived.push(label) }
   }
 
   @owed.retain(((_, target)) => target != id)
-  segments
+  @arrived.map(label => Segment<u8>.resumes(label))
 }
 
 fn Model.lines_from(edit self, above: [(Name, Line)], id: u8, dot: Size) -> List<Segment<u8>> {
@@ -213,7 +216,7 @@ fn Model.move_count_on(edit self) {
     return
   }
 
-  in_use = @labels.values() + @owed.map(entry => entry.0)
+  in_use = @labels.values() + @owed.map(entry => entry.0) + @arrived
   for _ in 0..limit {
     @latest_label = if @latest_label < limit { @latest_label + 1 } else { 1 }
     if not in_use.has(@latest_label) { return }

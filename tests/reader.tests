@@ -108,6 +108,13 @@ pub fn Reader.read(edit self, row: Row<u8>, drawn: DrawnRow<u8>) {
   @check_lanes()
   for strand in cut_for_links { @check_cut(strand) }
   @check_colors(drawn, is_main)
+
+  // A label that has arrived at its last target may be given out again, but not in this row.
+  if @labels_restart {
+    @matched_labels.clear()
+    @cut_trunks.retain((_, targets) => not targets.is_empty())
+  }
+
   @row_count += 1
 }
 
@@ -130,11 +137,6 @@ fn Reader.read_arrivals(edit self, id: u8, drawn: DrawnRow<u8>) {
       }
       else => {}
     }
-  }
-
-  if @labels_restart {
-    @matched_labels.clear()
-    @cut_trunks.retain((_, targets) => not targets.is_empty())
   }
 
   // No stub goes unanswered.
