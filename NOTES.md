@@ -1,15 +1,5 @@
 # Notes
 
-## Open questions about the spec
-
-- What should happen when the count comes round to a label that's still in use? Read to the letter,
-  "1 to 99, and then 1, 2 again" gives it out twice, and its stubs then seem to lead to a row that
-  wasn't linked. Rules 1 and 7 outrank that, so the count skips it, and goes above the setting if
-  every number up to that is in use. So `a>b,c,d b c d` in one lane, starting over after 1, has
-  labels 1 and 2, and the setting isn't a hard limit on a label's width.
-- May the row at which a label last arrives give it out again? It does for now, since a stub only
-  ever leads to a later row. But that row then shows one number on two stubs that don't match.
-
 ## Rules that must always hold
 
 1. I can follow every link to its target, along a line or through a matching pair of stubs, and
@@ -25,6 +15,7 @@
    a row. Every dot, line, color and cut is as it is without the setting.
 9. Without that setting, a label is never used again after its last target.
 10. A program that uses the package can be released, whatever its ids' type.
+11. No row has the same number on a stub that arrives and on one that leaves.
 
 ## Other rules
 
@@ -91,8 +82,10 @@
 
 - A drawing may be given the number after which labels start over, which is 1 or more. Ordinary
   stubs and trunks' share the one count, and cut links that share a label move it on once.
-- A label is in use from its first stub until it arrives at its last target. That row may give it
-  out again, since its arriving stubs come first.
+- A label, a trunk's too, is in use from its first stub through the whole row at which it last
+  arrives, and is free from the next row on.
+- The count skips a label that's in use, and goes above the setting if every number up to that is in
+  use. So the setting isn't a hard limit on a label's width.
 - A new label is the next number after the latest new one that isn't in use, if there's one up to
   the setting. Otherwise it's the lowest that isn't in use, even if that's above the setting.
 - Trunks' stubs arrive by their numbers, lowest first, whichever was cut first.

@@ -107,9 +107,9 @@ drawn = draw(rows, 3, restart_labels_after: 99)
 That changes only the numbers on stubs, and the order of those that arrive at a row. The setting and
 the place in the count are saved with the state.
 
-A label is in use until it arrives at its last target. The count skips one that's still in use, so
-that no stub seems to lead to the wrong row. If all 99 are in use at once, a new stub gets the lowest
-free number above 99, so your renderer should still allow for a longer label.
+A label is in use through the whole row at which it last arrives. The count skips one that's still
+in use, so that no stub seems to lead to the wrong row. If all 99 are in use at once, a new stub gets
+the lowest free number above 99, so your renderer should still allow for a longer label.
 
 ## Painting a row
 
@@ -184,9 +184,9 @@ Cuts:
 
 Labels:
 
-- A stub's label isn't given to a stub that leads elsewhere, in any row before its last target. If
-  labels start over, that target's own row may give it out again, and so show one number on two
-  stubs that don't match.
+- A stub's label isn't given to a stub that leads elsewhere, in any row up to and including its last
+  target.
+- No row has the same number on a stub that arrives and on one that leaves.
 - Unless labels start over, no row uses a label after its last target.
 - The count skips just the labels that are in use. It goes above `restart_labels_after` only if
   every number up to that is in use.

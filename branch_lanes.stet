@@ -40,7 +40,7 @@ pub fn Row.new(take id: Id, targets: [Id], shares_trunk: Bool = false) -> Row<Id
 
 // A piece of a line, within one row. A color is a number that stays the same along a branch.
 // Stubs that match have the same label. No other target or trunk ever gets it, unless labels start
-// over, and then only once it has arrived at its last target.
+// over, and then only in a row after its last target.
 pub type Segment<Id: Key + Owned + Copy> =
   // From the top edge straight down to the dot.
   | arrives(color: Size)
@@ -105,6 +105,7 @@ pub type Gutter<Id: Key + Owned + Copy> {
   trunks: Trunks<Id> = Map(),
 }
   claim trunks.fit(@trunks, @layout)
+  claim @stubs.arrived.is_empty()
 
 // The state can be kept as JSON between pages, if an Id can. NOTES.md says which are refused.
 pub Gutter<Id: Json> is Json
@@ -125,6 +126,7 @@ pub Gutter<Id> is StandIn {
 
   fn from_stand_in(take saved: Saved<Id>) -> Gutter<Id>? {
     if not trunks.are_possible(saved.trunks, saved.layout) { return none }
+    if not saved.stubs.arrived.is_empty() { return none }
     Gutter { layout: saved.layout, stubs: saved.stubs, trunks: saved.trunks }
   }
 }
@@ -214,8 +216,8 @@ pub fn Gutter.add(edit self, row: Row<Id>) -> DrawnRow<Id> {
     @is_open(id) == (row.links_to(id) or ((old self).is_open(id) and id != row.id))
   }
 
-  // A label keeps its targets until each is matched, and gets no other until then. Unless labels
-  // start over, it never does.
+  // A label keeps its targets until each is matched, and gets no other until a later row. Unless
+  // labels start over, it never does.
   claim segments.reuses_no_label(old @stubs, @stubs, row.id)
   claim segments.start_all(result.segments, old @stubs, @stubs, row.id)
   claim every label: Size {

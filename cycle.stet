@@ -67,7 +67,7 @@ pub fn Cycle.hold(edit self, label: Size) {
   }
 }
 
-// Notes that the label has arrived at one of its rows. It's free after the last.
+// Notes that one of the label's rows has gone by. It's free after the last.
 pub fn Cycle.release(edit self, label: Size) {
   proved require @rows_owed(label) > 0
   claim @count == old @count

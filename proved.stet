@@ -167,8 +167,8 @@ fn reaches_dot(drawn: DrawnRow<Text>, place: Place) -> Bool {
   }
 }
 
-// Until a stub's target comes, its label is on no stub that names another row, or arrives at one,
-// unless the label led there already.
+// Down to a stub's target, and in that row too, its label is on no stub that names another row, or
+// arrives at one, unless the label led there already.
 pub fn keep_label(
   edit gutter: Gutter<Text>,
   label: Size,
@@ -177,7 +177,7 @@ pub fn keep_label(
   row: Row<Text>,
 ) -> DrawnRow<Text> {
   proved require gutter.has_stub(label, target)
-  require row.id != target and every each in between { each.id != target }
+  require every each in between { each.id != target }
   claim every segment in result.segments {
     match segment {
       :resumes(own) => own != label or (old gutter).has_stub(label, row.id)
@@ -196,7 +196,12 @@ pub fn keep_label(
   }
 
   drawn = gutter.add(row)
-  prove gutter.has_stub(label, target)
+  prove if row.id == target {
+    drawn.segments.has(:resumes(label))
+  } else {
+    gutter.has_stub(label, target)
+  }
+
   drawn
 }
 
@@ -474,7 +479,7 @@ pub fn reload_lanes(kept: Layout<Text>) -> Layout<Text>? {
 }
 
 // Stubs come back from their saved form, each with the label that it had, and so does the count.
-// The type's claims say that the rest of its cycle follows from those.
+// Between rows, the type's claims say that the rest of its cycle follows from those.
 pub fn reload_stubs(kept: Stubs<Text>) -> Stubs<Text>? {
   claim if result is some(loaded) {
     loaded.labels == kept.labels

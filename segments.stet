@@ -29,6 +29,8 @@ pub fn between<Id: Key + Owned + Copy>(
     trunk.first_link < row.links.size and has_targets(trunks, trunk.weight.row)
   }
 
+  proved require stubs.arrived.is_empty()
+  claim stubs.arrived.is_empty()
   claim every segment in result {
     is_true(segment, above, below, row, dot.lane, visits, opening, trunks)
   }
@@ -69,7 +71,7 @@ pub fn between<Id: Key + Owned + Copy>(
     }
 
     invariant every segment in segments { has_right_color(segment, above, below, dot) }
-    invariant resume_all(segments, old stubs, row.id)
+    invariant resume_all(segments, old stubs, row.id) and holds_arrivals(old stubs, stubs, row.id)
     invariant are_different(segments, dot.lane)
     invariant reuses_no_label(old stubs, stubs, row.id)
     invariant start_all(segments, old stubs, stubs, row.id)
@@ -114,7 +116,7 @@ pub fn between<Id: Key + Owned + Copy>(
     }
 
     invariant every segment in segments { has_right_color(segment, above, below, dot) }
-    invariant resume_all(segments, old stubs, row.id)
+    invariant resume_all(segments, old stubs, row.id) and holds_arrivals(old stubs, stubs, row.id)
     invariant are_different(segments, dot.lane)
     invariant reuses_no_label(old stubs, stubs, row.id)
     invariant start_all(segments, old stubs, stubs, row.id)
@@ -144,12 +146,14 @@ pub fn between<Id: Key + Owned + Copy>(
     }
   }
 
+  stubs.end_row()
   segments
 }
 
 // Starts a row's segments with the stubs that it's owed.
 fn resume<Id: Key + Owned + Copy>(edit segments: List<Segment<Id>>, edit stubs: Stubs<Id>, id: Id) {
-  proved require segments.is_empty()
+  proved require segments.is_empty() and stubs.arrived.is_empty()
+  claim holds_arrivals(old stubs, stubs, id)
   claim every segment in segments { segment is :resumes(label) and (old stubs).owes(label, id) }
   claim every j in 0..segments.size {
     every i in 0..j { segments[i] != segments[j] }
@@ -227,8 +231,8 @@ spec fn are_left<Id: Key + Owned + Copy>(targets: [Id], trunks: Trunks<Id>, star
     and every id: Id { targets.has(id) == trunk.left.has(id) }
 }
 
-// A stub that arrives at the row `id` was owed to it. One that starts there is owed to just the
-// targets that it names, and a trunk's has a label that was free.
+// A stub that arrives at the row `id` was owed to it. One that starts there wasn't, and is owed to
+// just the targets that it names. A trunk's has a label that was free.
 pub spec fn has_right_label<Id: Key + Owned + Copy>(
   segment: Segment<Id>,
   id: Id,
@@ -238,11 +242,12 @@ pub spec fn has_right_label<Id: Key + Owned + Copy>(
   match segment {
     :resumes(label) => above.owes(label, id)
     :cut_line(_, label, target, _) | :cut_link(_, label, target) => label <= below.last_label
+      and not above.owes(label, id)
       and below.owes(label, target)
       and every each: Id { each == target or not below.owes(label, each) }
     :cut_trunk(_, label, targets, _) | :cut_trunk_links(_, label, targets) => label
         <= below.last_label
-      and not above.is_taken_past(label, id)
+      and not above.is_taken(label)
       and targets.size > 0
       and below.owes(label, targets[0])
       and every each: Id { below.owes(label, each) == targets.has(each) }
@@ -310,6 +315,11 @@ pub spec fn resume_all<Id: Key + Owned + Copy>(
   }
 }
 
+// Whether the labels that are kept in use for the row `id` are just those that it was owed.
+spec fn holds_arrivals<Id: Key + Owned + Copy>(above: Stubs<Id>, now: Stubs<Id>, id: Id) -> Bool {
+  every label: Size { now.arrived.has(label) == above.owes(label, id) }
+}
+
 // Whether each label that's owed below the row `id` was owed above it too, or has a stub there.
 pub spec fn start_all<Id: Key + Owned + Copy>(
   segments: [Segment<Id>],
@@ -373,7 +383,7 @@ pub spec fn reuses_no_label<Id: Key + Owned + Copy>(
     }
     and every label: Size {
       every each: Id {
-        if above.is_taken_past(label, id) {
+        if above.is_taken(label) {
           below.owes(label, each) == (above.owes(label, each) and each != id)
         }
       }

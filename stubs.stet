@@ -10,13 +10,18 @@ pub type Stubs<Id: Key + Owned + Copy> {
   pub readonly labels: Map<Id, Size> = Map(),
   pub readonly trunk_labels: Map<Id, List<Size>> = Map(),
 
+  // The labels that have arrived at the row that's being drawn. They're in use until it ends, so
+  // that it doesn't show one number on two stubs that don't match.
+  pub readonly arrived: List<Size> = [],
+
   // The highest label that has been given out.
   pub readonly last_label: Size = 0,
 
   // It's none if labels only count up.
   pub readonly cycle: Cycle? = none,
 }
-  claim every _, label in @labels { 0 < label <= @last_label }
+  claim every _, label in @labels { 0 < label <= @last_label and not @arrived.has(label) }
+  claim every label in @arrived { label <= @last_label }
   claim every a, label_a in @labels {
     every b, label_b in @labels { a == b or label_a != label_b }
   }
@@ -27,17 +32,19 @@ pub type Stubs<Id: Key + Owned + Copy> {
     every _, label in @labels { not owed.has(label) }
   }
   claim if @cycle is some(cycle) {
-    cycle.count.latest <= @last_label and is_up_to_date(cycle, @labels, @trunk_labels)
+    cycle.count.latest <= @last_label and is_up_to_date(cycle, @labels, @trunk_labels, @arrived)
   }
 
-// Whether the cycle knows how many rows each label is owed to.
+// Whether the cycle knows how many rows each label is owed to, counting the one being drawn.
 spec fn is_up_to_date<Id: Key + Owned + Copy>(
   cycle: Cycle,
   labels: Map<Id, Size>,
   trunk_labels: Map<Id, List<Size>>,
+  arrived: [Size],
 ) -> Bool {
   every label: Size {
-    cycle.rows_owed(label) == ordinary_rows(labels, label) + trunk_rows(trunk_labels, label)
+    cycle.rows_owed(label)
+      == ordinary_rows(labels, label) + trunk_rows(trunk_labels, label) + times_in(arrived, label)
   }
 }
 
@@ -48,6 +55,8 @@ spec fn ordinary_rows<Id: Key + Owned + Copy>(labels: Map<Id, Size>, label: Size
 spec fn trunk_rows<Id: Key + Owned + Copy>(labels: Map<Id, List<Size>>, label: Size) -> Int {
   labels.values().count(owed => owed.has(label))
 }
+
+spec fn times_in(labels: [Size], label: Size) -> Int { labels.count(each => each == label) }
 
 proof fn rows_are_counted<Id: Key + Owned + Copy>(stubs: Stubs<Id>, label: Size) {
   claim (ordinary_rows(stubs.labels, label) + trunk_rows(stubs.trunk_labels, label) > 0)
@@ -64,7 +73,7 @@ pub fn Stubs.new(restarts_after: LabelLimit? = none) -> Stubs<Id> {
 pub fn Stubs.open(edit self, target: Id) -> Size {
   claim result <= @last_label and every id: Id { @owes(result, id) == (id == target) }
   claim every id: Id { @awaits(id) == (id == target or (old self).awaits(id)) }
-  claim @goes_on_from(old self, result)
+  claim @goes_on_from(old self, result) and not @arrived.has(result)
   claim if (old @labels).has(target) {
     identical(self, old self)
   } else {
@@ -100,13 +109,17 @@ fn Stubs.next_label(edit self) -> Size {
 // Returns the label of the stub that this row is owed, if any link to it was cut.
 pub fn Stubs.close(edit self, id: Id) -> Size? {
   claim result == (old @labels).get(id)
+  claim every label: Size {
+    @arrived.has(label) == ((old @arrived).has(label) or result == label)
+  }
+
   claim @cycle?.count == (old @cycle)?.count and not @labels.has(id)
   claim every other: Id {
     other == id or @labels.get(other) == (old @labels).get(other)
   }
 
   label = try @labels.swap_remove(id)
-  if edit @cycle is some(cycle) { cycle.release(label) }
+  @arrived.push(label)
   label
 }
 
@@ -116,13 +129,13 @@ pub fn Stubs.open_trunk(edit self, targets: [Id]) -> Size {
   claim @counted_to(result, old self)
   claim every id: Id { @owes(result, id) == targets.has(id) }
   claim every id: Id { @awaits(id) == (targets.has(id) or (old self).awaits(id)) }
-  claim @goes_on_from(old self, result)
+  claim @goes_on_from(old self, result) and not @arrived.has(result)
 
   label = @next_label()
   spec counted = self
   for at, target in targets {
     invariant @cycle?.count == counted.cycle?.count
-    invariant if @cycle is some(cycle) { is_up_to_date(cycle, @labels, @trunk_labels) }
+    invariant if @cycle is some(cycle) { is_up_to_date(cycle, @labels, @trunk_labels, @arrived) }
     invariant every id: Id {
       if targets[..at].has(id) {
         @trunk_labels.get(id) is some(owed) and owed == labels_of(old @trunk_labels, id) + [label]
@@ -145,26 +158,37 @@ pub fn Stubs.close_trunks(edit self, id: Id) -> List<Size> {
   }
 
   claim result.is_empty() or are_given_once(result, @last_label, must_rise: true)
+  claim every label: Size {
+    @arrived.has(label) == ((old @arrived).has(label) or result.has(label))
+  }
+
   claim @cycle?.count == (old @cycle)?.count and not @trunk_labels.has(id)
   claim every other: Id {
     other == id or @trunk_labels.get(other) == (old @trunk_labels).get(other)
   }
 
   var owed = @trunk_labels.swap_remove(id) else return []
+  @arrived.extend(owed)
+  if @cycle is not none { owed.sort() }
+  owed
+}
+
+// Frees the labels whose last target was this row.
+pub fn Stubs.end_row(edit self) {
+  claim @arrived.is_empty() and @cycle?.count == (old @cycle)?.count
+
   if edit @cycle is some(cycle) {
     spec before = cycle
-    for at, label in owed {
+    for at, label in @arrived {
       invariant cycle.count == before.count and every each: Size {
-        cycle.rows_owed(each) == before.rows_owed(each) - Int(owed[..at].has(each))
+        cycle.rows_owed(each) == before.rows_owed(each) - times_in(@arrived[..at], each)
       }
 
       cycle.release(label)
     }
-
-    owed.sort()
   }
 
-  owed
+  @arrived = []
 }
 
 // Whether the next row with this id is owed a stub with this label.
@@ -181,16 +205,7 @@ pub spec fn Stubs.is_taken(self, label: Size) -> Bool {
   if @cycle is none {
     label <= @last_label
   } else {
-    any id: Id { @owes(label, id) }
-  }
-}
-
-// The same, once the stubs that the row `id` is owed have arrived.
-pub spec fn Stubs.is_taken_past(self, label: Size, id: Id) -> Bool {
-  if @cycle is none {
-    label <= @last_label
-  } else {
-    any other: Id { other != id and @owes(label, other) }
+    @arrived.has(label) or any id: Id { @owes(label, id) }
   }
 }
 
@@ -211,6 +226,7 @@ spec fn Stubs.counted_to(self, label: Size, earlier: Stubs<Id>) -> Bool {
 pub spec fn Stubs.goes_on_from(self, earlier: Stubs<Id>, given: Size) -> Bool {
   @last_label >= earlier.last_label
     and @restarts_after() == earlier.restarts_after()
+    and @arrived == earlier.arrived
     and every label: Size {
       every id: Id {
         if label != given or earlier.is_taken(label) { @owes(label, id) == earlier.owes(label, id) }
@@ -255,6 +271,7 @@ pub Stubs<Id> is StandIn {
   fn from_stand_in(take saved: Saved<Id>) -> Stubs<Id>? {
     claim if result is some(loaded) {
       loaded.last_label == old saved.last_label
+        and loaded.arrived.is_empty()
         and has_just(loaded.labels, old saved.labels)
         and identical(loaded.trunk_labels, old saved.trunk_labels)
         and loaded.cycle?.count == old saved.count
@@ -295,7 +312,7 @@ fn cycle_of<Id: Key + Owned + Copy>(
   trunk_labels: Map<Id, List<Size>>,
 ) -> Cycle {
   proved require every _, owed in trunk_labels { has_no_repeats(owed) }
-  claim result.count == count and is_up_to_date(result, labels, trunk_labels)
+  claim result.count == count and is_up_to_date(result, labels, trunk_labels, [])
 
   var cycle = Cycle.new(count)
   for _, label in labels {
