@@ -50,10 +50,14 @@ fn draw_list(
               fail Broken { why: "{name}: label {label} is needlessly high" }
             }
           }
-          :resumes(label) => _ = unmatched.swap_remove(label)
-          :arrives(_) | :passes(_, _, _) | :leaves(_, _, _) => {}
+          :arrives(_) | :passes(_, _, _) | :leaves(_, _, _) | :resumes(_) => {}
           else => fail Broken { why: "{name}: a trunk was drawn" }
         }
+      }
+
+      // A label is in use through the row at which it arrives.
+      for segment in row.segments {
+        if segment is :resumes(label) { _ = unmatched.swap_remove(label) }
       }
     }
   }
