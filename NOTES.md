@@ -16,6 +16,8 @@
 9. Without that setting, a label is never used again after its last target.
 10. A program that uses the package can be released, whatever its ids' type.
 11. No row has the same number on a stub that arrives and on one that leaves.
+12. A state that I keep takes room in proportion to the links that are still open, and not to the
+    most that ever were.
 
 ## Other rules
 
@@ -50,6 +52,7 @@
   to the main line's next row, a color or a label that wasn't given out yet, two lines or two stubs
   with the same target, color or label, or a count above 2^53.
 - A saved state that was altered, but is possible, is believed.
+- A state also keeps a slot for each empty lane inside its outermost line, until that has shifted in.
 
 ### Trunks
 

@@ -68,7 +68,8 @@ Stet proves part of the package again for your type of id.
 
 The Gutter is the state for the next page. It's an ordinary value, so you can keep a copy for each
 page, or save it with `json.encode(gutter)` and load it with `json.decode<Gutter<Text>>(text)`. It
-holds only the links that are still open, however many rows have gone by.
+holds only the lanes and the links that are open now. The time and the memory that a copy takes go
+with those, however many links were open earlier.
 
 ## Threads
 
@@ -233,6 +234,7 @@ and a plain model of the layout:
 - the order of a row's segments and of a stub's targets
 - that a trunk with one target left joins no line, and that none joins it
 - making a row from a list of targets
+- that a copy of the state takes room only for what's open
 
 Scripts release programs that use the package: those in test/ for ids that are Text or Int, and
 slow/release_ids.sh for nine more types.

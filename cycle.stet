@@ -3,6 +3,7 @@
 
 import ./branch_lanes { LabelLimit }
 import ./number_set { NumberSet }
+import ./peak { Peak }
 
 // The number after which the count starts over, and the latest that it gave out, or 0 at first.
 pub data Count { restarts_after: LabelLimit, latest: Size }
@@ -13,6 +14,7 @@ pub type Cycle {
 
   // For each label that's owed to several rows, how many there are beyond the first.
   extra_rows: Map<Size, Int> = Map(),
+  peak: Peak = Peak(),
 }
   claim every label, extra in @extra_rows { extra > 0 and @in_use.has(label) }
 
@@ -77,7 +79,7 @@ pub fn Cycle.release(edit self, label: Size) {
 
   match @extra_rows.get(label) {
     none => @in_use.set(label, is_member: false)
-    some(1) => _ = @extra_rows.swap_remove(label)
+    some(1) => _ = @peak.remove(edit @extra_rows, label)
     some(extra) => @extra_rows[label] = extra - 1
   }
 }

@@ -540,7 +540,9 @@ fn Layout.close_gaps(edit self) {
   }
 
   last = @lanes.find_last_where(lane => lane is not none) else -1
+  if last + 1 == @lanes.size { return }
   @lanes.truncate(last + 1)
+  @lanes.shrink_to_fit()
 }
 
 pub data SavedLine<Id: Key + Owned + Copy> { target: Id, color: Size, weight: Weight }

@@ -1,5 +1,7 @@
 // A set of numbers that finds the next one it lacks in a few steps, however many it has to skip.
 
+import ./peak { Peak }
+
 const full = u64.max_value()
 const levels = 10  // 64^10 is more than any Size.
 
@@ -8,7 +10,7 @@ const levels = 10  // 64^10 is more than any Size.
 // large number takes no more room than a small one.
 type Words = Map<(Size, Size), u64>
 
-pub type NumberSet { words: Words = Map() }
+pub type NumberSet { words: Words = Map(), peak: Peak = Peak() }
   claim every level in 1..levels {
     every index: Size { marks_if_full(@words, level, index) }
   }
@@ -62,13 +64,13 @@ pub fn NumberSet.set(edit self, number: Size, is_member: Bool) {
         == if each == number and level > 0 { is_member } else { (old self).has(each) }
     }
 
-    if not set_bit(edit @words, level, at, is_member) { return }
+    if not set_bit(edit @words, edit @peak, level, at, is_member) { return }
     at /= 64
   }
 }
 
 // Returns true if the bit's word has become full, or stopped being so.
-fn set_bit(edit words: Words, level: Size, at: Size, is_on: Bool) -> Bool {
+fn set_bit(edit words: Words, edit peak: Peak, level: Size, at: Size, is_on: Bool) -> Bool {
   claim every other: Size {
     every each: Size {
       is_set(words, other, each)
@@ -89,7 +91,12 @@ fn set_bit(edit words: Words, level: Size, at: Size, is_on: Bool) -> Bool {
   index = at / 64
   before = word_at(words, level, index)
   after = with_bit(before, at % 64, is_on)
-  if after == 0 { _ = words.swap_remove((level, index)) } else { words[(level, index)] = after }
+  if after == 0 {
+    _ = peak.remove(edit words, (level, index))
+  } else {
+    words[(level, index)] = after
+  }
+
   (before == full) != (after == full)
 }
 

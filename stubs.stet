@@ -3,12 +3,15 @@
 import json { Json }
 import ./branch_lanes { LabelLimit, max_saved_count }
 import ./cycle { Count, Cycle }
+import ./peak { Peak }
 
 // All the cut links to one target share a label, so that the target needs just one stub. But a
 // trunk has a label of its own, which each of its targets is owed.
 pub type Stubs<Id: Key + Owned + Copy> {
   pub readonly labels: Map<Id, Size> = Map(),
   pub readonly trunk_labels: Map<Id, List<Size>> = Map(),
+  labels_peak: Peak = Peak(),
+  trunk_labels_peak: Peak = Peak(),
 
   // The labels that have arrived at the row that's being drawn. They're in use until it ends, so
   // that it doesn't show one number on two stubs that don't match.
@@ -118,7 +121,7 @@ pub fn Stubs.close(edit self, id: Id) -> Size? {
     other == id or @labels.get(other) == (old @labels).get(other)
   }
 
-  label = try @labels.swap_remove(id)
+  label = try @labels_peak.remove(edit @labels, id)
   @arrived.push(label)
   label
 }
@@ -167,7 +170,7 @@ pub fn Stubs.close_trunks(edit self, id: Id) -> List<Size> {
     other == id or @trunk_labels.get(other) == (old @trunk_labels).get(other)
   }
 
-  var owed = @trunk_labels.swap_remove(id) else return []
+  var owed = @trunk_labels_peak.remove(edit @trunk_labels, id) else return []
   @arrived.extend(owed)
   if @cycle is not none { owed.sort() }
   owed

@@ -3,6 +3,7 @@
 
 import ./branch_lanes { Link, Row, main_color }
 import ./layout { Layout, Line, Opening, Visit, Visits, Weight, has_goal }
+import ./peak { Peak }
 import ./stubs { has_no_repeats }
 
 // The trunks that have a lane, by the index of the row that each starts at.
@@ -12,9 +13,10 @@ pub type Trunk<Id: Key + Owned + Copy> {
   // Each target that's still to come, with the importance of the best link to it.
   pub readonly left: Map<Id, Int>,
 
-  // The same links, with the most important last. One that was reached stays until it's the last,
-  // so that no row has to search for it.
+  // The same links, with the most important last. One that was reached stays until it's the last or
+  // the trunk shrinks, so that no row has to search for it.
   ranked: List<Link<Id>>,
+  peak: Peak = Peak(),
 }
   claim is_ranking(@ranked, @left)
   claim if @ranked.last() is some(link) { @left.has(link.target) }
@@ -98,6 +100,11 @@ pub fn Trunk.reach(edit self, id: Id) -> Bool {
   claim result == (old @left).has(id) and @is_rest_of(old self, id)
 
   if @left.swap_remove(id) is none { return false }
+  if @peak.falls_to(@left.size) {
+    @left.shrink_to_fit()
+    @ranked = @ranked.filter(link => @left.has(link.target))
+  }
+
   last = @ranked.find_last_where(link => @left.has(link.target)) else -1
   @ranked.truncate(last + 1)
   true
@@ -258,7 +265,11 @@ pub fn keep_only<Id: Key + Owned + Copy>(edit trunks: Trunks<Id>, lanes: [Line<I
 
   if trunks.is_empty() { return }
   starts = starts_in(lanes)
+  earlier_size = trunks.size
   trunks.retain((start, _) => starts.has(start))
+
+  // Each row visits every trunk anyway, so there's no cost to spread, as a Peak would.
+  if trunks.size < earlier_size { trunks.shrink_to_fit() }
 }
 
 fn starts_in<Id: Key + Owned + Copy>(lanes: [Line<Id>?]) -> Set<Size> {
