@@ -1,6 +1,7 @@
 // Small drawings, worked out by hand. helpers.tests explains the notation.
 
 import branch_lanes { Gutter, Link, Problem, Row, draw, main_color }
+import json
 import ./helpers { color_sketch, rows_of, sketch }
 
 test "a row made from targets links to each of them, in order" {
@@ -201,6 +202,26 @@ test "a gutter says which targets haven't come, whether their links are lines or
   expect gutter.missing_targets() == Set<Text>.of(["c", "y", "z"])
   _ = gutter.add_page(rows_of("c y z"))
   expect gutter.missing_targets().is_empty()
+}
+
+test "a main row that never comes is missing, though nothing links to it" {
+  var gutter = Gutter<Text>.new(2, main: "typo")
+  _ = gutter.add_page(rows_of("a>b,c b c"))
+  if each(false, true) { gutter = json.decode<Gutter<Text>>(json.encode(gutter)) }
+  expect gutter.missing_targets() == Set<Text>.of(["typo"])
+  expect sketch("a>b,c b c", 2, main: "typo") == ["*1 *>1 *>(1)", "*1 >*", "*1 (1)>*"]
+  expect draw(rows_of("a>b,c b c"), 2, main: "typo") fails :missing_main
+}
+
+test "the main line's first row is missing from the start until it comes" {
+  var gutter = Gutter<Text>.new(2, main: "m")
+  expect gutter.missing_targets().keys() == ["m"]
+  missing = rows_of("x m>n n").map(row => {
+    _ = gutter.add(row)
+    gutter.missing_targets().keys()
+  })
+
+  expect missing == [["m"], ["n"], []]
 }
 
 test "a whole list may be empty" { expect draw(rows_of(""), 1).is_empty() }
