@@ -441,6 +441,37 @@ pub fn draw_to_the_end(
   last.segments.all(segment => end_of(segment) is none)
 }
 
+// Someone who feeds pages is told of just the ids that were linked to, or named as the main line's
+// first row, and haven't come since.
+pub fn report_missing(
+  rows: [Row<Text>],
+  max_lanes: LaneLimit,
+  main: Text?,
+  label_limit: LabelLimit?,
+) -> Set<Text> {
+  claim every id: Text {
+    result.has(id) == (is_awaited(rows, id) or (main == id and not comes_after(rows, -1, id)))
+  }
+
+  var gutter = Gutter<Text>.new(max_lanes, main, label_limit)
+  _ = gutter.add_page(rows)
+  gutter.missing_targets()
+}
+
+// So something is missing after the last page just if `draw` refuses the whole list.
+pub fn agree_with_draw(
+  rows: [Row<Text>],
+  max_lanes: LaneLimit,
+  main: Text?,
+  label_limit: LabelLimit?,
+) -> Bool {
+  claim result
+
+  missing = report_missing(rows, max_lanes, main, label_limit)
+  _ = draw(rows, max_lanes, main, label_limit) catch _ { return not missing.is_empty() }
+  missing.is_empty()
+}
+
 // If a run leaves nothing open, no segment of its last row goes on.
 proof fn closed_run_ends(gutter: Gutter<Text>, rows: [Row<Text>]) {
   claim if one_by_one(gutter, rows) is some(run)

@@ -27,7 +27,7 @@ test "every link can be followed" (
   var reader = Reader.new(max_lanes, main, labels_restart: after is not none)
   for sample in samples {
     reader.read(sample.row(), gutter.add(sample.row()))
-    expect gutter.missing_targets() == reader.open_targets()
+    expect gutter.missing_targets() == reader.missing_targets()
   }
 }
 
@@ -130,6 +130,10 @@ test "a whole list is refused just if something is missing" (
   }
 
   has_main = main is none or rows.any(row => main == row.id)
+  var gutter = Gutter<u8>.new(max_lanes, main)
+  paged = gutter.add_page(rows)
+  expect gutter.missing_targets().is_empty() == (has_main and dangling.is_empty())
+
   drawn = draw(rows, max_lanes, main) catch e {
     match e {
       :missing_main => expect not has_main
@@ -139,8 +143,7 @@ test "a whole list is refused just if something is missing" (
     return
   }
 
-  var gutter = Gutter<u8>.new(max_lanes, main)
-  expect has_main and dangling.is_empty() and drawn == gutter.add_page(rows)
+  expect has_main and dangling.is_empty() and drawn == paged
 }
 
 // Generated lists are short, so this makes long ones, in which every link has its target.
@@ -181,7 +184,7 @@ fn follow_to_the_end(rows: [Row<u8>], max_lanes: Size, after: Size?) {
     expect without_colors(drawn) == model.add(rows[index])
   }
 
-  expect reader.open_targets().is_empty()
+  expect reader.missing_targets().is_empty()
 }
 
 test "a long list can be saved and loaded after every row" {

@@ -206,10 +206,13 @@ fn Reader.start_branch(edit self, color: Int) {
   @used_colors.add(color)
 }
 
-// The targets of the links that haven't been followed to their end.
-pub fn Reader.open_targets(self) -> Set<u8> {
+// The targets of the links that haven't been followed to their end, and the main line's next row.
+pub fn Reader.missing_targets(self) -> Set<u8> {
   on_lines = @lanes.values().flat_map(strands => strands.map(strand => strand.target))
-  Set.of(on_lines + @open_stubs.values() + @cut_trunks.values().flat_map(targets => targets.keys()))
+  on_stubs = @open_stubs.values() + @cut_trunks.values().flat_map(targets => targets.keys())
+  var missing = Set.of(on_lines + on_stubs)
+  if @main is some(id) { missing.add(id) }
+  missing
 }
 
 fn Reader.strand(self, row: Row<u8>, link: Int, is_main_row: Bool) -> Strand {
