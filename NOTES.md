@@ -29,8 +29,8 @@
   cuts the main line too. With two lanes or more, the main line is never cut.
 - A link leads to the next later row with its target's id. Until there is one, the target is
   missing, and drawing a whole list refuses it.
-- Someone who feeds pages isn't told that the main line's first row never came, unless a row links
-  to it. Drawing a whole list refuses that.
+- The main line's first row is missing from the start until it comes, even if nothing links to it,
+  and drawing a whole list refuses that too.
 - Stubs take no lane. All the cut links to one row share a label, and one stub at that row, unless
   they're on a trunk.
 - Labels count up from 1. Within a row, the lines that are cut get theirs from lane 0 outward, and

@@ -63,7 +63,7 @@ Stet proves part of the package again for your type of id.
 |-|-|
 | `Gutter<Id>.new(max_lanes, main, restart_labels_after)` | Starts a drawing. `max_lanes` is 1 or more, and the others are optional. |
 | `gutter.add(row)`, `gutter.add_page(rows)` | Draws the next row or page. What has been drawn never changes. |
-| `gutter.missing_targets()` | The ids that were linked to and haven't come. Check it after the last page. |
+| `gutter.missing_targets()` | The ids that were linked to, or given as `main`, and haven't come. Check it after the last page. |
 | `draw(rows, max_lanes, main, restart_labels_after)` | Draws a whole list, and fails if a link or `main` leads to no row. |
 
 The Gutter is the state for the next page. It's an ordinary value, so you can keep a copy for each
@@ -211,8 +211,9 @@ Pages and whole lists:
   targets and their importances, its settings and its place in the count. That holds for up to 2^53
   rows, colors and labels. Writing and reading those fields as JSON, and getting the same drawing
   after loading, are only tested.
-- `missing_targets` is just the ids that an open line or stub leads to. Starting from a new Gutter,
-  those are the ids that were linked to and haven't come since.
+- `missing_targets` is just the ids that an open line or stub leads to, and the main line's next
+  row. Starting from a new Gutter, those are the ids that were linked to, or given as `main`, and
+  haven't come since. So none is left after the last page just if `draw` accepts the whole list.
 - `draw` refuses a list just if `main` or a link's target is missing, and names one that is.
   Otherwise it returns what a new Gutter draws for those rows, with no line or stub left open.
 - No rows can make the package use an index that's out of range.

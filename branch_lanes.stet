@@ -245,6 +245,13 @@ pub fn Gutter.add(edit self, row: Row<Id>) -> DrawnRow<Id> {
       and result.segments.any(segment => segment is :leaves(0, 0, _))
   }
 
+  // The main line moves on only by one of the row's links.
+  claim every id: Id {
+    if @awaits_main(id) {
+      row.links_to(id) or (id != row.id and (old self).awaits_main(id))
+    }
+  }
+
   // Another row leaves the main line where it is.
   claim every id: Id {
     if id != row.id and (old self).awaits_main(id) { @awaits_main(id) }
@@ -311,7 +318,7 @@ pub fn Gutter.add_page(edit self, rows: [Row<Id>]) -> List<DrawnRow<Id>> {
   claim one_by_one(old self, rows) is some(run)
     and identical(run.gutter, self)
     and identical(run.drawn, result)
-  claim @has_open_links_of(rows, old self)
+  claim @has_open_links_of(rows, old self) and @misses_targets_of(rows, old self)
 
   var drawn = List<DrawnRow<Id>>()
   for at, row in rows {
@@ -319,6 +326,7 @@ pub fn Gutter.add_page(edit self, rows: [Row<Id>]) -> List<DrawnRow<Id>> {
       and identical(run.gutter, self)
       and identical(run.drawn, drawn)
     invariant @has_open_links_of(rows[..at], old self)
+    invariant @misses_targets_of(rows[..at], old self)
 
     drawn.push(@add(row))
   }
@@ -326,9 +334,17 @@ pub fn Gutter.add_page(edit self, rows: [Row<Id>]) -> List<DrawnRow<Id>> {
   drawn
 }
 
-// The ids that rows have linked to, and that haven't come yet. After the last page, these are the
-// links that lead nowhere.
+// The ids that rows have linked to, and that of the main line's first row, until they come. After
+// the last page, these are the ones that lead nowhere.
 pub fn Gutter.missing_targets(self) -> Set<Id> {
+  claim every id: Id { result.has(id) == @is_missing(id) }
+
+  var targets = @open_targets()
+  if @layout.main is some(id) { targets.add(id) }
+  targets
+}
+
+fn Gutter.open_targets(self) -> Set<Id> {
   claim every id: Id { result.has(id) == @is_open(id) }
 
   var targets = Set<Id>()
@@ -394,7 +410,7 @@ pub fn draw<Id: Key + Owned + Copy>(
 
   var gutter = Gutter<Id>.new(max_lanes, main, restart_labels_after)
   drawn = gutter.add_page(rows)
-  missing = gutter.missing_targets()
+  missing = gutter.open_targets()
 
   // An id can come up twice, so only the last link to a missing target is sure to lead nowhere.
   for index, row in reverse rows {
@@ -601,6 +617,8 @@ internal spec fn Gutter.is_open(self, id: Id) -> Bool {
 // Whether this is the id of the main line's next row.
 internal spec fn Gutter.awaits_main(self, id: Id) -> Bool { @layout.main == id }
 
+internal spec fn Gutter.is_missing(self, id: Id) -> Bool { @is_open(id) or @awaits_main(id) }
+
 internal spec fn Row.links_to(self, id: Id) -> Bool {
   any link in @links { link.target == id }
 }
@@ -636,6 +654,14 @@ internal spec fn is_awaited<Id: Key + Owned + Copy>(rows: [Row<Id>], id: Id) -> 
 spec fn Gutter.has_open_links_of(self, rows: [Row<Id>], before: Gutter<Id>) -> Bool {
   every id: Id {
     @is_open(id) == (is_awaited(rows, id) or (before.is_open(id) and not comes_after(rows, -1, id)))
+  }
+}
+
+// The same goes for what's missing, which includes the main line's first row.
+spec fn Gutter.misses_targets_of(self, rows: [Row<Id>], before: Gutter<Id>) -> Bool {
+  every id: Id {
+    @is_missing(id)
+      == (is_awaited(rows, id) or (before.is_missing(id) and not comes_after(rows, -1, id)))
   }
 }
 
