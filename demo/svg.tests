@@ -1,4 +1,6 @@
 import branch_lanes { DrawnRow, Gutter, LaneLimit, Row, Segment }
+import /tests/helpers { rows_of }
+import ./legible { expect_legible }
 
 // The room that a stub's label takes in its row, if each character is 6 wide and 8 high.
 data Area { left: Int, right: Int, baseline: Int }
@@ -66,6 +68,27 @@ test "a stub that arrives can be read beside a line that's cut" {
 
 test "the labels of many cut links are all in the picture" {
   expect_readable_labels([Row<Text>("a", ["b", "c", "d", "e", "f"])], 1)
+}
+
+// Draws these rows in two lanes, once labels 1 to 10 have been used.
+fn after_ten_labels(text: Str) -> Text {
+  ids = List.filled_by(12, at => "r{at}")
+  var gutter = Gutter<Text>.new(2)
+  _ = gutter.add_page(rows_of("post>{ids.join(",")} {ids.join(" ")}"))
+  drawn = gutter.add_page(rows_of(text))
+  picture(drawn, drawn.map(_ => "")).text()
+}
+
+test "no line runs through the labels of cut links" {
+  drawing = after_ten_labels("a>z!,b! b>c!,d,e c d e z")
+  expect drawing.contains(">11,12<")
+  expect_legible(drawing)
+}
+
+test "the arrow of a stub that arrives is clear of the label of a line that's cut" {
+  drawing = after_ten_labels("a>z!,b!,y b y>c!!,d!! c d z")
+  expect drawing.count(">11<") == 2 and drawing.count(">12<") == 2
+  expect_legible(drawing)
 }
 
 // With few ids and lanes, stubs often meet in one row.
