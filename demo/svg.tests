@@ -1,48 +1,39 @@
 import branch_lanes { DrawnRow, Gutter, LaneLimit, Row, Segment }
+import json
+import random
 import /tests/helpers { rows_of }
 import ./legible { expect_legible }
 
-// The room that a stub's label takes in its row, if each character is 6 wide and 8 high.
-data Area { left: Int, right: Int, baseline: Int }
-
-fn Area.overlaps(self, other: Area) -> Bool {
-  @left < other.right and other.left < @right and (@baseline - other.baseline).abs() < 8
-}
-
-fn number(text: Str) -> Int { text.to_int() else panic("not a number: {text}") }
-
-// Reads the labels back from a row of the picture.
-fn label_areas(group: Str) -> List<Area> {
-  shift = number(group.cut(' ').0)
-  group.split_text("<text x='").list()[1..].map(element => {
-    [x, _, y, _, _, _, anchor, rest, ..] = element.split('\'').list() else panic("not a label")
-    width = 6 * rest[1..].cut('<').0.size
-    left = shift + number(x) - if anchor == "end" { width } else { 0 }
-    Area { left, right: left + width, baseline: number(y) }
-  })
-}
-
-// The height at which each tap runs across. Only a tap has a Q in its path.
-fn tap_levels(group: Str) -> List<Int> {
-  group.split_text(" Q").list()[1..].map(path => number(path.words().list()[1]))
-}
-
-fn expect_readable_labels(rows: [Row<Text>], max_lanes: LaneLimit) {
-  var gutter = Gutter<Text>.new(max_lanes)
+// Draws the rows with labels that count up from `first_label`.
+fn expect_readable_labels(rows: [Row<Text>], max_lanes: LaneLimit, first_label: Int = 1) {
+  saved = json.encode(Gutter<Text>.new(max_lanes))
+  var gutter =
+    json.decode<Gutter<Text>>(saved.replace(`"last_label":0`, "\"last_label\":{first_label - 1}"))
   expect_readable(gutter.add_page(rows))
 }
 
 fn expect_readable(rows: [DrawnRow<Text>]) {
   drawing = picture(rows, rows.map(_ => "")).text()
+  expect_legible(drawing)
   for at, group in drawing.split_text("translate(").list()[1..] {
-    areas = label_areas(group)
-    levels = tap_levels(group)
-    expect levels.size == rows[at].segments.count(segment => segment is :taps(_, _))
-    for index, area in areas {
-      expect area.left >= 0
-      expect not areas[..index].any(other => other.overlaps(area))
-      expect not levels.any(level => area.baseline - 9 <= level <= area.baseline + 1)
-    }
+    // Only a tap has a Q in its path.
+    expect group.count(" Q") == rows[at].segments.count(segment => segment is :taps(_, _))
+
+    texts =
+      group.split_text("text-anchor").list()[1..].map(rest => rest.split_in(brackets).list()[1])
+    shown = texts.flat_map(text => text.split(',').list())
+    expect shown.map(label => label.to_int() else panic("not a label")).sorted()
+      == rows[at].segments.filter_map(label_of).sorted()
+  }
+}
+
+const brackets = ascii_set("<>")
+
+fn label_of(segment: Segment<Text>) -> Int? {
+  match segment {
+    :cut_line(_, label, _, _) | :cut_trunk(_, label, _, _) | :resumes(label) => label
+    :cut_link(_, label, _) | :cut_trunk_links(_, label, _) => label
+    else => none
   }
 }
 
@@ -95,12 +86,28 @@ test "the arrow of a stub that arrives is clear of the label of a line that's cu
 type Id = u8 where it < 8
 type Limit = Int where 1 <= it <= 4
 
-test "every label can be read" (samples: List<(Id, List<Id>, Bool)>, max_lanes: Limit) {
+test "every label can be read" (
+  samples: List<(Id, List<Id>, Bool)>,
+  max_lanes: Limit,
+  has_long_labels: Bool,
+) {
   rows = samples.map(((id, targets, shares_trunk)) => {
     Row<Text>("{id}", targets.map(target => "{target}"), shares_trunk)
   })
 
-  expect_readable_labels(rows, max_lanes)
+  expect_readable_labels(rows, max_lanes, first_label: if has_long_labels { 1000 } else { 1 })
+}
+
+test "every label can be read in a long list, in which some rows have many" {
+  (max_lanes, row_count, first_label) = each((3, 2000, 1), (1, 200, 1000), (20, 200, 1000))
+  var rng = random.new(1)
+  rows = List.filled_by(row_count, id => {
+    count = if rng.below(10) == 0 { rng.below(30) } else { rng.below(4) }
+    targets = List.filled_by(count, _ => "{id + 1 + rng.below(40)}")
+    Row<Text>("{id}", targets, shares_trunk: rng.below(3) == 0)
+  })
+
+  expect_readable_labels(rows, max_lanes, first_label)
 }
 
 test "a post with very many replies is painted in time" {
