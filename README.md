@@ -137,6 +137,11 @@ A color is a number that stays the same along a branch, and is `main_color` for 
 demo/svg.stet is a renderer to start from. `stet build demo/main.stet -o tmp/demo` builds the demo,
 and `tmp/demo 3` and `tmp/demo thread 3` print the pictures above, for a limit of 3 lanes.
 
+That renderer keeps labels of up to four digits readable, however many a row has. No line or arrow
+shows through one, and none overlaps another. A row's list of labels may hide a short stretch of a
+line that passes behind it, but never a dot or an arrow's head. For longer labels, widen its
+`lane_width`, or have them start over.
+
 ## What gets cut
 
 Links to one target share a line, which counts as much as the best of them. When every lane is in
@@ -236,6 +241,7 @@ and a plain model of the layout:
 - that a trunk with one target left joins no line, and that none joins it
 - making a row from a list of targets
 - that a copy of the state takes room only for what's open
+- that the sample renderer's labels can be read, which is worked out from the SVG's coordinates
 
 Scripts release programs that use the package: those in test/ for ids that are Text or Int, and
 slow/release_ids.sh for nine more types.

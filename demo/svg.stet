@@ -1,41 +1,60 @@
 // Turns drawn rows into an SVG picture. Copy it as a start for a renderer of your own.
+//
+// A row is painted in bands. From the top, they hold the lines that are cut, the taps, the dot with
+// its stubs, and the curves. So a label can only meet a line that's going straight down.
 
 import branch_lanes { DrawnRow, Segment, main_color }
 import markup
 
-const lane_width = 32  // Cut lines that are side by side have room for labels of four digits.
-const row_height = 48
+const lane_width = 48  // An arrow and a label of four digits fit between two lanes.
+const row_height = 60
 const margin = 40
 const caption_width = 190
 const digit_width = 7
+const label_height = 12
 const palette: List<Text> = ["#d1495b", "#00798c", "#e08e0b", "#6a4c93", "#3f8f29", "#b5179e"]
 
 // Every row is drawn about its own dot, so these are heights relative to that.
 const top = -row_height / 2
+const cut_label_level = top + 8
+const raised_tap_level = -8
+const curve_top = label_height / 2 + 1
 const bottom = row_height / 2
+
+// One or more labels, which start or end at `x` and are centered on `level`.
+data Tag { text: Text, x: Int, level: Int, ends_at_x: Bool = false }
+
+fn Tag.width(self) -> Int { digit_width * @text.size }
+
+fn Tag.left(self) -> Int {
+  if @ends_at_x { @x - @width() } else { @x }
+}
 
 pub fn picture(rows: [DrawnRow<Text>], captions: [Text]) -> Html {
   require rows.size == captions.size
 
-  caption_x = x_of(rows.map(row => row.width).max() else 0) + 8
+  gutter_end = x_of(rows.map(row => row.width).max() else 0)
+  tags = rows.map(tags_of)
 
-  // The margin has room for three characters of a label, so a longer one moves everything over.
-  indent = digit_width * max(0, (rows.map(longest_left_label).max() else 0) - 3)
-  var groups = List<Html>()
+  // Labels that don't fit in the margin move everything over.
+  indent = max(0, 4 - (tags.flat_map(own => own.map(tag => tag.left())).min() else margin))
+  var groups = List<Html>(), width = gutter_end + 8 + caption_width
   for index, row in rows {
-    is_crowded = has_crowded_stub(row)
-    stubs: Html = if is_crowded { crowded_stubs(row) } else { "" }
+    // Those that reach past the gutter move just their own row's caption.
+    caption_x = max(gutter_end, tags[index].map(tag => tag.left() + tag.width()).max() else 0) + 8
+    width = max(width, caption_x + caption_width)
+    tap_level = if tags[index].any(tag => tag.level == 0) { raised_tap_level } else { 0 }
     groups.push("""
       <g transform="translate({indent} {index * row_height + bottom})">
-      {row.segments.map(segment => shape(segment, row, is_crowded))}{cut_links(row)}{stubs}
-      <circle cx="{x_of(row.dot)}" cy="0" r="5" fill="{paint(row.color)}"/>
+      {row.segments.map(segment => shape(segment, row, tap_level))}{dot_arrows(row)}
+      <circle cx="{x_of(row.dot)}" cy="0" r="5" fill="{paint(row.color)}"/>{tags[index].map(write)}
       <text x="{caption_x}" y="5" font-size="14">{captions[index]}</text>
       </g>
       """)
   }
 
   """
-    <svg xmlns="http://www.w3.org/2000/svg" width="{indent + caption_x + caption_width}" height="{rows.size * row_height}" font-family="sans-serif">
+    <svg xmlns="http://www.w3.org/2000/svg" width="{indent + width}" height="{rows.size * row_height}" font-family="sans-serif">
     <rect width="100%" height="100%" fill="white"/>
     {groups}
     </svg>
@@ -43,31 +62,43 @@ pub fn picture(rows: [DrawnRow<Text>], captions: [Text]) -> Html {
 }
 
 // Stubs slant out of their lane, so that they don't seem to point at whatever takes it next.
-fn shape(segment: Segment<Text>, row: DrawnRow<Text>, is_crowded: Bool) -> Html {
+fn shape(segment: Segment<Text>, row: DrawnRow<Text>, tap_level: Int) -> Html {
   dot = x_of(row.dot)
   match segment {
     :arrives(color) => line("M{dot} {top} V0", color)
-    :passes(from, to, color) => line("M{x_of(from)} {top} V0 {curve(x_of(from), x_of(to))}", color)
+    :passes(from, to, color) => line("M{x_of(from)} {top} {curve(x_of(from), x_of(to))}", color)
     :leaves(_, to, color) | :opens_trunk(_, to, color) =>
       line("M{dot} 0 {curve(dot, x_of(to))}", color)
-    :taps(from, color) => tap(x_of(from), dot, if is_crowded { -8 } else { 0 }, color)
-    :cut_line(from, label, _, color) | :cut_trunk(from, label, _, color) => {
-      x = x_of(from)
-      "{arrow(x, top, x + 10, top + 10, color)}{tag("{label}", x + 12, top + 14, "start")}"
-    }
-    :cut_link(_, _, _) | :cut_trunk_links(_, _, _) => ""  // `cut_links` draws these together.
-    :resumes(_) if is_crowded => ""                       // And `crowded_stubs` draws these.
-    :resumes(label) =>
-      "{arrow(dot - 15, -15, dot - 4, -4, row.color)}{tag("{label}", dot - 12, 2, "end")}"
+    :taps(from, color) => tap(x_of(from), dot, tap_level, color)
+    :cut_line(from, _, _, color) | :cut_trunk(from, _, _, color) => slanted_arrow(x_of(from), color)
+    :cut_link(_, _, _) | :cut_trunk_links(_, _, _) | :resumes(_) => ""  // See `dot_arrows`.
   }
 }
 
-// A row's cut links all start at its dot, so they share an arrow.
-fn cut_links(row: DrawnRow<Text>) -> Html {
-  labels = cut_link_labels(row)
-  if labels.is_empty() { return "" }
+// The stubs that arrive share an arrow from the left, and the cut links share one to the right.
+fn dot_arrows(row: DrawnRow<Text>) -> Html {
   dot = x_of(row.dot)
-  "{arrow(dot, 0, dot - 14, 14, row.color)}{tag(labels, dot - 15, 22, "end")}"
+  var arrows = List<Html>()
+  if not arriving_labels(row).is_empty() { arrows.push(level_arrow(dot - 15, dot - 7, row.color)) }
+  if not cut_link_labels(row).is_empty() { arrows.push(level_arrow(dot, dot + 14, row.color)) }
+  "{arrows}"
+}
+
+fn tags_of(row: DrawnRow<Text>) -> List<Tag> {
+  dot = x_of(row.dot)
+  var tags: List<Tag> = [
+    Tag { text: arriving_labels(row), x: dot - 17, level: 0, ends_at_x: true },
+    Tag { text: cut_link_labels(row), x: dot + 17, level: 0 },
+  ]
+
+  tags.retain(tag => not tag.text.is_empty())
+  for segment in row.segments {
+    if segment is :cut_line(from, label, _, _) | :cut_trunk(from, label, _, _) {
+      tags.push(Tag { text: "{label}", x: x_of(from) + 13, level: cut_label_level })
+    }
+  }
+
+  tags
 }
 
 fn cut_link_labels(row: DrawnRow<Text>) -> Text {
@@ -84,34 +115,17 @@ fn arriving_labels(row: DrawnRow<Text>) -> Text {
     .join(",")
 }
 
-// Whether a stub that arrives has to share the dot with another, or with a tap.
-fn has_crowded_stub(row: DrawnRow<Text>) -> Bool {
-  stubs = row.segments.count(segment => segment is :resumes(_))
-  stubs > 1 or (stubs == 1 and row.segments.any(segment => segment is :taps(_, _)))
-}
-
-// These share a level arrow, which the taps pass above. Their labels may reach across other lanes,
-// so they're painted last, with a white outline.
-fn crowded_stubs(row: DrawnRow<Text>) -> Html {
-  dot = x_of(row.dot)
-  shaft = line("M{dot - 17} 0 H{dot - 7} M{dot - 11} -4 L{dot - 7} 0 L{dot - 11} 4", row.color)
-  labels = tag(arriving_labels(row), dot - 18, 4, "end")
-  "{shaft}<g stroke='white' stroke-width='3' paint-order='stroke'>{labels}</g>"
-}
-
-// The most characters that are written to the left of the row's dot.
-fn longest_left_label(row: DrawnRow<Text>) -> Int {
-  max(cut_link_labels(row).size, arriving_labels(row).size)
-}
-
 fn x_of(lane: Int) -> Int { margin + lane * lane_width }
 
 fn paint(color: Size) -> Str {
   if color == main_color { "#222222" } else { palette[color % palette.size] }
 }
 
-// From the level of the dot to the bottom edge, where it ends pointing straight down.
-fn curve(from: Int, to: Int) -> Text { "C{from} {bottom * 2 / 3} {to} {bottom / 3} {to} {bottom}" }
+// Straight down past the dot's labels, and over to the bottom edge, where it ends pointing down.
+fn curve(from: Int, to: Int) -> Text {
+  middle = (curve_top + bottom) / 2
+  "V{curve_top} C{from} {middle} {to} {middle} {to} {bottom}"
+}
 
 fn line(path: Str, color: Size) -> Html {
   "<path d='{path}' fill='none' stroke='{paint(color)}' stroke-width='2'/>"
@@ -124,12 +138,22 @@ fn tap(from: Int, dot: Int, level: Int, color: Size) -> Html {
   line("M{from} {top} {corner} H{dot - step} L{dot} 0", color)
 }
 
-// An arrow that slants down to the left or the right.
-fn arrow(from_x: Int, from_y: Int, x: Int, y: Int, color: Size) -> Html {
-  barb = 6 * (from_x - x).sign()
-  line("M{from_x} {from_y} L{x} {y} M{x + barb} {y} H{x} V{y - 6}", color)
+// From the top edge, down to the right.
+fn slanted_arrow(from: Int, color: Size) -> Html {
+  (x, y) = (from + 10, top + 10)
+  line("M{from} {top} L{x} {y} M{x - 6} {y} H{x} V{y - 6}", color)
 }
 
-fn tag(labels: Str, x: Int, y: Int, anchor: Str) -> Html {
-  "<text x='{x}' y='{y}' font-size='10' text-anchor='{anchor}'>{labels}</text>"
+// At the dot's level, to the right.
+fn level_arrow(from: Int, to: Int, color: Size) -> Html {
+  line("M{from} 0 H{to} M{to - 4} -4 L{to} 0 L{to - 4} 4", color)
+}
+
+// A white backing hides the lines that pass behind, so this has to be painted after them.
+fn write(tag: Tag) -> Html {
+  (left, y) = (tag.left() - 1, tag.level - label_height / 2)
+  anchor = if tag.ends_at_x { "end" } else { "start" }
+  backing: Html =
+    "<rect x='{left}' y='{y}' width='{tag.width() + 2}' height='{label_height}' fill='white'/>"
+  "{backing}<text x='{tag.x}' y='{tag.level + 4}' font-size='10' text-anchor='{anchor}'>{tag.text}</text>"
 }
