@@ -273,8 +273,12 @@ pub fn Gutter.add(edit self, row: Row<Id>) -> DrawnRow<Id> {
   opening = trunks.open(edit @trunks, row, @layout)
   above = copy @layout.lanes
   spec top = @layout
-  prove every slot in above {
-    if slot is some(line) and not line.ends_at(row.id, visits) { trunks.suit(@trunks, line) }
+
+  // The trunks that go on are reweighed to match the links that they have left.
+  prove every lane in 0..above.size {
+    if above[lane] is some(line) and not line.ends_at(row.id, visits) { trunks.suit(@trunks, line) }
+  } by {
+    line_still_suits(old self, lane, row.id, visits, @trunks)
   }
 
   dot = @layout.advance(row, visits, opening)
@@ -310,6 +314,7 @@ pub fn Gutter.add(edit self, row: Row<Id>) -> DrawnRow<Id> {
   proof step_is_right(step)
   proof main_line_is_straight(step)
   proof colors_are_right(step)
+  proof labels_are_kept(step)  // Without this, some types of id come close to the search's limit.
   drawn
 }
 

@@ -61,6 +61,11 @@ spec fn trunk_rows<Id: Key + Owned + Copy>(labels: Map<Id, List<Size>>, label: S
 
 spec fn times_in(labels: [Size], label: Size) -> Int { labels.count(each => each == label) }
 
+proof fn is_counted_once(labels: [Size], label: Size) {
+  require has_no_repeats(labels)
+  claim times_in(labels, label) == Int(labels.has(label))
+}
+
 proof fn rows_are_counted<Id: Key + Owned + Copy>(stubs: Stubs<Id>, label: Size) {
   claim (ordinary_rows(stubs.labels, label) + trunk_rows(stubs.trunk_labels, label) > 0)
     == any id: Id { stubs.owes(label, id) }
@@ -172,6 +177,18 @@ pub fn Stubs.close_trunks(edit self, id: Id) -> List<Size> {
 
   var owed = @trunk_labels_peak.remove(edit @trunk_labels, id) else return []
   @arrived.extend(owed)
+
+  // Each label is still counted once for this row.
+  prove every label: Size {
+    trunk_rows(@trunk_labels, label) == trunk_rows(old @trunk_labels, label) - Int(owed.has(label))
+  }
+
+  prove every label: Size {
+    times_in(@arrived, label) == times_in(old @arrived, label) + Int(owed.has(label))
+  } by {
+    is_counted_once(owed, label)
+  }
+
   if @cycle is not none { owed.sort() }
   owed
 }

@@ -100,14 +100,18 @@ pub fn Trunk.reach(edit self, id: Id) -> Bool {
   claim result == (old @left).has(id) and @is_rest_of(old self, id)
 
   if @left.swap_remove(id) is none { return false }
-  if @peak.falls_to(@left.size) {
-    @left.shrink_to_fit()
-    @ranked = @ranked.filter(link => @left.has(link.target))
-  }
-
   last = @ranked.find_last_where(link => @left.has(link.target)) else -1
   @ranked.truncate(last + 1)
+  if @peak.falls_to(@left.size) { @shrink() }
   true
+}
+
+// Gives back the room of the links that were reached.
+fn Trunk.shrink(edit self) {
+  claim every id: Id { @left.get(id) == (old @left).get(id) }
+
+  @left.shrink_to_fit()
+  @ranked = @ranked.filter(link => @left.has(link.target))
 }
 
 // Whether this is the earlier trunk without its link to the row `reached`.

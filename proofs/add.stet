@@ -1,5 +1,8 @@
 // Why Gutter.add's claims hold. The layout and the segments speak of lines and their goals, and
 // these lemmas turn that into facts about the links that are on each line.
+//
+// A user's release proves much of this again for their own type of id, and the search goes a little
+// differently for each. So keep a step that makes a proof quicker, even if Text doesn't need it.
 
 part of branch_lanes
 
@@ -107,6 +110,52 @@ spec fn Step.is_continuous(self, segment: Segment<Id>) -> Bool {
   @after.continues_line(segment, @before, @row.id) and @after.continues_link(segment, @row)
 }
 
+// A trunk that goes on past the row `id` is still as important as its best link.
+proof fn line_still_suits<Id: Key + Owned + Copy>(
+  before: Gutter<Id>,
+  lane: Size,
+  id: Id,
+  visits: Visits,
+  now: Trunks<Id>,
+) {
+  require lane < before.layout.lanes.size
+  require every start: Size {
+    start == before.layout.row_count
+      or trunks.was_visited(before.trunks.get(start), now.get(start), id, visits.get(start))
+  }
+
+  claim if layout.reweighed(before.layout.lanes[lane], visits) is some(line)
+      and not line.ends_at(id, visits) {
+    trunks.suit(now, line)
+  }
+
+  // One that doesn't reach the row has the links that it had.
+  if before.layout.lanes[lane]?.goal is some(:trunk(start))
+      and not visits.has(start)
+      and before.trunks.get(start) is some(earlier)
+      and now.get(start) is some(later) {
+    prove every target, importance in earlier.left { later.left.get(target) == importance }
+    prove every target, importance in later.left { earlier.left.get(target) == importance }
+  }
+}
+
+// A label is still owed to its other rows, and one that arrives starts no stub.
+proof fn labels_are_kept<Id: Key + Owned + Copy>(step: Step<Id>) {
+  require segments.reuses_no_label(step.before.stubs, step.after.stubs, step.row.id)
+  require every segment in step.drawn.segments { step.is_labeled(segment) }
+  claim every label: Size {
+    every id: Id {
+      if id != step.row.id and step.before.has_stub(label, id) { step.after.has_stub(label, id) }
+    }
+  }
+
+  claim every label: Size {
+    if step.drawn.segments.has(:resumes(label)) {
+      every segment in step.drawn.segments { not segment.starts_stub(label) }
+    }
+  }
+}
+
 proof fn top_is_right<Id: Key + Owned + Copy>(step: Step<Id>, lane: Size) {
   require step.has_visited() and lane < step.top.lanes.size
   claim layout.reaches(step.top.lanes, lane, step.row.id, step.visits)
@@ -127,6 +176,13 @@ proof fn top_is_right<Id: Key + Owned + Copy>(step: Step<Id>, lane: Size) {
       id != step.row.id
         and step.before.has_line(lane, id)
         and step.before.weight_to(lane, id) == Weight { importance, row: start }
+    }
+
+    // No link that's left outweighs the line.
+    prove every id: Id {
+      if id != step.row.id and step.before.weight_to(lane, id) is some(weight) {
+        trunk.left.get(id) == weight.importance and line.weight.is_at_least(weight)
+      }
     }
 
     prove every id, importance in trunk.left {
@@ -323,6 +379,22 @@ proof fn step_is_right<Id: Key + Owned + Copy>(step: Step<Id>) {
   } by {
     stays_open(step, id)
     nothing_else_opens(step, id)
+  }
+
+  // This is what `draws_lines_of` needs, lane by lane.
+  prove every lane in 0..step.top.lanes.size {
+    every target: Id {
+      if step.before.has_line(lane, target) {
+        segments.start_in(
+          step.drawn.segments,
+          lane,
+          step.drawn.dot,
+          meets_dot: target == step.row.id,
+        )
+      }
+    }
+  } by {
+    top_is_right(step, lane)
   }
 
   prove every segment in step.drawn.segments { step.is_continuous(segment) } by {
