@@ -288,7 +288,7 @@ pub fn Gutter.add(edit self, row: Row<Id>) -> DrawnRow<Id> {
 
   pieces = segments.between(above, @layout.lanes, row, dot, visits, opening, @trunks, edit @stubs)
   prove every segment in pieces { is_fair(segment, top, @layout, row, dot.lane, opening) } by {
-    cases segment
+    cases segment  // Each kind is fair for its own reason.
   }
 
   spec trunks_drawn = @trunks

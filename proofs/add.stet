@@ -394,7 +394,7 @@ proof fn step_is_right<Id: Key + Owned + Copy>(step: Step<Id>) {
       }
     }
   } by {
-    top_is_right(step, lane)
+    top_is_right(step, lane)  // It says which rows the line reaches.
   }
 
   prove every segment in step.drawn.segments { step.is_continuous(segment) } by {
