@@ -244,4 +244,4 @@ and a plain model of the layout:
 - that the sample renderer's labels can be read, which is worked out from the SVG's coordinates
 
 Scripts release programs that use the package: those in test/ for ids that are Text or Int, and
-slow/release_ids.sh for nine more types.
+slow/release_ids.sh for ten more types.

@@ -274,6 +274,9 @@ pub fn Gutter.add(edit self, row: Row<Id>) -> DrawnRow<Id> {
   above = copy @layout.lanes
   spec top = @layout
 
+  // No earlier trunk starts at this row.
+  prove trunks.has_no_short_trunk_at(@trunks, @layout.row_count)
+
   // The trunks that go on are reweighed to match the links that they have left.
   prove every lane in 0..above.size {
     if above[lane] is some(line) and not line.ends_at(row.id, visits) { trunks.suit(@trunks, line) }
@@ -292,7 +295,7 @@ pub fn Gutter.add(edit self, row: Row<Id>) -> DrawnRow<Id> {
   }
 
   spec trunks_drawn = @trunks
-  trunks.keep_only(edit @trunks, @layout.lanes)
+  trunks.keep_only(edit @trunks, @layout)
   drawn = DrawnRow {
     dot: dot.lane,
     color: dot.color,

@@ -258,9 +258,15 @@ pub fn open<Id: Key + Owned + Copy>(
 }
 
 // Forgets the trunks that have ended or been cut.
-pub fn keep_only<Id: Key + Owned + Copy>(edit trunks: Trunks<Id>, lanes: [Line<Id>?]) {
+pub fn keep_only<Id: Key + Owned + Copy>(edit trunks: Trunks<Id>, layout: Layout<Id>) {
+  proved require layout.is_settled() and has_no_short_trunk_at(trunks, layout.row_count - 1)
+  proved require every slot in layout.lanes {
+    if slot is some(line) { suit(trunks, line) }
+  }
+
+  claim fit(trunks, layout)
   claim every start: Size {
-    if has_trunk(lanes, start) {
+    if has_trunk(layout.lanes, start) {
       identical(trunks.get(start), (old trunks).get(start))
     } else {
       not trunks.has(start)
@@ -268,12 +274,17 @@ pub fn keep_only<Id: Key + Owned + Copy>(edit trunks: Trunks<Id>, lanes: [Line<I
   }
 
   if trunks.is_empty() { return }
-  starts = starts_in(lanes)
+  starts = starts_in(layout.lanes)
   earlier_size = trunks.size
   trunks.retain((start, _) => starts.has(start))
 
   // Each row visits every trunk anyway, so there's no cost to spread, as a Peak would.
   if trunks.size < earlier_size { trunks.shrink_to_fit() }
+}
+
+// If the row at this index has a trunk, it has two targets or more.
+pub spec fn has_no_short_trunk_at<Id: Key + Owned + Copy>(trunks: Trunks<Id>, index: Int) -> Bool {
+  every start, trunk in trunks { start != index or trunk.left.size >= 2 }
 }
 
 fn starts_in<Id: Key + Owned + Copy>(lanes: [Line<Id>?]) -> Set<Size> {

@@ -31,6 +31,7 @@ END
 expect_release_for Text '"a"' '"b"'
 expect_release_for u64 1 2
 expect_release_for Bool false true
+expect_release_for Char "'a'" "'b'"
 expect_release_for 'Int where 1 <= it <= 99' 1 2
 expect_release_for 'Int?' none 'some(2)'
 expect_release_for '(Int, Text)' '(1, "a")' '(2, "a")'
