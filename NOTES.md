@@ -52,7 +52,7 @@
   to the main line's next row, a color or a label that wasn't given out yet, two lines or two stubs
   with the same target, color or label, or a count above 2^53.
 - A saved state that was altered, but is possible, is believed.
-- A state also keeps a slot for each empty lane inside its outermost line, until that has shifted in.
+- A state also keeps a slot for each empty lane inside its outermost line, until that shifts in.
 
 ### Trunks
 

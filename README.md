@@ -109,8 +109,8 @@ That changes only the numbers on stubs, and the order of those that arrive at a 
 the place in the count are saved with the state.
 
 A label is in use through the whole row at which it last arrives. The count skips one that's still
-in use, so that no stub seems to lead to the wrong row. If all 99 are in use at once, a new stub gets
-the lowest free number above 99, so your renderer should still allow for a longer label.
+in use, so that no stub seems to lead to the wrong row. If all 99 are in use at once, a new stub
+gets the lowest free number above 99, so your renderer should still allow for a longer label.
 
 ## Painting a row
 
@@ -243,5 +243,5 @@ and a plain model of the layout:
 - that a copy of the state takes room only for what's open
 - that the sample renderer's labels can be read, which is worked out from the SVG's coordinates
 
-Scripts release programs that use the package: those in test/ for ids that are Text or Int, and
-slow/release_ids.sh for ten more types.
+That a program which uses the package can be released is only tested too: by the scripts in test/
+for ids that are Text or Int, and by slow/release_ids.sh for ten more types.
