@@ -148,7 +148,8 @@ Links to one target share a line, which counts as much as the best of them. When
 use, the one with the lowest `importance` is cut, and among equals the one that has run the longest
 so far. If you know how far your links go, minus that distance makes a good importance. A row's dot
 always gets a lane, even if an important line has to be cut for it. With two lanes or more,
-lane 0 is kept for the main line from the top of the list until that line ends.
+lane 0 is kept for the main line from the top of the list until that line ends, even if a link has
+to be cut while that lane is empty. Stubs take no lane.
 
 A trunk is as old as its row, and as important as the best link that it has left. A link stops
 counting at the top of the row that it reaches.
