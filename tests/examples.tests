@@ -2,7 +2,7 @@
 
 import branch_lanes { Gutter, Link, Problem, Row, draw, main_color }
 import json
-import ./helpers { color_sketch, rows_of, sketch }
+import ./helpers { color_sketch, drawing_of, gutter_after, rows_of, sketch }
 
 test "a row made from targets links to each of them, in order" {
   expect Row<Text>("a", ["c", "b", "c"]) == rows_of("a>c,b,c")[0]
@@ -48,8 +48,7 @@ test "a link leads to the next row with its id" {
 }
 
 test "a branch keeps its color along first links" {
-  var gutter = Gutter<Text>.new(9)
-  drawn = rows_of("a>b,c b>e c>d d>e e").map(row => gutter.add(row))
+  drawn = drawing_of("a>b,c b>e c>d d>e e", 9)
   expect drawn.map(row => row.color) == [1, 1, 2, 2, 1]
   expect drawn.map(row => row.width) == [2, 2, 2, 2, 1]
 }
@@ -173,8 +172,7 @@ test "a branch keeps its color as far as a row of the main line, if it has no li
 }
 
 test "only the main line has the main color" {
-  var gutter = Gutter<Text>.new(3, main: "m")
-  drawn = rows_of("x>n m>n,y y>n n z").map(row => gutter.add(row))
+  drawn = drawing_of("x>n m>n,y y>n n z", 3, main: "m")
   expect drawn.map(row => row.color == main_color) == [false, true, false, true, false]
 }
 
@@ -197,16 +195,14 @@ test "a first link carries on its color, even if it owes its lane to a later lin
 }
 
 test "a gutter says which targets haven't come, whether their links are lines or stubs" {
-  var gutter = Gutter<Text>.new(1)
-  _ = gutter.add_page(rows_of("a>b,y b>c,z"))
+  var gutter = gutter_after("a>b,y b>c,z", 1)
   expect gutter.missing_targets() == Set<Text>.of(["c", "y", "z"])
   _ = gutter.add_page(rows_of("c y z"))
   expect gutter.missing_targets().is_empty()
 }
 
 test "a main row that never comes is missing, though nothing links to it" {
-  var gutter = Gutter<Text>.new(2, main: "typo")
-  _ = gutter.add_page(rows_of("a>b,c b c"))
+  var gutter = gutter_after("a>b,c b c", 2, main: "typo")
   if each(false, true) { gutter = json.decode<Gutter<Text>>(json.encode(gutter)) }
   expect gutter.missing_targets() == Set<Text>.of(["typo"])
   expect sketch("a>b,c b c", 2, main: "typo") == ["*1 *>1 *>(1)", "*1 >*", "*1 (1)>*"]

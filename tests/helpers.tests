@@ -1,4 +1,4 @@
-import branch_lanes { Gutter, LaneLimit, Link, Row, Segment }
+import branch_lanes { DrawnRow, Gutter, LabelLimit, LaneLimit, Link, Row, Segment, draw }
 
 // Reads rows such as "a>b,c! b c". Each ! after a target adds one to the link's importance. A
 // row with = in place of > shares a trunk.
@@ -15,19 +15,65 @@ fn link_of(text: Str) -> Link<Text> {
   Link { target: text.replace("!", ""), importance: text.count("!") }
 }
 
+// The state that these rows leave.
+pub fn gutter_after(
+  text: Str,
+  max_lanes: LaneLimit,
+  main: Text? = none,
+  restart_labels_after: LabelLimit? = none,
+) -> Gutter<Text> {
+  var gutter = Gutter<Text>.new(max_lanes, main, restart_labels_after)
+  _ = gutter.add_page(rows_of(text))
+  gutter
+}
+
+// Draws these rows, which may leave links open.
+pub fn drawing_of(text: Str, max_lanes: LaneLimit, main: Text? = none) -> List<DrawnRow<Text>> {
+  var gutter = Gutter<Text>.new(max_lanes, main)
+  gutter.add_page(rows_of(text))
+}
+
 // Describes each row in a line. The dot in lane 1 is "*1", a line that arrives at it is ">*", a
 // link from it to lane 2 is "*>2", and a line that passes from lane 2 to lane 1 is "2>1". A stub
 // has its label in parentheses in place of a lane. A tap from lane 1 is "1>*", and a trunk starts
 // with "*=" in place of "*>". Its stub has its targets after the label, as in "0=(1:b,c)".
 pub fn sketch(text: Str, max_lanes: LaneLimit = 9, main: Text? = none) -> List<Text> {
-  var gutter = Gutter<Text>.new(max_lanes, main)
-  rows_of(text).map(row => {
-    drawn = gutter.add(row)
-    (["*{drawn.dot}"] + drawn.segments.map(describe)).join(" ")
+  drawing_of(text, max_lanes, main).map(row => words_of(row).join(" "))
+}
+
+// Like `sketch`, but the dot and each segment that has a color end with it, as in "2>1#3".
+pub fn color_sketch(text: Str, max_lanes: LaneLimit = 9, main: Text? = none) -> List<Text> {
+  drawing_of(text, max_lanes, main).map(row => words_of(row, in_color: true).join(" "))
+}
+
+// Like `sketch`, but of a whole list, and with just the rows that have stubs, each as its id and
+// those stubs. Labels start over `after` that number.
+pub fn stub_sketch(
+  text: Str,
+  after: LabelLimit?,
+  max_lanes: LaneLimit = 1,
+  main: Text? = none,
+) -> List<Text> {
+  rows = rows_of(text)
+  var lines = List<Text>()
+  for index, drawn in draw(rows, max_lanes, main, restart_labels_after: after) {
+    stubs = words_of(drawn).filter(word => word.has('('))
+    if not stubs.is_empty() { lines.push("{rows[index].id} {stubs.join(" ")}") }
+  }
+
+  lines
+}
+
+// A word for the dot and one for each segment, in `sketch`'s notation.
+pub fn words_of(row: DrawnRow<Text>, in_color: Bool = false) -> List<Text> {
+  dot = if in_color { "*{row.dot}#{row.color}" } else { "*{row.dot}" }
+  [dot] + row.segments.map(segment => {
+    word = word_of(segment)
+    if in_color and color_of(segment) is some(color) { "{word}#{color}" } else { word }
   })
 }
 
-pub fn describe(segment: Segment<Text>) -> Text {
+fn word_of(segment: Segment<Text>) -> Text {
   match segment {
     :arrives(_) => ">*"
     :passes(from, to, _) => "{from}>{to}"
@@ -42,20 +88,10 @@ pub fn describe(segment: Segment<Text>) -> Text {
   }
 }
 
-// Like `sketch`, but the dot and each segment that has a color end with it, as in "2>1#3".
-pub fn color_sketch(text: Str, max_lanes: LaneLimit = 9, main: Text? = none) -> List<Text> {
-  var gutter = Gutter<Text>.new(max_lanes, main)
-  gutter.add_page(rows_of(text)).map(drawn => {
-    (["*{drawn.dot}#{drawn.color}"] + drawn.segments.map(describe_in_color)).join(" ")
-  })
-}
-
-fn describe_in_color(segment: Segment<Text>) -> Text {
+fn color_of(segment: Segment<Text>) -> Size? {
   match segment {
-    :arrives(color) | :passes(_, _, color) | :leaves(_, _, color) | :cut_line(_, _, _, color) =>
-      "{describe(segment)}#{color}"
-    :taps(_, color) | :opens_trunk(_, _, color) | :cut_trunk(_, _, _, color) =>
-      "{describe(segment)}#{color}"
-    :cut_link(_, _, _) | :resumes(_) | :cut_trunk_links(_, _, _) => describe(segment)
+    :arrives(color) | :passes(_, _, color) | :leaves(_, _, color) | :taps(_, color) => color
+    :cut_line(_, _, _, color) | :opens_trunk(_, _, color) | :cut_trunk(_, _, _, color) => color
+    :cut_link(_, _, _) | :resumes(_) | :cut_trunk_links(_, _, _) => none
   }
 }

@@ -1,7 +1,7 @@
 // Small drawings with trunks, worked out by hand. helpers.tests explains the notation.
 
-import branch_lanes { Gutter, Row, draw }
-import ./helpers { color_sketch, rows_of, sketch }
+import branch_lanes { Row, draw }
+import ./helpers { color_sketch, gutter_after, rows_of, sketch }
 
 test "a row made from targets can share a trunk" {
   expect Row<Text>("p", ["a", "b"], shares_trunk: true) == rows_of("p=a,b")[0]
@@ -103,8 +103,6 @@ test "a row whose trunk would have fewer than two targets is drawn as unmarked" 
 
 test "a trunk's targets are missing until they come, whether it's whole or cut" {
   max_lanes = each(1, 2)
-  var gutter = Gutter<Text>.new(max_lanes)
-  _ = gutter.add_page(rows_of("p=a,b,c a"))
-  expect gutter.missing_targets() == Set<Text>.of(["b", "c"])
+  expect gutter_after("p=a,b,c a", max_lanes).missing_targets() == Set<Text>.of(["b", "c"])
   expect draw(rows_of("p=a,b,c a"), max_lanes) fails :missing_target(0, 1)
 }
