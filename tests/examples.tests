@@ -2,7 +2,7 @@
 
 import branch_lanes { Gutter, Link, Problem, Row, draw, main_color }
 import json
-import ./helpers { color_sketch, drawing_of, gutter_after, rows_of, sketch }
+import ./helpers { color_sketch, drawing_of, gutter_after, load, rows_of, sketch }
 
 test "a row made from targets links to each of them, in order" {
   expect Row<Text>("a", ["c", "b", "c"]) == rows_of("a>c,b,c")[0]
@@ -203,7 +203,7 @@ test "a gutter says which targets haven't come, whether their links are lines or
 
 test "a main row that never comes is missing, though nothing links to it" {
   var gutter = gutter_after("a>b,c b c", 2, main: "typo")
-  if each(false, true) { gutter = json.decode<Gutter<Text>>(json.encode(gutter)) }
+  if each(false, true) { gutter = load(json.encode(gutter)) }
   expect gutter.missing_targets() == Set<Text>.of(["typo"])
   expect sketch("a>b,c b c", 2, main: "typo") == ["*1 *>1 *>(1)", "*1 >*", "*1 (1)>*"]
   expect draw(rows_of("a>b,c b c"), 2, main: "typo") fails :missing_main

@@ -1,4 +1,5 @@
 import branch_lanes { DrawnRow, Gutter, LabelLimit, LaneLimit, Link, Row, Segment, draw }
+import json
 
 // Reads rows such as "a>b,c! b c". Each ! after a target adds one to the link's importance. A
 // row with = in place of > shares a trunk.
@@ -26,6 +27,8 @@ pub fn gutter_after(
   _ = gutter.add_page(rows_of(text))
   gutter
 }
+
+pub fn load(saved: Str) -> Gutter<Text> { json.decode<Gutter<Text>>(saved) }
 
 // Draws these rows, which may leave links open.
 pub fn drawing_of(text: Str, max_lanes: LaneLimit, main: Text? = none) -> List<DrawnRow<Text>> {
