@@ -2,7 +2,7 @@
 
 import branch_lanes { Gutter, Link, Problem, Row, draw, main_color }
 import json
-import ./helpers { color_sketch, drawing_of, gutter_after, load, rows_of, sketch }
+import ./helpers { color_sketch, drawing_of, gutter_after, load, rows_of, sketch, sketch_page }
 
 test "a row made from targets links to each of them, in order" {
   expect Row<Text>("a", ["c", "b", "c"]) == rows_of("a>c,b,c")[0]
@@ -176,6 +176,10 @@ test "only the main line has the main color" {
   expect drawn.map(row => row.color == main_color) == [false, true, false, true, false]
 }
 
+test "once the main line has ended, a row with its id is like any other" {
+  expect color_sketch("m x>m m", 2, main: "m") == ["*0#0", "*0#1 *>0#1", "*0#1 >*#1"]
+}
+
 test "a first link joins a line in its dot's color, and a later link in the line's" {
   expect color_sketch("a>y,z b>z,y y z")
     == ["*0#1 *>0#1 *>1#2", "*2#3 0>0#1 1>1#2 *>1#3 *>0#1", "*0#1 >*#1 1>0#2", "*0#2 >*#2"]
@@ -199,6 +203,14 @@ test "a gutter says which targets haven't come, whether their links are lines or
   expect gutter.missing_targets() == Set<Text>.of(["c", "y", "z"])
   _ = gutter.add_page(rows_of("c y z"))
   expect gutter.missing_targets().is_empty()
+}
+
+test "a copy of the state goes on by itself" {
+  var original = gutter_after("a>b,c", 1)
+  var kept = copy original
+  expect sketch_page(original.add_page(rows_of("b c"))) == ["*0 >*", "*0 (1)>*"]
+  expect kept.missing_targets() == Set<Text>.of(["b", "c"])
+  expect sketch_page(kept.add_page(rows_of("c b"))) == ["*0 (1)>* 0>(2)", "*0 (2)>*"]
 }
 
 test "a main row that never comes is missing, though nothing links to it" {

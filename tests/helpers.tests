@@ -41,12 +41,17 @@ pub fn drawing_of(text: Str, max_lanes: LaneLimit, main: Text? = none) -> List<D
 // has its label in parentheses in place of a lane. A tap from lane 1 is "1>*", and a trunk starts
 // with "*=" in place of "*>". Its stub has its targets after the label, as in "0=(1:b,c)".
 pub fn sketch(text: Str, max_lanes: LaneLimit = 9, main: Text? = none) -> List<Text> {
-  drawing_of(text, max_lanes, main).map(row => words_of(row).join(" "))
+  sketch_page(drawing_of(text, max_lanes, main))
+}
+
+// Like `sketch`, for rows that are already drawn.
+pub fn sketch_page(page: [DrawnRow<Text>], in_color: Bool = false) -> List<Text> {
+  page.map(row => words_of(row, in_color).join(" "))
 }
 
 // Like `sketch`, but the dot and each segment that has a color end with it, as in "2>1#3".
 pub fn color_sketch(text: Str, max_lanes: LaneLimit = 9, main: Text? = none) -> List<Text> {
-  drawing_of(text, max_lanes, main).map(row => words_of(row, in_color: true).join(" "))
+  sketch_page(drawing_of(text, max_lanes, main), in_color: true)
 }
 
 // Like `sketch`, but of a whole list, and with just the rows that have stubs, each as its id and
@@ -68,7 +73,7 @@ pub fn stub_sketch(
 }
 
 // A word for the dot and one for each segment, in `sketch`'s notation.
-pub fn words_of(row: DrawnRow<Text>, in_color: Bool = false) -> List<Text> {
+fn words_of(row: DrawnRow<Text>, in_color: Bool = false) -> List<Text> {
   dot = if in_color { "*{row.dot}#{row.color}" } else { "*{row.dot}" }
   [dot] + row.segments.map(segment => {
     word = word_of(segment)

@@ -66,6 +66,18 @@ test "labels go above the setting only while all those up to it are in use" {
     == ["a *>(1) *>(2)", "c (1)>*", "d (2)>*", "x 0>(1)", "f (1)>*"]
 }
 
+test "after a label above the setting, the count goes back to the lowest free one" {
+  expect stub_sketch("a>b,c,d b c>e x d e>f y f", after: 1)
+    == ["a *>(1) *>(2)", "c (1)>*", "x 0>(1)", "d (2)>*", "e (1)>*", "y 0>(1)", "f (1)>*"]
+}
+
+test "trunks with no lane and a cut main line each get their label again" {
+  expect stub_sketch("m=n,a,b a b n=o,c,d c d o", after: 2, main: "m") == [
+    "m *=(1:a,b)", "a (1)>* 0>(2)", "b (1)>*", "n (2)>* *=(1:c,d)", "c (1)>* 0>(2)", "d (1)>*",
+    "o (2)>*",
+  ]
+}
+
 test "a label is in use through the row at which it last arrives" {
   expect stub_sketch("a>c b>d c d e>f x f", after: 1)
     == ["b 0>(1)", "c (1)>* 0>(2)", "d (2)>*", "x 0>(1)", "f (1)>*"]

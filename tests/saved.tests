@@ -117,13 +117,20 @@ test "a state from before labels could start over goes on counting up" {
 
 test "labels that start over are the same if the state is saved after every row" {
   after = each(1, 2, 3, Int.max_value())
-  rows =
-    rows_of(each("a>b x b c>d y d p=e,f q=e,f r>f z e f", "p=a,b x a c>d b d", "a>b x b>c,d c d"))
+  cases: List<(Text, Text?)> = [
+    ("a>b x b c>d y d p=e,f q=e,f r>f z e f", none),
+    ("p=a,b x a c>d b d", none),
+    ("a>b x b>c,d c d", none),
+    ("m=n,a,b a b n=o,c,d c d o", "m"),
+  ]
 
-  var gutter = Gutter<Text>.new(1, restart_labels_after: after)
-  for index, drawn in draw(rows, 1, restart_labels_after: after) {
-    expect gutter.add(rows[index]) == drawn
-    gutter = load(json.encode(gutter))
+  for (text, main) in cases {
+    rows = rows_of(text)
+    var gutter = Gutter<Text>.new(1, main, after)
+    for index, drawn in draw(rows, 1, main, after) {
+      expect gutter.add(rows[index]) == drawn
+      gutter = load(json.encode(gutter))
+    }
   }
 }
 

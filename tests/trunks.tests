@@ -1,7 +1,7 @@
 // Small drawings with trunks, worked out by hand. helpers.tests explains the notation.
 
 import branch_lanes { Row, draw }
-import ./helpers { color_sketch, gutter_after, rows_of, sketch }
+import ./helpers { color_sketch, drawing_of, gutter_after, rows_of, sketch }
 
 test "a row made from targets can share a trunk" {
   expect Row<Text>("p", ["a", "b"], shares_trunk: true) == rows_of("p=a,b")[0]
@@ -24,6 +24,12 @@ test "a post with 40 replies needs two lanes" {
   expect drawn.map(row => row.width).max() == 2
   expect drawn[0].segments == [:opens_trunk(0, 0, 1)] and drawn[40].segments == [:arrives(1)]
   expect drawn[1..40].all(row => row.segments == [:taps(0, 1), :passes(0, 0, 1)])
+}
+
+test "a trunk shifts like any line, and taps from its new lane" {
+  rows = "x>y p=a,b y a b"
+  expect sketch(rows, 3) == ["*0 *>0", "*1 0>0 *=1", "*0 >* 1>0", "*1 0>* 0>0", "*0 >*"]
+  expect drawing_of(rows, 3).map(row => row.width) == [1, 2, 2, 2, 1]
 }
 
 test "a dot displaces the older trunk, whose stub arrives at each target that's left" {
@@ -105,4 +111,11 @@ test "a trunk's targets are missing until they come, whether it's whole or cut" 
   max_lanes = each(1, 2)
   expect gutter_after("p=a,b,c a", max_lanes).missing_targets() == Set<Text>.of(["b", "c"])
   expect draw(rows_of("p=a,b,c a"), max_lanes) fails :missing_target(0, 1)
+}
+
+test "a trunk to a missing main row leaves lane 0 empty, and the list is refused for that row" {
+  rows = "p=a,b,m a"
+  expect sketch(rows, 2, main: "m") == ["*1 *=1", "*1 >* 1=(1:b,m)"]
+  expect gutter_after(rows, 2, main: "m").missing_targets() == Set<Text>.of(["b", "m"])
+  expect draw(rows_of(rows), 2, main: "m") fails :missing_main
 }
