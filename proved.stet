@@ -318,10 +318,15 @@ pub fn trace_to_cut(
   require every row in between { row.id != source.links[link].target }
   claim result
 
-  spec weight = Weight { importance: source.links[link].importance, row: gutter.state().row_count }
+  spec weight = Weight {
+    importance: source.links[link].importance,
+    row: gutter.lane_layout().row_count,
+  }
+
   first = gutter.add(source).segments.first_where(segment => segment.starts(link))
     else return proof_only(false)
-  some(:lane(start)) = end_of(first) else return proof_only(gutter.state().is_full_for(weight))
+  some(:lane(start)) =
+    end_of(first) else return proof_only(gutter.lane_layout().is_full_for(weight))
   var lane = start
   for row in between {
     invariant gutter.carries(lane, source.links[link].target, weight)
@@ -330,7 +335,7 @@ pub fn trace_to_cut(
     drawn = gutter.add(row)
     segment = way_on(drawn, lane) else return proof_only(false)
     if lane == drawn.dot { return proof_only(above.is_full_above(row.id, weight)) }
-    :passes(_, to, _) = segment else return proof_only(gutter.state().is_full_for(weight))
+    :passes(_, to, _) = segment else return proof_only(gutter.lane_layout().is_full_for(weight))
     lane = to
   }
 
@@ -346,7 +351,7 @@ pub fn weigh_lines(
   rows: [Row<Text>],
 ) -> Gutter<Text> {
   claim has_real_weights(result, rows)
-  claim every lane, slot in result.state().lanes {
+  claim every lane, slot in result.lane_layout().lanes {
     if slot is some(line) {
       any id: Text { result.weight_to(lane, id) == line.weight }
     }
@@ -365,7 +370,7 @@ pub fn weigh_lines(
 }
 
 spec fn has_real_weights(gutter: Gutter<Text>, rows: [Row<Text>]) -> Bool {
-  gutter.state().row_count == rows.size and every lane in 0..gutter.state().lanes.size {
+  gutter.lane_layout().row_count == rows.size and every lane in 0..gutter.lane_layout().lanes.size {
     every id: Text {
       if gutter.weight_to(lane, id) is some(weight) {
         weight.row < rows.size
