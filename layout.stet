@@ -21,11 +21,6 @@ pub fn Goal.trunk_start(self) -> Size? {
 pub fn Goal.is_row(self, id: Id) -> Bool { self is :row(target) and target == id }
 fn Goal.is_row_of(self, id: Id?) -> Bool { id is some(known) and @is_row(known) }
 
-// A trunk is as old as its row.
-spec fn Goal.suits(self, weight: Weight) -> Bool {
-  if self is :trunk(start) { start == weight.row } else { true }
-}
-
 // All the links to one goal share a line, which weighs as much as the heaviest of them.
 pub data Line<Id: Key + Owned + Copy> { goal: Goal<Id>, color: Size, weight: Weight }
 
@@ -77,52 +72,6 @@ pub type Layout<Id: Key + Owned + Copy> {
     }
   }
 
-// No two lines have the same goal, or the same color.
-spec fn are_distinct<Id: Key + Owned + Copy>(lanes: [Line<Id>?]) -> Bool {
-  every i in 0..lanes.size {
-    every j in 0..lanes.size {
-      if lanes[i] is some(a) and lanes[j] is some(b) and i != j {
-        a.goal != b.goal and a.color != b.color
-      }
-    }
-  }
-}
-
-// The main line is nowhere but in lane 0, and nothing else is there unless it's the only lane.
-spec fn keeps_lane_0<Id: Key + Owned + Copy>(
-  lanes: [Line<Id>?],
-  main: Id?,
-  max_lanes: Int,
-) -> Bool {
-  every lane in 0..lanes.size {
-    if lanes[lane] is some(line) and main is some(id) {
-      max_lanes == 1 or line.goal.is_row(id) == (lane == 0)
-    }
-  }
-}
-
-// The main color leads only to the main line's next row, and no line has a color that's still to be
-// given out.
-spec fn has_right_colors<Id: Key + Owned + Copy>(
-  lanes: [Line<Id>?],
-  main: Id?,
-  last_color: Int,
-) -> Bool {
-  every lane in 0..lanes.size {
-    if lanes[lane] is some(line) {
-      line.color <= last_color and (line.color != main_color or line.goal.is_row_of(main))
-    }
-  }
-}
-
-// What holds between rows, though not partway through one: every line comes from an earlier row,
-// and the outermost lane is in use.
-pub spec fn Layout.is_settled(self) -> Bool {
-  (@lanes.size == 0 or @lanes[@lanes.size - 1] is not none) and every lane in 0..@lanes.size {
-    if @lanes[lane] is some(line) { line.weight.row < @row_count }
-  }
-}
-
 pub fn Layout.new(max_lanes: LaneLimit, take main: Id?) -> Layout<Id> {
   claim result.is_settled()
 
@@ -139,19 +88,6 @@ pub fn leads_to<Id: Key + Owned + Copy>(lanes: [Line<Id>?], lane: Int, target: I
 
 pub fn has_goal<Id: Key + Owned + Copy>(lanes: [Line<Id>?], lane: Int, goal: Goal<Id>) -> Bool {
   0 <= lane < lanes.size and lanes[lane] is some(line) and line.goal == goal
-}
-
-pub spec fn Layout.has_main_line(self) -> Bool {
-  @main is some(id) and leads_to(@lanes, 0, id) and @lanes[0]?.color == main_color
-}
-
-// What the steps that follow placing the dot leave alone.
-spec fn Layout.goes_on_from(self, earlier: Layout<Id>) -> Bool {
-  @max_lanes == earlier.max_lanes
-    and @main == earlier.main
-    and @row_count == earlier.row_count
-    and @last_color >= earlier.last_color
-    and (@has_main_line() or not earlier.has_main_line())
 }
 
 // A link stops counting at the top of the row that it reaches, so this comes before `advance`.
@@ -433,24 +369,6 @@ inline fn Layout.open_line(
   @lanes[lane] = Line { goal, color, weight }
 }
 
-// The dot's lane exists, and if it's empty then any line may have it.
-spec fn Layout.has_lane_for(self, dot: Dot) -> Bool {
-  dot.lane < @lanes.size and (dot.lane >= @first_side_lane() or @lanes[dot.lane] is not none)
-}
-
-// The dot's color suits a line to `first`, and no other line has it.
-spec fn Layout.keeps_color_for(self, dot: Dot, first: Goal<Id>?) -> Bool {
-  dot.color <= @last_color
-    and (dot.color != main_color or first == goal_of(@main))
-    and every lane in 0..@lanes.size {
-      if @lanes[lane] is some(line) and line.color == dot.color { first == line.goal }
-    }
-}
-
-spec fn goal_of<Id: Key + Owned + Copy>(id: Id?) -> Goal<Id>? {
-  if id is some(known) { Goal<Id>.row(known) } else { none }
-}
-
 pub fn Layout.weight_of(self, link: Link<Id>) -> Weight {
   claim result.importance == link.importance and result.row == @row_count
 
@@ -594,29 +512,6 @@ fn Saved.lines(self) -> List<Line<Id>?>? {
   }
 
   lines
-}
-
-spec fn Saved.has_lines(self, lines: [Line<Id>?]) -> Bool {
-  lines.size == @lanes.size
-    and every lane in 0..lines.size { @has_line(lane, lines[lane]) }
-    and if @trunks is some(trunks) {
-      trunks.size == lines.size and any slot in trunks { slot is not none }
-    }
-}
-
-spec fn Saved.has_line(self, lane: Int, slot: Line<Id>?) -> Bool {
-  0 <= lane < @lanes.size
-    and @lanes[lane] == saved_line(slot)
-    and (if slot is some(line) { line.goal.suits(line.weight) })
-    and if @trunks is some(trunks) {
-      lane < trunks.size and trunks[lane] == saved_trunk(slot)
-    } else {
-      saved_trunk(slot) is none
-    }
-}
-
-spec fn Layout.is_saved_as(self, saved: Saved<Id>) -> Bool {
-  identical(@stand_in(), saved) and max(@row_count, @last_color) <= max_saved_count
 }
 
 // This checks a saved layout in one pass, where running its claims would compare every pair of
