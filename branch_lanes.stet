@@ -5,7 +5,7 @@
 
 pub module
 
-part gutter_terms, proofs/add
+part gutter_saved, gutter_terms, proofs/add
 
 import json { Json }
 import ./layout { Dot, Layout, Opening, Visits, Weight }
@@ -109,30 +109,6 @@ pub type Gutter<Id: Key + Owned + Copy> {
 
 // The state can be kept as JSON between pages, if an Id can. NOTES.md says which are refused.
 pub Gutter<Id: Json> is Json
-
-internal data Saved<Id: Key + Owned + Copy> {
-  layout: Layout<Id>,
-  stubs: Stubs<Id>,
-  trunks: Trunks<Id> = Map(),
-}
-
-// A state with no trunks is written as it was before there were any.
-Saved<Id: Json> is Json { omits_defaults = true }
-
-pub Gutter<Id> is StandIn {
-  fn stand_in(self) -> Saved<Id> { Saved { layout: @layout, stubs: @stubs, trunks: @trunks } }
-
-  rejection = "has trunks that don't fit its lanes"
-
-  fn from_stand_in(take saved: Saved<Id>) -> Gutter<Id>? {
-    if not trunks.are_possible(saved.trunks, saved.layout) { return none }
-    if not saved.stubs.arrived.is_empty() { return none }
-    Gutter { layout: saved.layout, stubs: saved.stubs, trunks: saved.trunks }
-  }
-}
-
-// No real list counts this high, and a forged count near Size's limit would overflow.
-internal const max_saved_count = 1 << 53
 
 // `main` is the id of the main line's first row. From there, the line follows each row's first
 // link. Labels count up from 1, and start over after `restart_labels_after`. They skip any that's

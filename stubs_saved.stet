@@ -1,0 +1,158 @@
+// The form in which Stubs are saved, and the check of those that are loaded.
+
+part of stubs
+
+// The labels are saved in rising order, which makes it quick to see that none is repeated.
+pub data Saved<Id: Key + Owned + Copy> {
+  labels: List<(Id, Size)>,
+  trunk_labels: Map<Id, List<Size>> = Map(),
+  last_label: Size,
+  count: Count? = none,
+}
+
+// A state with no trunks, or whose labels only count up, is written as it was before those came.
+pub Saved<Id: Json> is Json { omits_defaults = true }
+
+pub Stubs<Id> is StandIn {
+  fn stand_in(self) -> Saved<Id> {
+    claim result.last_label == @last_label and has_just(@labels, result.labels)
+    claim are_in_order(result.labels, result.last_label)
+    claim identical(result.trunk_labels, @trunk_labels) and result.has_good_trunk_labels()
+    claim result.count == @cycle?.count
+
+    labels = @labels.map((target, label) => (target, label)).sorted_by(entry => entry.1)
+    Saved { labels, trunk_labels: @trunk_labels, last_label: @last_label, count: @cycle?.count }
+  }
+
+  rejection = "has labels that no drawing could have"
+
+  fn from_stand_in(take saved: Saved<Id>) -> Stubs<Id>? {
+    claim if result is some(loaded) {
+      loaded.last_label == old saved.last_label
+        and loaded.arrived.is_empty()
+        and has_just(loaded.labels, old saved.labels)
+        and identical(loaded.trunk_labels, old saved.trunk_labels)
+        and loaded.cycle?.count == old saved.count
+    }
+
+    claim (result is not none)
+      == (old saved.last_label <= max_saved_count
+        and ((old saved.count)?.latest else 0) <= old saved.last_label
+        and are_in_order(old saved.labels, old saved.last_label)
+        and (old saved).has_good_trunk_labels())
+
+    if saved.last_label > max_saved_count { return none }
+    if saved.count is some(count) and count.latest > saved.last_label { return none }
+
+    var labels = Map<Id, Size>(), previous = 0
+    for at, (target, label) in saved.labels {
+      invariant previous <= saved.last_label and every _, each in labels { each <= previous }
+      invariant has_just(labels, saved.labels[..at])
+        and are_in_order(saved.labels[..at], saved.last_label)
+
+      if not (previous < label <= saved.last_label) or labels.has(target) { return none }
+      labels[target] = label
+      previous = label
+    }
+
+    taken = Set.of(labels.values())
+    if not saved.trunk_labels.all((_, owed) => saved.allows(owed, taken)) { return none }
+
+    cycle = saved.count.map(count => cycle_of(count, labels, saved.trunk_labels))
+    Stubs { labels, trunk_labels: saved.trunk_labels, last_label: saved.last_label, cycle }
+  }
+}
+
+// Which labels are in use isn't saved, but worked out again from the stubs.
+fn cycle_of<Id: Key + Owned + Copy>(
+  count: Count,
+  labels: Map<Id, Size>,
+  trunk_labels: Map<Id, List<Size>>,
+) -> Cycle {
+  proved require every _, owed in trunk_labels { has_no_repeats(owed) }
+  claim result.count == count and is_up_to_date(result, labels, trunk_labels, [])
+
+  var cycle = Cycle.new(count)
+  for _, label in labels {
+    invariant cycle.count == count and every each: Size {
+      cycle.rows_owed(each) + _rest.entry_list().count(entry => entry.value == each)
+        == ordinary_rows(labels, each)
+    }
+
+    cycle.hold(label)
+  }
+
+  for _, owed in trunk_labels {
+    invariant cycle.count == count and every each: Size {
+      cycle.rows_owed(each) + _rest.entry_list().count(entry => entry.value.has(each))
+        == ordinary_rows(labels, each) + trunk_rows(trunk_labels, each)
+    }
+
+    spec before = cycle
+    for at, label in owed {
+      invariant cycle.count == count and every each: Size {
+        cycle.rows_owed(each) == before.rows_owed(each) + Int(owed[..at].has(each))
+      }
+
+      cycle.hold(label)
+    }
+  }
+
+  cycle
+}
+
+// A row's labels are in the order that its trunks were cut, so they may not rise if they start
+// over.
+fn Saved.allows(self, owed: [Size], taken: Set<Size>) -> Bool {
+  claim result
+    == (are_given_once(owed, @last_label, must_rise: @count is none)
+      and every label in owed { not taken.has(label) })
+
+  if @count is none { return can_be_owed(owed, @last_label, taken) }
+  can_be_owed(owed.sorted(), @last_label, taken)
+}
+
+// There's at least one label, and they were all given out, and are all different.
+spec fn are_given_once(labels: [Size], last_label: Int, must_rise: Bool) -> Bool {
+  labels.size > 0 and every j in 0..labels.size {
+    0 < labels[j] <= last_label and every i in 0..j {
+      if must_rise { labels[i] < labels[j] } else { labels[i] != labels[j] }
+    }
+  }
+}
+
+// Whether one row could be owed these labels by trunks, if ordinary stubs have those in `taken`.
+fn can_be_owed(labels: [Size], last_label: Size, taken: Set<Size>) -> Bool {
+  claim result
+    == (are_given_once(labels, last_label, must_rise: true)
+      and every label in labels { not taken.has(label) })
+
+  var previous = 0
+  for label in labels {
+    if not (previous < label <= last_label) or taken.has(label) { return false }
+    previous = label
+  }
+
+  not labels.is_empty()
+}
+
+spec fn Saved.has_good_trunk_labels(self) -> Bool {
+  every _, owed in @trunk_labels {
+    are_given_once(owed, @last_label, must_rise: @count is none)
+      and every entry in @labels { not owed.has(entry.1) }
+  }
+}
+
+spec fn has_just<Id: Key + Owned + Copy>(labels: Map<Id, Size>, entries: [(Id, Size)]) -> Bool {
+  every entry in entries { labels.get(entry.0) == entry.1 } and every target, _ in labels {
+    any entry in entries { entry.0 == target }
+  }
+}
+
+// The labels were all given out, and rise, and no target has two.
+spec fn are_in_order<Id: Key + Owned + Copy>(entries: [(Id, Size)], last_label: Int) -> Bool {
+  every j in 0..entries.size {
+    0 < entries[j].1 <= last_label
+      and every i in 0..j { entries[i].1 < entries[j].1 and entries[i].0 != entries[j].0 }
+  }
+}
