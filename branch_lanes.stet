@@ -145,7 +145,7 @@ pub fn Gutter.add(edit self, row: Row<Id>) -> DrawnRow<Id> {
   }
 
   // A line or a stub that leads to this row runs into its dot, and a line to another row goes on.
-  claim segments.resume_all(result.segments, old @stubs, row.id)
+  claim segments.has_each_owed_stub(result.segments, old @stubs, row.id)
   claim result.draws_lines_of(old self, row.id)
 
   // Each link is drawn, by itself or on the row's trunk.
@@ -195,7 +195,7 @@ pub fn Gutter.add(edit self, row: Row<Id>) -> DrawnRow<Id> {
   // A label keeps its targets until each is matched, and gets no other until a later row. Unless
   // labels start over, it never does.
   claim segments.reuses_no_label(old @stubs, @stubs, row.id)
-  claim segments.start_all(result.segments, old @stubs, @stubs, row.id)
+  claim segments.has_stub_for_each_new_label(result.segments, old @stubs, @stubs, row.id)
   claim every label: Size {
     every id: Id {
       if id != row.id and (old self).has_stub(label, id) { @has_stub(label, id) }

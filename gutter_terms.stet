@@ -165,7 +165,7 @@ spec fn DrawnRow.draws_lines_of(self, above: Gutter<Id>, id: Id) -> Bool {
   every lane in 0..above.layout.lanes.size {
     every target: Id {
       if above.has_line(lane, target) {
-        segments.start_in(@segments, lane, @dot, meets_dot: target == id)
+        segments.has_start_in(@segments, lane, @dot, meets_dot: target == id)
       }
     }
   }

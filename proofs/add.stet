@@ -51,7 +51,7 @@ spec fn is_fair<Id: Key + Owned + Copy>(
 }
 
 spec fn Step.allows(self, segment: Segment<Id>) -> Bool {
-  segments.is_true(
+  segments.ends_agree(
     segment, @top.lanes, @after.layout.lanes, @row, @drawn.dot, @visits, @opening, @trunks,
   )
     and not segments.is_needless_cut(segment, @top.lanes, @after.layout.lanes, @drawn.dot, @opening)
@@ -102,7 +102,7 @@ spec fn Step.cuts_no_line_needlessly(self) -> Bool {
 
 spec fn Step.draws_everything(self) -> Bool {
   @drawn.draws_links_of(@row) and every lane in 0..@top.lanes.size {
-    segments.draw_line(@drawn.segments, @top.lanes[lane], lane, @row.id, @drawn.dot, @visits)
+    segments.shows_line(@drawn.segments, @top.lanes[lane], lane, @row.id, @drawn.dot, @visits)
   }
 }
 
@@ -385,7 +385,7 @@ proof fn step_is_right<Id: Key + Owned + Copy>(step: Step<Id>) {
   prove every lane in 0..step.top.lanes.size {
     every target: Id {
       if step.before.has_line(lane, target) {
-        segments.start_in(
+        segments.has_start_in(
           step.drawn.segments,
           lane,
           step.drawn.dot,
