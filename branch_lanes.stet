@@ -9,7 +9,7 @@ part gutter_saved, gutter_terms, proofs/add
 
 import json { Json }
 import ./layout { Dot, Layout, Opening, Visits, Weight }
-import ./segments
+import ./segments { Plan }
 import ./stubs { Stubs }
 import ./trunks { Trunks }
 
@@ -265,20 +265,11 @@ pub fn Gutter.add(edit self, row: Row<Id>) -> DrawnRow<Id> {
     if slot is some(line) { trunks.suit(@trunks, line) }
   }
 
-  pieces = segments.between(above, @layout.lanes, row, dot, visits, opening, @trunks, edit @stubs)
-  prove every segment in pieces { is_fair(segment, top, @layout, row, dot.lane, opening) } by {
-    cases segment  // Each kind is fair for its own reason.
-  }
-
+  plan = Plan { row, dot, above, below: @layout.lanes, visits, opening, trunks: @trunks }
+  pieces = plan.draw(edit @stubs)
+  drawn = DrawnRow { dot: dot.lane, color: dot.color, width: plan.width(), segments: pieces }
   spec trunks_drawn = @trunks
   trunks.keep_only(edit @trunks, @layout)
-  drawn = DrawnRow {
-    dot: dot.lane,
-    color: dot.color,
-    width: max(dot.lane + 1, max(above.size, @layout.lanes.size)),
-    segments: pieces,
-  }
-
   spec step = Step {
     before: old self,
     row,
@@ -288,6 +279,10 @@ pub fn Gutter.add(edit self, row: Row<Id>) -> DrawnRow<Id> {
     trunks: trunks_drawn,
     after: self,
     drawn,
+  }
+
+  prove every segment in drawn.segments { step.is_fair(segment) } by {
+    cases segment  // Each kind is fair for its own reason.
   }
 
   proof step_is_right(step)

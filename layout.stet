@@ -48,6 +48,9 @@ pub fn Line.ends_at(self, id: Id, visits: Visits) -> Bool {
 // A row's new trunk, which carries its links from index `first_link` on.
 pub data Opening { first_link: Size, weight: Weight }
 
+// The index of the trunk's row, by which it's known. A trunk is as old as that row.
+pub fn Opening.start(self) -> Size { @weight.row }
+
 pub data Dot { lane: Size, color: Size }
 
 pub type Layout<Id: Key + Owned + Copy> {
@@ -198,7 +201,7 @@ pub fn Layout.advance(edit self, row: Row<Id>, visits: Visits, opening: Opening?
 }
 
 fn Layout.open_trunk(edit self, trunk: Opening, dot: Dot) {
-  proved require @has_lane_for(dot) and trunk.weight.row == @row_count
+  proved require @has_lane_for(dot) and trunk.start() == @row_count
   proved require every lane in 0..@lanes.size { not has_goal(@lanes, lane, :trunk(@row_count)) }
   proved require if trunk.first_link == 0 { @keeps_color_for(dot, :trunk(@row_count)) }
   claim @goes_on_from(old self) and @keeps_what_fits(old self)

@@ -99,7 +99,7 @@ pub spec fn reaches<Id: Key + Owned + Copy>(
 // Whether this could be the trunk of the next row.
 pub spec fn Layout.can_open(self, trunk: Opening, row: Row<Id>) -> Bool {
   every lane in 0..@lanes.size { not has_goal(@lanes, lane, :trunk(@row_count)) }
-    and trunk.weight.row == @row_count
+    and trunk.start() == @row_count
     and trunk.first_link < row.links.size
     and trunk.first_link == if @main == row.id { 1 } else { 0 }
 }

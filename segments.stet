@@ -7,157 +7,67 @@ import ./layout { Dot, Goal, Line, Opening, Visits, has_goal, lane_to, leads_to,
 import ./stubs { Stubs, has_no_repeats }
 import ./trunks { Trunks }
 
-pub fn between<Id: Key + Owned + Copy>(
+// All that has been decided about a row before it's drawn. `above` and `below` are the lanes at its
+// top and bottom edges. `trunks` has the row's own, and still has those that end or are cut in it.
+pub data Plan<Id: Key + Owned + Copy> {
+  row: read Row<Id>,
+  dot: Dot,
   above: [Line<Id>?],
   below: [Line<Id>?],
-  row: Row<Id>,
-  dot: Dot,
-  visits: Visits,
+  visits: read Visits,
   opening: Opening?,
-  trunks: Trunks<Id>,
-  edit stubs: Stubs<Id>,
-) -> List<Segment<Id>> {
-  proved require every lane in 0..above.size {
-    if leads_to(above, lane, row.id) { lane == dot.lane }
-  }
+  trunks: read Trunks<Id>,
+}
 
-  proved require every lane in 0..above.size {
-    if above[lane]?.goal is some(:trunk(start)) {
-      visits.get(start) == :ends or has_targets(trunks, start)
-    }
-  }
+pub inline fn Plan.width(self) -> Size { max(@dot.lane + 1, max(@above.size, @below.size)) }
 
-  proved require if opening is some(trunk) {
-    trunk.first_link < row.links.size and has_targets(trunks, trunk.weight.row)
-  }
+// Draws the stubs that arrive, the lines from above, the row's links and its trunk, in that order.
+pub fn Plan.draw(self, edit stubs: Stubs<Id>) -> List<Segment<Id>> {
+  proved require @can_be_drawn() and stubs.arrived.is_empty()
+  claim @is_followed_by(result)
+  claim @has_right_stubs(result, old stubs, stubs) and stubs.arrived.is_empty()
+  claim @shows_lines(result, @above.size) and shows_links(result, @single_link_count())
+  claim if @opening is some(trunk) { result.any(segment => segment.link() == trunk.first_link) }
 
-  proved require stubs.arrived.is_empty()
-  claim stubs.arrived.is_empty()
-  claim every segment in result {
-    ends_agree(segment, above, below, row, dot.lane, visits, opening, trunks)
-  }
-
-  claim every segment in result { has_right_label(segment, row.id, old stubs, stubs) }
-  claim every segment in result {
-    not is_needless_cut(segment, above, below, dot.lane, opening)
-  }
-
-  claim every segment in result { has_right_color(segment, above, below, dot) }
-  claim has_each_owed_stub(result, old stubs, row.id)
-  claim are_different(result, dot.lane)
-  claim reuses_no_label(old stubs, stubs, row.id)
-  claim has_stub_for_each_new_label(result, old stubs, stubs, row.id)
-  claim awaits_nothing_new(old stubs, stubs, row, above, trunks)
-  claim every lane in 0..above.size {
-    shows_line(result, above[lane], lane, row.id, dot.lane, visits)
-  }
-
-  claim every link in 0..(opening?.first_link else row.links.size) {
-    result.any(segment => segment.link() == link)
-  }
-
-  claim if opening is some(trunk) { result.any(segment => segment.link() == trunk.first_link) }
-
-  single_links = row.links[..opening?.first_link else row.links.size]
   var segments = List<Segment<Id>>()
-  segments.reserve(above.size + single_links.size + 1)
-  resume(edit segments, edit stubs, row.id)
-  for from, lane in above {
-    invariant every segment in segments {
-      ends_agree(segment, above, below, row, dot.lane, visits, opening, trunks)
+  segments.reserve(@above.size + @single_link_count() + 1)
+  draw_arriving_stubs(@row.id, edit segments, edit stubs)
+  for from, slot in @above {
+    invariant @has_drawn(segments, lane_count: from, link_count: 0)
+    invariant @has_right_stubs_so_far(segments, old stubs, stubs)
+
+    line = slot else continue
+    if @reaches_dot(from, line) {
+      segments.push(if from == @dot.lane { :arrives(line.color) } else { :taps(from, line.color) })
+      if line.ends_at(@row.id, @visits) { continue }
     }
 
-    invariant every segment in segments { has_right_label(segment, row.id, old stubs, stubs) }
-    invariant every segment in segments {
-      not is_needless_cut(segment, above, below, dot.lane, opening)
-    }
-
-    invariant every segment in segments { has_right_color(segment, above, below, dot) }
-    invariant has_each_owed_stub(segments, old stubs, row.id)
-      and holds_arrivals(old stubs, stubs, row.id)
-    invariant are_different(segments, dot.lane)
-    invariant reuses_no_label(old stubs, stubs, row.id)
-    invariant has_stub_for_each_new_label(segments, old stubs, stubs, row.id)
-    invariant awaits_nothing_new(old stubs, stubs, row, above, trunks)
-    invariant every done in 0..from {
-      shows_line(segments, above[done], done, row.id, dot.lane, visits)
-    }
-
-    invariant every segment in segments {
-      segment.link() is none and (segment.top_lane(dot.lane) else -1) < from
-    }
-
-    line = lane else continue
-
-    // Only a trunk can reach the dot from another lane, which saves comparing ids.
-    if (from == dot.lane or line.goal is :trunk(_)) and line.reaches(row.id, visits) {
-      segments.push(if from == dot.lane { :arrives(line.color) } else { :taps(from, line.color) })
-      if line.ends_at(row.id, visits) { continue }
-    }
-
-    if from != dot.lane and lane_below(below, from, line.goal) is some(to) {
-      segments.push(:passes(from, to, line.color))
-    } else {
-      match line.goal {
-        :row(target) => segments.push(:cut_line(from, stubs.open(target), target, line.color))
-        :trunk(start) => {
-          targets = trunks[start].targets()
-          segments.push(:cut_trunk(from, stubs.open_trunk(targets), targets, line.color))
-        }
-      }
-    }
+    segments.push(@line_segment(from, line, edit stubs))
   }
 
-  for index, link in single_links {
-    invariant every segment in segments {
-      ends_agree(segment, above, below, row, dot.lane, visits, opening, trunks)
-    }
+  for index, link in @row.links[..@single_link_count()] {
+    invariant @has_drawn(segments, lane_count: @above.size, link_count: index)
+    invariant @has_right_stubs_so_far(segments, old stubs, stubs)
 
-    invariant every segment in segments { has_right_label(segment, row.id, old stubs, stubs) }
-    invariant every segment in segments {
-      not is_needless_cut(segment, above, below, dot.lane, opening)
-    }
-
-    invariant every segment in segments { has_right_color(segment, above, below, dot) }
-    invariant has_each_owed_stub(segments, old stubs, row.id)
-      and holds_arrivals(old stubs, stubs, row.id)
-    invariant are_different(segments, dot.lane)
-    invariant reuses_no_label(old stubs, stubs, row.id)
-    invariant has_stub_for_each_new_label(segments, old stubs, stubs, row.id)
-    invariant awaits_nothing_new(old stubs, stubs, row, above, trunks)
-    invariant every done in 0..above.size {
-      shows_line(segments, above[done], done, row.id, dot.lane, visits)
-    }
-
-    invariant every done in 0..index { segments.any(segment => segment.link() == done) }
-    invariant every segment in segments { (segment.link() else -1) < index }
-
-    if lane_to(below, link.target) is some(to) and below[to] is some(line) {
-      segments.push(:leaves(index, to, if index == 0 { dot.color } else { line.color }))
-    } else {
-      segments.push(:cut_link(index, stubs.open(link.target), link.target))
-    }
+    segments.push(@link_segment(index, link.target, edit stubs))
   }
 
-  if opening is some(trunk) {
-    start = trunk.weight.row
-    if below.find_where(slot => slot?.goal == :trunk(start)) is some(to)
-        and below[to] is some(line) {
-      segments.push(:opens_trunk(trunk.first_link, to, line.color))
-    } else {
-      targets = trunks[start].targets()
-      segments.push(:cut_trunk_links(trunk.first_link, stubs.open_trunk(targets), targets))
-    }
-  }
-
+  if @opening is some(trunk) { segments.push(@trunk_segment(trunk, edit stubs)) }
   stubs.end_row()
   segments
 }
 
+// How many of the row's links aren't on its trunk. They come first.
+fn Plan.single_link_count(self) -> Size { @opening?.first_link else @row.links.size }
+
 // Starts a row's segments with the stubs that it's owed.
-fn resume<Id: Key + Owned + Copy>(edit segments: List<Segment<Id>>, edit stubs: Stubs<Id>, id: Id) {
+fn draw_arriving_stubs<Id: Key + Owned + Copy>(
+  id: Id,
+  edit segments: List<Segment<Id>>,
+  edit stubs: Stubs<Id>,
+) {
   proved require segments.is_empty() and stubs.arrived.is_empty()
-  claim holds_arrivals(old stubs, stubs, id)
+  claim every label: Size { stubs.arrived.has(label) == (old stubs).owes(label, id) }
   claim every segment in segments { segment is :resumes(label) and (old stubs).owes(label, id) }
   claim every j in 0..segments.size {
     every i in 0..j { segments[i] != segments[j] }
@@ -178,11 +88,72 @@ fn resume<Id: Key + Owned + Copy>(edit segments: List<Segment<Id>>, edit stubs: 
   for label in stubs.close_trunks(id) { segments.push(:resumes(label)) }
 }
 
+fn Plan.reaches_dot(self, from: Size, line: Line<Id>) -> Bool {
+  // Only a trunk can reach the dot from another lane, which saves comparing ids.
+  (from == @dot.lane or line.goal is :trunk(_)) and line.reaches(@row.id, @visits)
+}
+
+// A line that doesn't end at this row passes it, or is cut if it has lost its lane.
+fn Plan.line_segment(self, from: Size, line: Line<Id>, edit stubs: Stubs<Id>) -> Segment<Id> {
+  proved require @can_be_drawn() and from < @above.size and @above[from] == line
+  proved require not line.ends_at(@row.id, @visits)
+  claim result.top_lane(@dot.lane) == from and not result.meets_dot() and @calls_for(result)
+  claim @keeps_stubs_right(result, old stubs, stubs)
+
+  if from != @dot.lane and @lane_below(from, line.goal) is some(to) {
+    return :passes(from, to, line.color)
+  }
+
+  match line.goal {
+    :row(target) => :cut_line(from, stubs.open(target), target, line.color)
+    :trunk(start) => {
+      (label, targets) = @cut_trunk(start, edit stubs)
+      :cut_trunk(from, label, targets, line.color)
+    }
+  }
+}
+
 // Where the line in lane `from` goes on. It can only have stayed, shifted by one lane or joined the
 // main line, and trying just those keeps a wide gutter fast.
-fn lane_below<Id: Key + Owned + Copy>(below: [Line<Id>?], from: Size, goal: Goal<Id>) -> Size? {
-  if has_goal(below, from, goal) { return from }
-  if has_goal(below, from - 1, goal) { return from - 1 }
-  if has_goal(below, 0, goal) { return 0 }
+fn Plan.lane_below(self, from: Size, goal: Goal<Id>) -> Size? {
+  if has_goal(@below, from, goal) { return from }
+  if has_goal(@below, from - 1, goal) { return from - 1 }
+  if has_goal(@below, 0, goal) { return 0 }
   none
+}
+
+// The row's link at this index leaves for its target's lane, or is cut if there's none.
+fn Plan.link_segment(self, index: Size, target: Id, edit stubs: Stubs<Id>) -> Segment<Id> {
+  proved require @can_be_drawn() and index < @single_link_count()
+  proved require @row.links[index].target == target
+  claim result.link() == index and @calls_for(result)
+  claim @keeps_stubs_right(result, old stubs, stubs)
+
+  if lane_to(@below, target) is some(to) and @below[to] is some(line) {
+    :leaves(index, to, if index == 0 { @dot.color } else { line.color })
+  } else {
+    :cut_link(index, stubs.open(target), target)
+  }
+}
+
+// The row's trunk opens in its lane, or is cut if it got none.
+fn Plan.trunk_segment(self, trunk: Opening, edit stubs: Stubs<Id>) -> Segment<Id> {
+  proved require @can_be_drawn() and @opening == trunk
+  claim result.link() == trunk.first_link and @calls_for(result)
+  claim @keeps_stubs_right(result, old stubs, stubs)
+
+  start = trunk.start()
+  if @below.find_where(slot => slot?.goal == :trunk(start)) is some(to)
+      and @below[to] is some(line) {
+    :opens_trunk(trunk.first_link, to, line.color)
+  } else {
+    (label, targets) = @cut_trunk(start, edit stubs)
+    :cut_trunk_links(trunk.first_link, label, targets)
+  }
+}
+
+// Gives a trunk's stub its label, and returns that with the targets that are owed it.
+inline fn Plan.cut_trunk(self, start: Size, edit stubs: Stubs<Id>) -> (Size, List<Id>) {
+  targets = @trunks[start].targets()
+  (stubs.open_trunk(targets), targets)
 }

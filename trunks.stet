@@ -233,7 +233,7 @@ pub fn open<Id: Key + Owned + Copy>(
   claim result?.first_link == row.first_shared_link(is_main: layout.main == row.id)
   claim if result is some(opening) {
     opening.first_link < row.links.size
-      and opening.weight.row == layout.row_count
+      and opening.start() == layout.row_count
       and trunks.get(layout.row_count) is some(trunk)
       and trunk.left.size >= 2
       and has_best_of(trunk.left, row.links[opening.first_link..])

@@ -19,43 +19,45 @@ spec data Step<Id: Key + Owned + Copy> {
   drawn: DrawnRow<Id>,
 }
 
+// The plan that the row was drawn from.
+spec fn Step.plan(self) -> Plan<Id> {
+  Plan {
+    row: @row,
+    dot: Dot { lane: @drawn.dot, color: @drawn.color },
+    above: @top.lanes,
+    below: @after.layout.lanes,
+    visits: @visits,
+    opening: @opening,
+    trunks: @trunks,
+  }
+}
+
 // A line is cut only if the lanes are full, and otherwise goes on with its weight.
-spec fn is_fair<Id: Key + Owned + Copy>(
-  segment: Segment<Id>,
-  top: Layout<Id>,
-  below: Layout<Id>,
-  row: Row<Id>,
-  dot: Size,
-  opening: Opening?,
-) -> Bool {
+spec fn Step.is_fair(self, segment: Segment<Id>) -> Bool {
   match segment {
-    :cut_line(from, _, _, _) | :cut_trunk(from, _, _, _) => from < top.lanes.size
-      and top.lanes[from] is some(line)
-      and (line.color != main_color or (from == dot and top.max_lanes == 1))
-      and if from == dot {
-        top.is_full_for(line.weight)
+    :cut_line(from, _, _, _) | :cut_trunk(from, _, _, _) => from < @top.lanes.size
+      and @top.lanes[from] is some(line)
+      and (line.color != main_color or (from == @drawn.dot and @top.max_lanes == 1))
+      and if from == @drawn.dot {
+        @top.is_full_for(line.weight)
       } else {
-        below.has_no_room_for(line.goal, line.weight)
+        @after.layout.has_no_room_for(line.goal, line.weight)
       }
     :cut_link(link, _, _) =>
-      link < row.links.size and below.is_full_for(top.weight_of(row.links[link]))
-    :cut_trunk_links(_, _, _) => opening is some(trunk) and below.is_full_for(trunk.weight)
-    :passes(from, to, _) => from < top.lanes.size
-      and top.lanes[from] is some(line)
-      and below.carries(to, line.goal, line.weight)
-      and (line.color != main_color or below.lanes[to]?.color == main_color)
-    :leaves(link, to, _) => link < row.links.size
-      and below.carries(to, :row(row.links[link].target), top.weight_of(row.links[link]))
+      link < @row.links.size and @after.layout.is_full_for(@top.weight_of(@row.links[link]))
+    :cut_trunk_links(_, _, _) => @opening is some(trunk) and @after.layout.is_full_for(trunk.weight)
+    :passes(from, to, _) => from < @top.lanes.size
+      and @top.lanes[from] is some(line)
+      and @after.layout.carries(to, line.goal, line.weight)
+      and (line.color != main_color or @after.layout.lanes[to]?.color == main_color)
+    :leaves(link, to, _) => link < @row.links.size
+      and @after.layout.carries(to, :row(@row.links[link].target), @top.weight_of(@row.links[link]))
     :arrives(_) | :resumes(_) | :taps(_, _) | :opens_trunk(_, _, _) => true
   }
 }
 
 spec fn Step.allows(self, segment: Segment<Id>) -> Bool {
-  segments.ends_agree(
-    segment, @top.lanes, @after.layout.lanes, @row, @drawn.dot, @visits, @opening, @trunks,
-  )
-    and not segments.is_needless_cut(segment, @top.lanes, @after.layout.lanes, @drawn.dot, @opening)
-    and is_fair(segment, @top, @after.layout, @row, @drawn.dot, @opening)
+  @plan().ends_agree(segment) and not @plan().is_needless_cut(segment) and @is_fair(segment)
 }
 
 // The row was crossed off in the trunks from above.
@@ -72,8 +74,8 @@ spec fn Step.has_visited(self) -> Bool {
 spec fn Step.has_opened(self) -> Bool {
   opening = @opening else return true
   opening.first_link < @row.links.size
-    and opening.weight.row == @before.layout.row_count
-    and @trunks.get(opening.weight.row) is some(trunk)
+    and opening.start() == @before.layout.row_count
+    and @trunks.get(opening.start()) is some(trunk)
     and trunks.has_best_of(trunk.left, @row.links[opening.first_link..])
     and trunk.has_importance(opening.weight.importance)
 }
@@ -101,9 +103,7 @@ spec fn Step.cuts_no_line_needlessly(self) -> Bool {
 }
 
 spec fn Step.draws_everything(self) -> Bool {
-  @drawn.draws_links_of(@row) and every lane in 0..@top.lanes.size {
-    segments.shows_line(@drawn.segments, @top.lanes[lane], lane, @row.id, @drawn.dot, @visits)
-  }
+  @drawn.draws_links_of(@row) and @plan().shows_lines(@drawn.segments, @top.lanes.size)
 }
 
 spec fn Step.is_continuous(self, segment: Segment<Id>) -> Bool {
@@ -205,14 +205,14 @@ proof fn top_is_right<Id: Key + Owned + Copy>(step: Step<Id>, lane: Size) {
 
 proof fn trunk_has_links<Id: Key + Owned + Copy>(step: Step<Id>) {
   require step.has_opened()
-  claim if step.opening is some(opening) and step.trunks.get(opening.weight.row) is some(trunk) {
+  claim if step.opening is some(opening) and step.trunks.get(opening.start()) is some(trunk) {
     every link in opening.first_link..step.row.links.size {
       trunk.left.get(step.row.links[link].target) is some(best)
         and step.row.links[link].importance <= best <= opening.weight.importance
     }
   }
 
-  claim if step.opening is some(opening) and step.trunks.get(opening.weight.row) is some(trunk) {
+  claim if step.opening is some(opening) and step.trunks.get(opening.start()) is some(trunk) {
     every id, best in trunk.left {
       step.row.shares_link_to(id, opening.first_link) and step.row.has_link(id, best)
     }
@@ -278,8 +278,8 @@ spec fn Step.is_labeled(self, segment: Segment<Id>) -> Bool {
 }
 
 spec fn Step.has_no_stray_stub(self) -> Bool {
-  segments.awaits_nothing_new(@before.stubs, @after.stubs, @row, @top.lanes, @trunks)
-    and every start, _ in @trunks { @before.trunks.has(start) or @opening?.weight.row == start }
+  @plan().awaits_nothing_new(@before.stubs, @after.stubs)
+    and every start, _ in @trunks { @before.trunks.has(start) or @opening?.start() == start }
 }
 
 proof fn nothing_else_opens<Id: Key + Owned + Copy>(step: Step<Id>, id: Id) {
