@@ -244,48 +244,30 @@ pub fn Gutter.add(edit self, row: Row<Id>) -> DrawnRow<Id> {
     }
   }
 
+  // The trunks cross this row off, and the row may start one of its own.
   visits = trunks.visit(edit @trunks, row.id)
   @layout.reweigh(visits)
   opening = trunks.open(edit @trunks, row, @layout)
+
+  // The layout gives out the lanes.
   above = copy @layout.lanes
   spec top = @layout
-
-  // No earlier trunk starts at this row.
-  prove trunks.has_no_short_trunk_at(@trunks, @layout.row_count)
-
-  // The trunks that go on are reweighed to match the links that they have left.
-  prove every lane in 0..above.size {
-    if above[lane] is some(line) and not line.ends_at(row.id, visits) { trunks.suit(@trunks, line) }
-  } by {
-    line_still_suits(old self, lane, row.id, visits, @trunks)
-  }
-
   dot = @layout.advance(row, visits, opening)
-  prove every slot in @layout.lanes {
-    if slot is some(line) { trunks.suit(@trunks, line) }
-  }
 
+  // The segments join the lanes above to those below.
   plan = Plan { row, dot, above, below: @layout.lanes, visits, opening, trunks: @trunks }
   pieces = plan.draw(edit @stubs)
   drawn = DrawnRow { dot: dot.lane, color: dot.color, width: plan.width(), segments: pieces }
-  spec trunks_drawn = @trunks
+
+  // The trunks that have ended or been cut are forgotten.
+  spec planned = plan
+  proof trunks_suit_lines(old self, plan)
   trunks.keep_only(edit @trunks, @layout)
-  spec step = Step {
-    before: old self,
-    row,
-    visits,
-    opening,
-    top,
-    trunks: trunks_drawn,
-    after: self,
-    drawn,
-  }
 
-  prove every segment in drawn.segments { step.is_fair(segment) } by {
-    cases segment  // Each kind is fair for its own reason.
-  }
-
-  proof step_is_right(step)
+  // The rest is only for the proof, and is in proofs/add.stet.
+  spec step = Step.of(old self, top, planned, self, drawn)
+  proof segments_are_fair(step)
+  proof links_are_right(step)
   proof main_line_is_straight(step)
   proof colors_are_right(step)
   proof labels_are_kept(step)  // Without this, some types of id come close to the search's limit.

@@ -38,7 +38,7 @@ pub fn Plan.draw(self, edit stubs: Stubs<Id>) -> List<Segment<Id>> {
 
     line = slot else continue
     if @reaches_dot(from, line) {
-      segments.push(if from == @dot.lane { :arrives(line.color) } else { :taps(from, line.color) })
+      segments.push(@segment_to_dot(from, line.color))
       if line.ends_at(@row.id, @visits) { continue }
     }
 
@@ -91,6 +91,13 @@ fn draw_arriving_stubs<Id: Key + Owned + Copy>(
 fn Plan.reaches_dot(self, from: Size, line: Line<Id>) -> Bool {
   // Only a trunk can reach the dot from another lane, which saves comparing ids.
   (from == @dot.lane or line.goal is :trunk(_)) and line.reaches(@row.id, @visits)
+}
+
+// A line that reaches this row arrives if it's in the dot's lane, and otherwise taps the dot.
+fn Plan.segment_to_dot(self, from: Size, color: Size) -> Segment<Id> {
+  claim every stubs: Stubs<Id> { @keeps_stubs_right(result, stubs, stubs) }
+
+  if from == @dot.lane { :arrives(color) } else { :taps(from, color) }
 }
 
 // A line that doesn't end at this row passes it, or is cut if it has lost its lane.

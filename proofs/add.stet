@@ -19,6 +19,25 @@ spec data Step<Id: Key + Owned + Copy> {
   drawn: DrawnRow<Id>,
 }
 
+spec fn Step.of(
+  before: Gutter<Id>,
+  top: Layout<Id>,
+  plan: Plan<Id>,
+  after: Gutter<Id>,
+  drawn: DrawnRow<Id>,
+) -> Step<Id> {
+  Step {
+    before,
+    row: plan.row,
+    visits: plan.visits,
+    opening: plan.opening,
+    top,
+    trunks: plan.trunks,
+    after,
+    drawn,
+  }
+}
+
 // The plan that the row was drawn from.
 spec fn Step.plan(self) -> Plan<Id> {
   Plan {
@@ -60,15 +79,25 @@ spec fn Step.allows(self, segment: Segment<Id>) -> Bool {
   @plan().ends_agree(segment) and not @plan().is_needless_cut(segment) and @is_fair(segment)
 }
 
-// The row was crossed off in the trunks from above.
+// The row was crossed off in the trunks from above, and their lines were reweighed.
+spec fn was_crossed_off<Id: Key + Owned + Copy>(before: Gutter<Id>, plan: Plan<Id>) -> Bool {
+  plan.above.size == before.layout.lanes.size
+    and every lane in 0..plan.above.size {
+      plan.above[lane] == layout.reweighed(before.layout.lanes[lane], plan.visits)
+    }
+    and every start: Size {
+      (plan.opening is not none and start == before.layout.row_count)
+        or trunks.was_visited(
+          before.trunks.get(start),
+          plan.trunks.get(start),
+          plan.row.id,
+          plan.visits.get(start),
+        )
+    }
+}
+
 spec fn Step.has_visited(self) -> Bool {
-  @top.has_same_frame_as(@before.layout)
-    and every lane in 0..@top.lanes.size {
-      @top.lanes[lane] == layout.reweighed(@before.layout.lanes[lane], @visits)
-    }
-    and every start, trunk in @before.trunks {
-      trunks.was_visited(trunk, @trunks.get(start), @row.id, @visits.get(start))
-    }
+  @top.has_same_frame_as(@before.layout) and was_crossed_off(@before, @plan())
 }
 
 spec fn Step.has_opened(self) -> Bool {
@@ -86,12 +115,61 @@ spec fn Step.has_kept(self) -> Bool {
   }
 }
 
-// Each line below is the row's own, or comes from above.
-spec fn Step.has_no_stray_line(self) -> Bool {
-  every lane in 0..@after.layout.lanes.size {
-    if @after.layout.lanes[lane] is some(line) {
-      line.starts_at(@row, @top.row_count, @opening) or any from in 0..@top.lanes.size {
-        from != @drawn.dot and @top.lanes[from] == line and not line.ends_at(@row.id, @visits)
+// Each line below the row at this index is the row's own, or comes from above.
+spec fn has_no_stray_line<Id: Key + Owned + Copy>(plan: Plan<Id>, index: Size) -> Bool {
+  every lane in 0..plan.below.size {
+    if plan.below[lane] is some(line) {
+      line.starts_at(plan.row, index, plan.opening) or any from in 0..plan.above.size {
+        from != plan.dot.lane
+          and plan.above[from] == line
+          and not line.ends_at(plan.row.id, plan.visits)
+      }
+    }
+  }
+}
+
+spec fn Step.has_no_stray_line(self) -> Bool { has_no_stray_line(@plan(), @top.row_count) }
+
+// The layout left a line or a link without a lane only if there was no room for it.
+spec fn Step.has_fair_lanes(self) -> Bool {
+  below = @after.layout
+  (if @opening is some(trunk) {
+    below.is_fair_to(:trunk(trunk.start()), trunk.weight)
+  } else {
+    every link in @row.links { below.is_fair_to(:row(link.target), @top.weight_of(link)) }
+  })
+    and every lane in 0..@top.lanes.size {
+      if @top.lanes[lane] is some(line) and not line.ends_at(@row.id, @visits) {
+        if lane == @drawn.dot {
+          @top.is_full_for(line.weight)
+        } else {
+          below.carries_on(lane, line) or below.has_no_room_for(line.goal, line.weight)
+        }
+      }
+    }
+}
+
+// A link that the row's trunk leaves out is the first, and carries the main line.
+spec fn Step.carries_main_line_beside_trunk(self) -> Bool {
+  if @opening is some(trunk) and trunk.first_link > 0 {
+    trunk.first_link == 1
+      and @after.layout.main == @row.links.first()?.target
+      and @after.layout.has_main_line()
+  }
+}
+
+// The main line goes past another row in its lane and its color, unless the dot needs the only
+// lane.
+spec fn Step.lets_main_line_pass(self) -> Bool {
+  every lane in 0..@top.lanes.size {
+    if @top.lanes[lane] is some(line)
+        and line.color == main_color
+        and not line.ends_at(@row.id, @visits) {
+      if lane == @drawn.dot {
+        @top.max_lanes == 1
+      } else {
+        layout.has_goal(@after.layout.lanes, 0, line.goal)
+          and @after.layout.lanes[0]?.color == main_color
       }
     }
   }
@@ -136,6 +214,40 @@ proof fn line_still_suits<Id: Key + Owned + Copy>(
       and now.get(start) is some(later) {
     prove every target, importance in earlier.left { later.left.get(target) == importance }
     prove every target, importance in later.left { earlier.left.get(target) == importance }
+  }
+}
+
+// The trunks match the lines below the row, as `trunks.keep_only` requires.
+proof fn trunks_suit_lines<Id: Key + Owned + Copy>(before: Gutter<Id>, plan: Plan<Id>) {
+  require was_crossed_off(before, plan)
+  require if plan.opening is some(opening) {
+    opening.start() == before.layout.row_count
+      and plan.trunks.get(opening.start()) is some(trunk)
+      and trunk.left.size >= 2
+      and trunk.has_importance(opening.weight.importance)
+  }
+
+  require has_no_stray_line(plan, before.layout.row_count)
+  claim trunks.has_no_short_trunk_at(plan.trunks, before.layout.row_count)
+  claim every slot in plan.below {
+    if slot is some(line) { trunks.suit(plan.trunks, line) }
+  }
+
+  // The trunks that go on are reweighed to match the links that they have left.
+  prove every lane in 0..plan.above.size {
+    if plan.above[lane] is some(line) and not line.ends_at(plan.row.id, plan.visits) {
+      trunks.suit(plan.trunks, line)
+    }
+  } by {
+    line_still_suits(before, lane, plan.row.id, plan.visits, plan.trunks)
+  }
+}
+
+proof fn segments_are_fair<Id: Key + Owned + Copy>(step: Step<Id>) {
+  require step.has_fair_lanes(), step.carries_main_line_beside_trunk(), step.lets_main_line_pass()
+  require step.plan().is_followed_by(step.drawn.segments)
+  claim every segment in step.drawn.segments { step.is_fair(segment) } by {
+    cases segment  // Each kind is fair for its own reason.
   }
 }
 
@@ -346,7 +458,7 @@ proof fn colors_are_right<Id: Key + Owned + Copy>(step: Step<Id>) {
   )
 }
 
-proof fn step_is_right<Id: Key + Owned + Copy>(step: Step<Id>) {
+proof fn links_are_right<Id: Key + Owned + Copy>(step: Step<Id>) {
   require step.has_visited(), step.has_opened(), step.has_kept(), step.cuts_no_line_needlessly()
   require step.has_no_stray_line(), step.has_no_stray_stub(), step.draws_everything()
   require every segment in step.drawn.segments { step.allows(segment) and step.is_labeled(segment) }
