@@ -2,6 +2,9 @@
 //
 // Each row of the drawing has a top edge, a dot halfway down and a bottom edge, which is the next
 // row's top edge. Lanes are counted from 0.
+//
+// `draw` draws a whole list. For a list that comes in pages, start with `Gutter.new`, call `add` or
+// `add_page`, and check `missing_targets` at the end.
 
 pub module
 
@@ -133,33 +136,15 @@ pub fn Gutter.add(edit self, row: Row<Id>) -> DrawnRow<Id> {
   claim @layout.row_count == (old @layout).row_count + 1
 
   // Only a line that leads to this row touches its dot.
-  claim every segment in result.segments {
-    match segment {
-      :passes(from, _, _) => from != result.dot
-      :arrives(_) => (old self).has_line(result.dot, row.id)
-      :taps(from, _) =>
-        from != result.dot and (old self).has_trunk(from) and (old self).has_line(from, row.id)
-      :resumes(label) => (old self).has_stub(label, row.id)
-      else => true
-    }
-  }
+  claim every segment in result.segments { (old self).respects_dot(segment, row.id, result.dot) }
 
   // A line or a stub that leads to this row runs into its dot, and a line to another row goes on.
   claim segments.has_each_owed_stub(result.segments, old @stubs, row.id)
   claim result.draws_lines_of(old self, row.id)
 
   // Each link is drawn, by itself or on the row's trunk.
-  spec shared = row.first_shared_link(is_main: (old self).awaits_main(row.id))
-
   claim result.draws_links_of(row)
-  claim every segment in result.segments {
-    match segment {
-      :leaves(link, _, _) | :cut_link(link, _, _) =>
-        link < min(shared else row.links.size, row.links.size)
-      :opens_trunk(link, _, _) | :cut_trunk_links(link, _, _) => shared == link
-      else => true
-    }
-  }
+  claim every segment in result.segments { row.calls_for(segment, (old self).awaits_main(row.id)) }
 
   // Both ends of a segment lead to the same rows.
   claim every segment in result.segments { @continues_line(segment, old self, row.id) }
@@ -305,6 +290,8 @@ pub fn Gutter.missing_targets(self) -> Set<Id> {
   targets
 }
 
+// The ids that a line or a stub leads to. Unlike `missing_targets`, this leaves out the main line's
+// first row if nothing links to it.
 fn Gutter.open_targets(self) -> Set<Id> {
   claim every id: Id { result.has(id) == @is_open(id) }
 
@@ -371,11 +358,11 @@ pub fn draw<Id: Key + Owned + Copy>(
 
   var gutter = Gutter<Id>.new(max_lanes, main, restart_labels_after)
   drawn = gutter.add_page(rows)
-  missing = gutter.open_targets()
+  left_open = gutter.open_targets()
 
-  // An id can come up twice, so only the last link to a missing target is sure to lead nowhere.
+  // An id can come up twice, so only the last link to an open target is sure to lead nowhere.
   for index, row in reverse rows {
-    if row.links.find_where(link => missing.has(link.target)) is some(link) {
+    if row.links.find_where(link => left_open.has(link.target)) is some(link) {
       fail :missing_target(index, link)
     }
   }

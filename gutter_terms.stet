@@ -49,6 +49,28 @@ internal spec fn Gutter.is_full_above(self, id: Id, weight: Weight) -> Bool {
   }
 }
 
+// Whether a segment of the next row, `id`, touches its dot only for a line or a stub that leads
+// there.
+spec fn Gutter.respects_dot(self, segment: Segment<Id>, id: Id, dot: Size) -> Bool {
+  match segment {
+    :passes(from, _, _) => from != dot
+    :arrives(_) => @has_line(dot, id)
+    :taps(from, _) => from != dot and @has_trunk(from) and @has_line(from, id)
+    :resumes(label) => @has_stub(label, id)
+    else => true
+  }
+}
+
+// Whether a segment starts a link by itself or on the trunk, whichever the row asks for.
+spec fn Row.calls_for(self, segment: Segment<Id>, is_main: Bool) -> Bool {
+  shared = @first_shared_link(is_main)
+  match segment {
+    :leaves(link, _, _) | :cut_link(link, _, _) => link < min(shared else @links.size, @links.size)
+    :opens_trunk(link, _, _) | :cut_trunk_links(link, _, _) => shared == link
+    else => true
+  }
+}
+
 // Whether a segment from the top edge leads on to just what its line has left after the row `id`.
 spec fn Gutter.continues_line(self, segment: Segment<Id>, above: Gutter<Id>, id: Id) -> Bool {
   match segment {
