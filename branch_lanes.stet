@@ -19,7 +19,7 @@ import ./trunks { Trunks }
 // The most lanes that a gutter may have.
 pub type LaneLimit = Int where it >= 1
 
-// The number after which labels start over.
+// The number after which labels start over. They pass it while all those up to it are in use.
 pub type LabelLimit = Int where it >= 1
 
 // The color of the main line, which nothing else has.
@@ -121,7 +121,7 @@ pub fn Gutter.new(
   take main: Id? = none,
   restart_labels_after: LabelLimit? = none,
 ) -> Gutter<Id> {
-  claim result.max_lanes() == max_lanes and result.label_limit() == restart_labels_after
+  claim result.max_lanes() == max_lanes and result.restart_labels_after() == restart_labels_after
   claim if old main is some(id) { result.awaits_main(id) }
 
   Gutter { layout: Layout.new(max_lanes, main), stubs: Stubs.new(restart_labels_after) }

@@ -1,12 +1,16 @@
 // Counts out labels that start over. It skips those that are still in use, since two stubs with one
 // label would seem to lead to the same row.
 
+import json { Json }
 import ./branch_lanes { LabelLimit }
 import ./number_set { NumberSet }
 import ./peak { Peak }
 
 // The number after which the count starts over, and the latest that it gave out, or 0 at first.
-pub data Count { restarts_after: LabelLimit, latest: Size }
+pub data Count { restart_labels_after: LabelLimit, latest: Size }
+
+// Saved states have this name for the setting, and have to stay readable.
+pub Count is Json { restart_labels_after as "restarts_after" }
 
 pub type Cycle {
   pub readonly count: Count,
@@ -29,7 +33,7 @@ pub spec fn Cycle.rows_owed(self, label: Size) -> Int {
   if @in_use.has(label) { 1 + (@extra_rows.get(label) else 0) } else { 0 }
 }
 
-// Moves the count on to a label that isn't in use. That's above the limit only if all the others
+// Moves the count on to a label that isn't in use. That's above the setting only if all the others
 // are.
 pub fn Cycle.next(edit self) -> Size {
   claim (old self).comes_next(result) and @count == Count { ..old @count, latest: result }
@@ -37,7 +41,12 @@ pub fn Cycle.next(edit self) -> Size {
 
   @count.latest += 1
   ahead = @in_use.first_missing(@count.latest)
-  @count.latest = if ahead <= @count.restarts_after { ahead } else { @in_use.first_missing(1) }
+  @count.latest = if ahead <= @count.restart_labels_after {
+    ahead
+  } else {
+    @in_use.first_missing(1)
+  }
+
   @count.latest
 }
 
@@ -48,12 +57,12 @@ pub spec fn Cycle.comes_next(self, label: Size) -> Bool {
   }
 }
 
-// The count tries the rest of the numbers up to its limit, and then every number from 1.
+// The count tries the rest of the numbers up to its setting, and then every number from 1.
 pub spec fn Count.reaches_first(self, a: Size, b: Size) -> Bool {
   if @is_ahead(a) == @is_ahead(b) { a < b } else { @is_ahead(a) }
 }
 
-spec fn Count.is_ahead(self, label: Size) -> Bool { @latest < label <= @restarts_after }
+spec fn Count.is_ahead(self, label: Size) -> Bool { @latest < label <= @restart_labels_after }
 
 // Notes that one more row is owed this label.
 pub fn Cycle.hold(edit self, label: Size) {

@@ -8,7 +8,7 @@ internal data Saved<Id: Key + Owned + Copy> {
   trunks: Trunks<Id> = Map(),
 }
 
-// A state with no trunks is written as it was before there were any.
+// A state with no trunk in its lanes is saved without "trunks", and has to stay readable that way.
 Saved<Id: Json> is Json { omits_defaults = true }
 
 pub Gutter<Id> is StandIn {

@@ -207,9 +207,9 @@ internal spec fn Gutter.has_trunk_stub(self, label: Size, target: Id) -> Bool {
   @stubs.trunk_labels.get(target) is some(owed) and owed.has(label)
 }
 
-internal spec fn Gutter.has_given_out(self, label: Size) -> Bool { label <= @stubs.last_label }
+internal spec fn Gutter.has_given_out(self, label: Size) -> Bool { label <= @stubs.highest_label }
 
-internal fn Gutter.label_limit(self) -> LabelLimit? { @stubs.restarts_after() }
+internal fn Gutter.restart_labels_after(self) -> LabelLimit? { @stubs.restart_labels_after() }
 
 internal spec fn Gutter.is_open(self, id: Id) -> Bool {
   @stubs.awaits(id) or any lane in 0..@layout.lanes.size { @has_line(lane, id) }

@@ -89,7 +89,7 @@ pub fn trace_trunk(edit gutter: Gutter<Text>, source: Row<Text>, later: [Row<Tex
     prove reaches_dot(drawn, at) == left.has(row.id) by { cases at }
     if reaches_dot(drawn, at) != left.has(row.id) { return false }
     _ = left.swap_remove(row.id)
-    if gutter.label_limit() is not none
+    if gutter.restart_labels_after() is not none
         and left.is_empty()
         and at is :stub(label)
         and drawn.segments.any(segment => segment.starts_stub(label)) {
@@ -213,13 +213,13 @@ pub fn retire_label(
   label: Size,
   later: [Row<Text>],
 ) -> Bool {
-  require gutter.label_limit() is none
+  require gutter.restart_labels_after() is none
   claim result or any id: Text { id != target.id and (old gutter).has_trunk_stub(label, id) }
 
   spec is_last = every id: Text { id == target.id or not gutter.has_trunk_stub(label, id) }
   if not gutter.add(target).segments.has(:resumes(label)) { return true }
   for row in later {
-    invariant gutter.label_limit() is none
+    invariant gutter.restart_labels_after() is none
     invariant if is_last {
       gutter.has_given_out(label) and every id: Text { not gutter.has_stub(label, id) }
     }
@@ -262,13 +262,13 @@ pub fn ignore_labels(edit a: Gutter<Text>, edit b: Gutter<Text>, row: Row<Text>)
 pub fn draw_nothing_extra(
   max_lanes: LaneLimit,
   main: Text?,
-  label_limit: LabelLimit?,
+  restart_labels_after: LabelLimit?,
   earlier: [Row<Text>],
   row: Row<Text>,
 ) -> ProofOnly<Bool> {
   claim result
 
-  var gutter = Gutter<Text>.new(max_lanes, main, label_limit)
+  var gutter = Gutter<Text>.new(max_lanes, main, restart_labels_after)
   _ = gutter.add_page(earlier)
   spec above = gutter
   prove every id: Text { above.is_open(id) == is_awaited(earlier, id) }
@@ -347,7 +347,7 @@ pub fn trace_to_cut(
 pub fn weigh_lines(
   max_lanes: LaneLimit,
   main: Text?,
-  label_limit: LabelLimit?,
+  restart_labels_after: LabelLimit?,
   rows: [Row<Text>],
 ) -> Gutter<Text> {
   claim has_real_weights(result, rows)
@@ -359,7 +359,7 @@ pub fn weigh_lines(
     line_has_link(result, lane)
   }
 
-  var gutter = Gutter<Text>.new(max_lanes, main, label_limit)
+  var gutter = Gutter<Text>.new(max_lanes, main, restart_labels_after)
   for at, row in rows {
     invariant has_real_weights(gutter, rows[..at])
 
@@ -386,13 +386,13 @@ spec fn has_real_weights(gutter: Gutter<Text>, rows: [Row<Text>]) -> Bool {
 pub fn reach_main_line(
   max_lanes: LaneLimit,
   main: Text,
-  label_limit: LabelLimit?,
+  restart_labels_after: LabelLimit?,
   earlier: [Row<Text>],
 ) -> Gutter<Text> {
   require every row in earlier { row.id != main }
   claim result.awaits_main(main) and result.max_lanes() == max_lanes
 
-  var gutter = Gutter<Text>.new(max_lanes, main, label_limit)
+  var gutter = Gutter<Text>.new(max_lanes, main, restart_labels_after)
   for row in earlier { _ = gutter.add(row) }
 
   gutter
@@ -436,13 +436,13 @@ pub fn draw_to_the_end(
   rows: [Row<Text>],
   max_lanes: LaneLimit,
   main: Text?,
-  label_limit: LabelLimit?,
+  restart_labels_after: LabelLimit?,
 ) -> Bool {
   claim result
 
-  drawn = draw(rows, max_lanes, main, label_limit) catch _ { return true }
+  drawn = draw(rows, max_lanes, main, restart_labels_after) catch _ { return true }
   last = drawn.last() else return rows.is_empty()
-  proof closed_run_ends(Gutter<Text>.new(max_lanes, main, label_limit), rows)
+  proof closed_run_ends(Gutter<Text>.new(max_lanes, main, restart_labels_after), rows)
   last.segments.all(segment => end_of(segment) is none)
 }
 
@@ -452,13 +452,13 @@ pub fn report_missing(
   rows: [Row<Text>],
   max_lanes: LaneLimit,
   main: Text?,
-  label_limit: LabelLimit?,
+  restart_labels_after: LabelLimit?,
 ) -> Set<Text> {
   claim every id: Text {
     result.has(id) == (is_awaited(rows, id) or (main == id and not comes_after(rows, -1, id)))
   }
 
-  var gutter = Gutter<Text>.new(max_lanes, main, label_limit)
+  var gutter = Gutter<Text>.new(max_lanes, main, restart_labels_after)
   _ = gutter.add_page(rows)
   gutter.missing_targets()
 }
@@ -468,12 +468,12 @@ pub fn agree_with_draw(
   rows: [Row<Text>],
   max_lanes: LaneLimit,
   main: Text?,
-  label_limit: LabelLimit?,
+  restart_labels_after: LabelLimit?,
 ) -> Bool {
   claim result
 
-  missing = report_missing(rows, max_lanes, main, label_limit)
-  _ = draw(rows, max_lanes, main, label_limit) catch _ { return not missing.is_empty() }
+  missing = report_missing(rows, max_lanes, main, restart_labels_after)
+  _ = draw(rows, max_lanes, main, restart_labels_after) catch _ { return not missing.is_empty() }
   missing.is_empty()
 }
 
@@ -520,10 +520,10 @@ pub fn reload_stubs(kept: Stubs<Text>) -> Stubs<Text>? {
   claim if result is some(loaded) {
     loaded.labels == kept.labels
       and loaded.trunk_labels == kept.trunk_labels
-      and loaded.last_label == kept.last_label
+      and loaded.highest_label == kept.highest_label
       and loaded.cycle?.count == kept.cycle?.count
   } else {
-    kept.last_label > max_saved_count
+    kept.highest_label > max_saved_count
   }
 
   Stubs<Text>.from_stand_in(kept.stand_in())

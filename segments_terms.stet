@@ -133,12 +133,12 @@ pub spec fn has_right_label<Id: Key + Owned + Copy>(
 ) -> Bool {
   match segment {
     :resumes(label) => above.owes(label, id)
-    :cut_line(_, label, target, _) | :cut_link(_, label, target) => label <= below.last_label
+    :cut_line(_, label, target, _) | :cut_link(_, label, target) => label <= below.highest_label
       and not above.owes(label, id)
       and below.owes(label, target)
       and every each: Id { each == target or not below.owes(label, each) }
     :cut_trunk(_, label, targets, _) | :cut_trunk_links(_, label, targets) => label
-        <= below.last_label
+        <= below.highest_label
       and not above.is_taken(label)
       and targets.size > 0
       and below.owes(label, targets[0])
@@ -260,8 +260,8 @@ pub spec fn reuses_no_label<Id: Key + Owned + Copy>(
   below: Stubs<Id>,
   id: Id,
 ) -> Bool {
-  below.last_label >= above.last_label
-    and below.restarts_after() == above.restarts_after()
+  below.highest_label >= above.highest_label
+    and below.restart_labels_after() == above.restart_labels_after()
     and every each: Id {
       if above.awaits(each) and each != id { below.awaits(each) }
     }

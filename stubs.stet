@@ -19,25 +19,25 @@ pub type Stubs<Id: Key + Owned + Copy> {
   // that it doesn't show one number on two stubs that don't match.
   pub readonly arrived: List<Size> = [],
 
-  // The highest label that has been given out.
-  pub readonly last_label: Size = 0,
+  // The highest that has been given out. If labels start over, the latest may be lower.
+  pub readonly highest_label: Size = 0,
 
   // It's none if labels only count up.
   pub readonly cycle: Cycle? = none,
 }
-  claim every _, label in @labels { 0 < label <= @last_label and not @arrived.has(label) }
-  claim every label in @arrived { label <= @last_label }
+  claim every _, label in @labels { 0 < label <= @highest_label and not @arrived.has(label) }
+  claim every label in @arrived { label <= @highest_label }
   claim every a, label_a in @labels {
     every b, label_b in @labels { a == b or label_a != label_b }
   }
   claim every _, owed in @trunk_labels {
-    are_given_once(owed, @last_label, must_rise: @cycle is none)
+    are_given_once(owed, @highest_label, must_rise: @cycle is none)
   }
   claim every _, owed in @trunk_labels {
     every _, label in @labels { not owed.has(label) }
   }
   claim if @cycle is some(cycle) {
-    cycle.count.latest <= @last_label and is_up_to_date(cycle, @labels, @trunk_labels, @arrived)
+    cycle.count.latest <= @highest_label and is_up_to_date(cycle, @labels, @trunk_labels, @arrived)
   }
 
 // Whether the cycle knows how many rows each label is owed to, counting the one being drawn.
@@ -73,15 +73,18 @@ proof fn rows_are_counted<Id: Key + Owned + Copy>(stubs: Stubs<Id>, label: Size)
     == any id: Id { stubs.owes(label, id) }
 }
 
-pub fn Stubs.new(restarts_after: LabelLimit? = none) -> Stubs<Id> {
+pub fn Stubs.new(restart_labels_after: LabelLimit? = none) -> Stubs<Id> {
   Stubs {
-    cycle: restarts_after.map(limit => Cycle.new(Count { restarts_after: limit, latest: 0 })),
+    cycle: restart_labels_after.map(after => Cycle.new(Count {
+      restart_labels_after: after,
+      latest: 0,
+    })),
   }
 }
 
 // Notes that a link to the target was cut, and returns the label for its stub.
 pub fn Stubs.open(edit self, target: Id) -> Size {
-  claim result <= @last_label and every id: Id { @owes(result, id) == (id == target) }
+  claim result <= @highest_label and every id: Id { @owes(result, id) == (id == target) }
   claim every id: Id { @awaits(id) == (id == target or (old self).awaits(id)) }
   claim @goes_on_from(old self, result) and not @arrived.has(result)
   claim if (old @labels).has(target) {
@@ -108,12 +111,12 @@ fn Stubs.next_label(edit self) -> Size {
 
   if edit @cycle is some(cycle) {
     label = cycle.next()
-    @last_label = max(@last_label, label)
+    @highest_label = max(@highest_label, label)
     return label
   }
 
-  @last_label += 1
-  @last_label
+  @highest_label += 1
+  @highest_label
 }
 
 // Returns the label of the stub that this row is owed, if any link to it was cut.
@@ -167,7 +170,7 @@ pub fn Stubs.close_trunks(edit self, id: Id) -> List<Size> {
     result.has(label) == labels_of(old @trunk_labels, id).has(label)
   }
 
-  claim result.is_empty() or are_given_once(result, @last_label, must_rise: true)
+  claim result.is_empty() or are_given_once(result, @highest_label, must_rise: true)
   claim every label: Size {
     @arrived.has(label) == ((old @arrived).has(label) or result.has(label))
   }
@@ -220,12 +223,12 @@ pub spec fn Stubs.owes(self, label: Size, id: Id) -> Bool {
 
 pub spec fn Stubs.awaits(self, id: Id) -> Bool { @labels.has(id) or @trunk_labels.has(id) }
 
-pub fn Stubs.restarts_after(self) -> LabelLimit? { @cycle?.count.restarts_after }
+pub fn Stubs.restart_labels_after(self) -> LabelLimit? { @cycle?.count.restart_labels_after }
 
 // Whether a new stub can't have this label.
 pub spec fn Stubs.is_taken(self, label: Size) -> Bool {
   if @cycle is none {
-    label <= @last_label
+    label <= @highest_label
   } else {
     @arrived.has(label) or any id: Id { @owes(label, id) }
   }
@@ -233,21 +236,21 @@ pub spec fn Stubs.is_taken(self, label: Size) -> Bool {
 
 // Whether the count has moved on to this label, which was free, and passed no other that was.
 spec fn Stubs.counted_to(self, label: Size, earlier: Stubs<Id>) -> Bool {
-  0 < label <= @last_label
+  0 < label <= @highest_label
     and not earlier.is_taken(label)
     and if earlier.cycle?.count is some(count) {
       @cycle?.count == Count { ..count, latest: label } and every other: Size {
         if other > 0 and count.reaches_first(other, label) { earlier.is_taken(other) }
       }
     } else {
-      @cycle is none and label == @last_label and label == earlier.last_label + 1
+      @cycle is none and label == @highest_label and label == earlier.highest_label + 1
     }
 }
 
 // Each label is owed to just the rows that it was earlier, unless it's `given` and was free.
 pub spec fn Stubs.goes_on_from(self, earlier: Stubs<Id>, given: Size) -> Bool {
-  @last_label >= earlier.last_label
-    and @restarts_after() == earlier.restarts_after()
+  @highest_label >= earlier.highest_label
+    and @restart_labels_after() == earlier.restart_labels_after()
     and @arrived == earlier.arrived
     and every label: Size {
       every id: Id {

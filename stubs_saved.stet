@@ -6,29 +6,38 @@ part of stubs
 pub data Saved<Id: Key + Owned + Copy> {
   labels: List<(Id, Size)>,
   trunk_labels: Map<Id, List<Size>> = Map(),
-  last_label: Size,
+  highest_label: Size,
   count: Count? = none,
 }
 
-// A state with no trunks, or whose labels only count up, is written as it was before those came.
-pub Saved<Id: Json> is Json { omits_defaults = true }
+// A state with no "trunk_labels" has no cut trunk, and one with no "count" has labels that only
+// count up. Such states have to stay readable, and so does the name "last_label".
+pub Saved<Id: Json> is Json {
+  omits_defaults = true
+  highest_label as "last_label"
+}
 
 pub Stubs<Id> is StandIn {
   fn stand_in(self) -> Saved<Id> {
-    claim result.last_label == @last_label and has_just(@labels, result.labels)
-    claim are_in_order(result.labels, result.last_label)
+    claim result.highest_label == @highest_label and has_just(@labels, result.labels)
+    claim are_in_order(result.labels, result.highest_label)
     claim identical(result.trunk_labels, @trunk_labels) and result.has_good_trunk_labels()
     claim result.count == @cycle?.count
 
     labels = @labels.map((target, label) => (target, label)).sorted_by(entry => entry.1)
-    Saved { labels, trunk_labels: @trunk_labels, last_label: @last_label, count: @cycle?.count }
+    Saved {
+      labels,
+      trunk_labels: @trunk_labels,
+      highest_label: @highest_label,
+      count: @cycle?.count,
+    }
   }
 
   rejection = "has labels that no drawing could have"
 
   fn from_stand_in(take saved: Saved<Id>) -> Stubs<Id>? {
     claim if result is some(loaded) {
-      loaded.last_label == old saved.last_label
+      loaded.highest_label == old saved.highest_label
         and loaded.arrived.is_empty()
         and has_just(loaded.labels, old saved.labels)
         and identical(loaded.trunk_labels, old saved.trunk_labels)
@@ -36,21 +45,21 @@ pub Stubs<Id> is StandIn {
     }
 
     claim (result is not none)
-      == (old saved.last_label <= max_saved_count
-        and ((old saved.count)?.latest else 0) <= old saved.last_label
-        and are_in_order(old saved.labels, old saved.last_label)
+      == (old saved.highest_label <= max_saved_count
+        and ((old saved.count)?.latest else 0) <= old saved.highest_label
+        and are_in_order(old saved.labels, old saved.highest_label)
         and (old saved).has_good_trunk_labels())
 
-    if saved.last_label > max_saved_count { return none }
-    if saved.count is some(count) and count.latest > saved.last_label { return none }
+    if saved.highest_label > max_saved_count { return none }
+    if saved.count is some(count) and count.latest > saved.highest_label { return none }
 
     var labels = Map<Id, Size>(), previous = 0
     for at, (target, label) in saved.labels {
-      invariant previous <= saved.last_label and every _, each in labels { each <= previous }
+      invariant previous <= saved.highest_label and every _, each in labels { each <= previous }
       invariant has_just(labels, saved.labels[..at])
-        and are_in_order(saved.labels[..at], saved.last_label)
+        and are_in_order(saved.labels[..at], saved.highest_label)
 
-      if not (previous < label <= saved.last_label) or labels.has(target) { return none }
+      if not (previous < label <= saved.highest_label) or labels.has(target) { return none }
       labels[target] = label
       previous = label
     }
@@ -59,7 +68,7 @@ pub Stubs<Id> is StandIn {
     if not saved.trunk_labels.all((_, owed) => saved.allows(owed, taken)) { return none }
 
     cycle = saved.count.map(count => cycle_of(count, labels, saved.trunk_labels))
-    Stubs { labels, trunk_labels: saved.trunk_labels, last_label: saved.last_label, cycle }
+    Stubs { labels, trunk_labels: saved.trunk_labels, highest_label: saved.highest_label, cycle }
   }
 }
 
@@ -105,31 +114,31 @@ fn cycle_of<Id: Key + Owned + Copy>(
 // over.
 fn Saved.allows(self, owed: [Size], taken: Set<Size>) -> Bool {
   claim result
-    == (are_given_once(owed, @last_label, must_rise: @count is none)
+    == (are_given_once(owed, @highest_label, must_rise: @count is none)
       and every label in owed { not taken.has(label) })
 
-  if @count is none { return can_be_owed(owed, @last_label, taken) }
-  can_be_owed(owed.sorted(), @last_label, taken)
+  if @count is none { return can_be_owed(owed, @highest_label, taken) }
+  can_be_owed(owed.sorted(), @highest_label, taken)
 }
 
 // There's at least one label, and they were all given out, and are all different.
-spec fn are_given_once(labels: [Size], last_label: Int, must_rise: Bool) -> Bool {
+spec fn are_given_once(labels: [Size], highest_label: Int, must_rise: Bool) -> Bool {
   labels.size > 0 and every j in 0..labels.size {
-    0 < labels[j] <= last_label and every i in 0..j {
+    0 < labels[j] <= highest_label and every i in 0..j {
       if must_rise { labels[i] < labels[j] } else { labels[i] != labels[j] }
     }
   }
 }
 
 // Whether one row could be owed these labels by trunks, if ordinary stubs have those in `taken`.
-fn can_be_owed(labels: [Size], last_label: Size, taken: Set<Size>) -> Bool {
+fn can_be_owed(labels: [Size], highest_label: Size, taken: Set<Size>) -> Bool {
   claim result
-    == (are_given_once(labels, last_label, must_rise: true)
+    == (are_given_once(labels, highest_label, must_rise: true)
       and every label in labels { not taken.has(label) })
 
   var previous = 0
   for label in labels {
-    if not (previous < label <= last_label) or taken.has(label) { return false }
+    if not (previous < label <= highest_label) or taken.has(label) { return false }
     previous = label
   }
 
@@ -138,7 +147,7 @@ fn can_be_owed(labels: [Size], last_label: Size, taken: Set<Size>) -> Bool {
 
 spec fn Saved.has_good_trunk_labels(self) -> Bool {
   every _, owed in @trunk_labels {
-    are_given_once(owed, @last_label, must_rise: @count is none)
+    are_given_once(owed, @highest_label, must_rise: @count is none)
       and every entry in @labels { not owed.has(entry.1) }
   }
 }
@@ -150,9 +159,9 @@ spec fn has_just<Id: Key + Owned + Copy>(labels: Map<Id, Size>, entries: [(Id, S
 }
 
 // The labels were all given out, and rise, and no target has two.
-spec fn are_in_order<Id: Key + Owned + Copy>(entries: [(Id, Size)], last_label: Int) -> Bool {
+spec fn are_in_order<Id: Key + Owned + Copy>(entries: [(Id, Size)], highest_label: Int) -> Bool {
   every j in 0..entries.size {
-    0 < entries[j].1 <= last_label
+    0 < entries[j].1 <= highest_label
       and every i in 0..j { entries[i].1 < entries[j].1 and entries[i].0 != entries[j].0 }
   }
 }
