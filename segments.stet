@@ -53,7 +53,7 @@ pub fn Plan.draw(self, edit stubs: Stubs<Id>) -> List<Segment<Id>> {
   }
 
   if @opening is some(trunk) { segments.push(@trunk_segment(trunk, edit stubs)) }
-  stubs.end_row()
+  stubs.release_arrived()
   segments
 }
 
@@ -84,8 +84,8 @@ fn draw_arriving_stubs<Id: Key + Owned + Copy>(
     stubs.awaits(other) == (other != id and (old stubs).awaits(other))
   }
 
-  if stubs.close(id) is some(label) { segments.push(:resumes(label)) }
-  for label in stubs.close_trunks(id) { segments.push(:resumes(label)) }
+  if stubs.mark_arrived(id) is some(label) { segments.push(:resumes(label)) }
+  for label in stubs.mark_trunks_arrived(id) { segments.push(:resumes(label)) }
 }
 
 fn Plan.reaches_dot(self, from: Size, line: Line<Id>) -> Bool {

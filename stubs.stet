@@ -1,6 +1,14 @@
 // Remembers which rows are owed the second half of a pair of stubs.
+//
+// A label's life has three steps:
+// 1. A cut gives it out, by `open` or `open_trunk`. It's then owed to each of its targets.
+// 2. It arrives at a target, by `mark_arrived` or `mark_trunks_arrived`. That row is no longer owed
+//    it, but it stays in use, so that the row doesn't show one number on two stubs that don't
+//    match.
+// 3. Once that row is drawn, `release_arrived` frees it, unless another of its trunk's targets is
+//    still to come. A free label is given out again only if labels start over.
 
-part stubs_saved
+part stubs_saved, stubs_terms
 
 import json { Json }
 import ./branch_lanes { LabelLimit, max_saved_count }
@@ -15,14 +23,13 @@ pub type Stubs<Id: Key + Owned + Copy> {
   labels_peak: Peak = Peak(),
   trunk_labels_peak: Peak = Peak(),
 
-  // The labels that have arrived at the row that's being drawn. They're in use until it ends, so
-  // that it doesn't show one number on two stubs that don't match.
+  // The labels that have arrived at the row that's being drawn. It's empty between rows.
   pub readonly arrived: List<Size> = [],
 
   // The highest that has been given out. If labels start over, the latest may be lower.
   pub readonly highest_label: Size = 0,
 
-  // It's none if labels only count up.
+  // Keeps track of which labels are in use. It's none if labels only count up.
   pub readonly cycle: Cycle? = none,
 }
   claim every _, label in @labels { 0 < label <= @highest_label and not @arrived.has(label) }
@@ -40,39 +47,6 @@ pub type Stubs<Id: Key + Owned + Copy> {
     cycle.count.latest <= @highest_label and is_up_to_date(cycle, @labels, @trunk_labels, @arrived)
   }
 
-// Whether the cycle knows how many rows each label is owed to, counting the one being drawn.
-spec fn is_up_to_date<Id: Key + Owned + Copy>(
-  cycle: Cycle,
-  labels: Map<Id, Size>,
-  trunk_labels: Map<Id, List<Size>>,
-  arrived: [Size],
-) -> Bool {
-  every label: Size {
-    cycle.rows_owed(label)
-      == ordinary_rows(labels, label) + trunk_rows(trunk_labels, label) + times_in(arrived, label)
-  }
-}
-
-spec fn ordinary_rows<Id: Key + Owned + Copy>(labels: Map<Id, Size>, label: Size) -> Int {
-  labels.values().count(each => each == label)
-}
-
-spec fn trunk_rows<Id: Key + Owned + Copy>(labels: Map<Id, List<Size>>, label: Size) -> Int {
-  labels.values().count(owed => owed.has(label))
-}
-
-spec fn times_in(labels: [Size], label: Size) -> Int { labels.count(each => each == label) }
-
-proof fn is_counted_once(labels: [Size], label: Size) {
-  require has_no_repeats(labels)
-  claim times_in(labels, label) == Int(labels.has(label))
-}
-
-proof fn rows_are_counted<Id: Key + Owned + Copy>(stubs: Stubs<Id>, label: Size) {
-  claim (ordinary_rows(stubs.labels, label) + trunk_rows(stubs.trunk_labels, label) > 0)
-    == any id: Id { stubs.owes(label, id) }
-}
-
 pub fn Stubs.new(restart_labels_after: LabelLimit? = none) -> Stubs<Id> {
   Stubs {
     cycle: restart_labels_after.map(after => Cycle.new(Count {
@@ -81,6 +55,8 @@ pub fn Stubs.new(restart_labels_after: LabelLimit? = none) -> Stubs<Id> {
     })),
   }
 }
+
+pub fn Stubs.restart_labels_after(self) -> LabelLimit? { @cycle?.count.restart_labels_after }
 
 // Notes that a link to the target was cut, and returns the label for its stub.
 pub fn Stubs.open(edit self, target: Id) -> Size {
@@ -97,42 +73,6 @@ pub fn Stubs.open(edit self, target: Id) -> Size {
   label = @next_label()
   @labels[target] = label
   if edit @cycle is some(cycle) { cycle.hold(label) }
-  label
-}
-
-fn Stubs.next_label(edit self) -> Size {
-  claim @counted_to(result, old self)
-
-  prove every label: Size {
-    if @cycle is some(cycle) { (cycle.rows_owed(label) > 0) == @is_taken(label) }
-  } by {
-    rows_are_counted(self, label)
-  }
-
-  if edit @cycle is some(cycle) {
-    label = cycle.next()
-    @highest_label = max(@highest_label, label)
-    return label
-  }
-
-  @highest_label += 1
-  @highest_label
-}
-
-// Returns the label of the stub that this row is owed, if any link to it was cut.
-pub fn Stubs.close(edit self, id: Id) -> Size? {
-  claim result == (old @labels).get(id)
-  claim every label: Size {
-    @arrived.has(label) == ((old @arrived).has(label) or result == label)
-  }
-
-  claim @cycle?.count == (old @cycle)?.count and not @labels.has(id)
-  claim every other: Id {
-    other == id or @labels.get(other) == (old @labels).get(other)
-  }
-
-  label = try @labels_peak.remove(edit @labels, id)
-  @arrived.push(label)
   label
 }
 
@@ -164,8 +104,46 @@ pub fn Stubs.open_trunk(edit self, targets: [Id]) -> Size {
   label
 }
 
-// Returns the labels of the trunks' stubs that this row is owed, in rising order.
-pub fn Stubs.close_trunks(edit self, id: Id) -> List<Size> {
+// Moves the count on to a label that's free.
+fn Stubs.next_label(edit self) -> Size {
+  claim @counted_to(result, old self)
+
+  prove every label: Size {
+    if @cycle is some(cycle) { (cycle.rows_owed(label) > 0) == @is_taken(label) }
+  } by {
+    rows_are_counted(self, label)
+  }
+
+  if edit @cycle is some(cycle) {
+    label = cycle.next()
+    @highest_label = max(@highest_label, label)
+    return label
+  }
+
+  @highest_label += 1
+  @highest_label
+}
+
+// Notes that the row `id` has come, and returns the label that it was owed, if a link to it was
+// cut.
+pub fn Stubs.mark_arrived(edit self, id: Id) -> Size? {
+  claim result == (old @labels).get(id)
+  claim every label: Size {
+    @arrived.has(label) == ((old @arrived).has(label) or result == label)
+  }
+
+  claim @cycle?.count == (old @cycle)?.count and not @labels.has(id)
+  claim every other: Id {
+    other == id or @labels.get(other) == (old @labels).get(other)
+  }
+
+  label = try @labels_peak.remove(edit @labels, id)
+  @arrived.push(label)
+  label
+}
+
+// Does the same for the labels that the row was owed by trunks, and returns them in rising order.
+pub fn Stubs.mark_trunks_arrived(edit self, id: Id) -> List<Size> {
   claim every label: Size {
     result.has(label) == labels_of(old @trunk_labels, id).has(label)
   }
@@ -198,8 +176,8 @@ pub fn Stubs.close_trunks(edit self, id: Id) -> List<Size> {
   owed
 }
 
-// Frees the labels whose last target was this row.
-pub fn Stubs.end_row(edit self) {
+// Ends the row that's being drawn, and frees the labels whose last target it was.
+pub fn Stubs.release_arrived(edit self) {
   claim @arrived.is_empty() and @cycle?.count == (old @cycle)?.count
 
   if edit @cycle is some(cycle) {
@@ -214,57 +192,4 @@ pub fn Stubs.end_row(edit self) {
   }
 
   @arrived = []
-}
-
-// Whether the next row with this id is owed a stub with this label.
-pub spec fn Stubs.owes(self, label: Size, id: Id) -> Bool {
-  @labels.get(id) == label or (@trunk_labels.get(id) is some(owed) and owed.has(label))
-}
-
-pub spec fn Stubs.awaits(self, id: Id) -> Bool { @labels.has(id) or @trunk_labels.has(id) }
-
-pub fn Stubs.restart_labels_after(self) -> LabelLimit? { @cycle?.count.restart_labels_after }
-
-// Whether a new stub can't have this label.
-pub spec fn Stubs.is_taken(self, label: Size) -> Bool {
-  if @cycle is none {
-    label <= @highest_label
-  } else {
-    @arrived.has(label) or any id: Id { @owes(label, id) }
-  }
-}
-
-// Whether the count has moved on to this label, which was free, and passed no other that was.
-spec fn Stubs.counted_to(self, label: Size, earlier: Stubs<Id>) -> Bool {
-  0 < label <= @highest_label
-    and not earlier.is_taken(label)
-    and if earlier.cycle?.count is some(count) {
-      @cycle?.count == Count { ..count, latest: label } and every other: Size {
-        if other > 0 and count.reaches_first(other, label) { earlier.is_taken(other) }
-      }
-    } else {
-      @cycle is none and label == @highest_label and label == earlier.highest_label + 1
-    }
-}
-
-// Each label is owed to just the rows that it was earlier, unless it's `given` and was free.
-pub spec fn Stubs.goes_on_from(self, earlier: Stubs<Id>, given: Size) -> Bool {
-  @highest_label >= earlier.highest_label
-    and @restart_labels_after() == earlier.restart_labels_after()
-    and @arrived == earlier.arrived
-    and every label: Size {
-      every id: Id {
-        if label != given or earlier.is_taken(label) { @owes(label, id) == earlier.owes(label, id) }
-      }
-    }
-}
-
-spec fn labels_of<Id: Key + Owned + Copy>(labels: Map<Id, List<Size>>, id: Id) -> [Size] {
-  if labels.get(id) is some(owed) { owed } else { [] }
-}
-
-pub spec fn has_no_repeats<Id: Key + Owned + Copy>(ids: [Id]) -> Bool {
-  every j in 0..ids.size {
-    every i in 0..j { ids[i] != ids[j] }
-  }
 }

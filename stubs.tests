@@ -11,9 +11,9 @@ fn two_cut_trunks() -> Stubs<Text> {
 test "each of a trunk's targets is owed its label once, even after saving" {
   var stubs = two_cut_trunks()
   if each(false, true) { stubs = json.decode<Stubs<Text>>(json.encode(stubs)) }
-  expect stubs.close_trunks("b") == [1, 3] and stubs.close("b") == 2
-  expect stubs.close_trunks("b").is_empty()
-  expect stubs.close_trunks("c") == [3] and stubs.close_trunks("a") == [1]
+  expect stubs.mark_trunks_arrived("b") == [1, 3] and stubs.mark_arrived("b") == 2
+  expect stubs.mark_trunks_arrived("b").is_empty()
+  expect stubs.mark_trunks_arrived("c") == [3] and stubs.mark_trunks_arrived("a") == [1]
 }
 
 test "saved labels of trunks are refused if they break a rule" {

@@ -121,15 +121,6 @@ fn Saved.allows(self, owed: [Size], taken: Set<Size>) -> Bool {
   can_be_owed(owed.sorted(), @highest_label, taken)
 }
 
-// There's at least one label, and they were all given out, and are all different.
-spec fn are_given_once(labels: [Size], highest_label: Int, must_rise: Bool) -> Bool {
-  labels.size > 0 and every j in 0..labels.size {
-    0 < labels[j] <= highest_label and every i in 0..j {
-      if must_rise { labels[i] < labels[j] } else { labels[i] != labels[j] }
-    }
-  }
-}
-
 // Whether one row could be owed these labels by trunks, if ordinary stubs have those in `taken`.
 fn can_be_owed(labels: [Size], highest_label: Size, taken: Set<Size>) -> Bool {
   claim result
@@ -143,25 +134,4 @@ fn can_be_owed(labels: [Size], highest_label: Size, taken: Set<Size>) -> Bool {
   }
 
   not labels.is_empty()
-}
-
-spec fn Saved.has_good_trunk_labels(self) -> Bool {
-  every _, owed in @trunk_labels {
-    are_given_once(owed, @highest_label, must_rise: @count is none)
-      and every entry in @labels { not owed.has(entry.1) }
-  }
-}
-
-spec fn has_just<Id: Key + Owned + Copy>(labels: Map<Id, Size>, entries: [(Id, Size)]) -> Bool {
-  every entry in entries { labels.get(entry.0) == entry.1 } and every target, _ in labels {
-    any entry in entries { entry.0 == target }
-  }
-}
-
-// The labels were all given out, and rise, and no target has two.
-spec fn are_in_order<Id: Key + Owned + Copy>(entries: [(Id, Size)], highest_label: Int) -> Bool {
-  every j in 0..entries.size {
-    0 < entries[j].1 <= highest_label
-      and every i in 0..j { entries[i].1 < entries[j].1 and entries[i].0 != entries[j].0 }
-  }
 }
