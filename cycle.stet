@@ -39,8 +39,10 @@ pub fn Cycle.next(edit self) -> Size {
   claim (old self).comes_next(result) and @count == Count { ..old @count, latest: result }
   claim every label: Size { @rows_owed(label) == (old self).rows_owed(label) }
 
-  @count.latest += 1
-  ahead = @in_use.first_missing(@count.latest)
+  // `+= 1` makes this a count, which is the one overflow that proved.stet leaves to run time.
+  var start = @count.latest
+  start += 1
+  ahead = @in_use.first_missing(start)
   @count.latest = if ahead <= @count.restart_labels_after {
     ahead
   } else {

@@ -65,7 +65,7 @@ pub Stubs<Id> is StandIn {
     }
 
     taken = Set.of(labels.values())
-    if not saved.trunk_labels.all((_, owed) => saved.allows(owed, taken)) { return none }
+    if not saved.trunk_labels.all((_, owed) => saved.can_owe(owed, taken)) { return none }
 
     cycle = saved.count.map(count => cycle_of(count, labels, saved.trunk_labels))
     Stubs { labels, trunk_labels: saved.trunk_labels, highest_label: saved.highest_label, cycle }
@@ -110,28 +110,23 @@ fn cycle_of<Id: Key + Owned + Copy>(
   cycle
 }
 
-// A row's labels are in the order that its trunks were cut, so they may not rise if they start
-// over.
-fn Saved.allows(self, owed: [Size], taken: Set<Size>) -> Bool {
+// Whether trunks could owe one row these labels, if ordinary stubs have those in `taken`.
+fn Saved.can_owe(self, owed: [Size], taken: Set<Size>) -> Bool {
   claim result
     == (are_given_once(owed, @highest_label, must_rise: @count is none)
       and every label in owed { not taken.has(label) })
 
-  if @count is none { return can_be_owed(owed, @highest_label, taken) }
-  can_be_owed(owed.sorted(), @highest_label, taken)
-}
-
-// Whether one row could be owed these labels by trunks, if ordinary stubs have those in `taken`.
-fn can_be_owed(labels: [Size], highest_label: Size, taken: Set<Size>) -> Bool {
-  claim result
-    == (are_given_once(labels, highest_label, must_rise: true)
-      and every label in labels { not taken.has(label) })
-
+  // They're in the order that the trunks were cut, so they needn't rise if labels start over.
+  rising: [Size] = if @count is none { owed } else { owed.sorted() }
   var previous = 0
-  for label in labels {
-    if not (previous < label <= highest_label) or taken.has(label) { return false }
+  for at, label in rising {
+    invariant previous == if at == 0 { 0 } else { rising[at - 1] }
+    invariant at == 0 or are_given_once(rising[..at], @highest_label, must_rise: true)
+    invariant every done in rising[..at] { not taken.has(done) }
+
+    if not (previous < label <= @highest_label) or taken.has(label) { return false }
     previous = label
   }
 
-  not labels.is_empty()
+  not owed.is_empty()
 }
