@@ -18,6 +18,9 @@ pub Gutter<Id> is StandIn {
 
   fn from_stand_in(take saved: Saved<Id>) -> Gutter<Id>? {
     if not trunks.are_possible(saved.trunks, saved.layout) { return none }
+
+    // `arrived` is never saved, so this refuses no JSON, and needs no message of its own. It's here
+    // because Gutter's claim has to be proved for any Saved, and not just one that was read.
     if not saved.stubs.arrived.is_empty() { return none }
     Gutter { layout: saved.layout, stubs: saved.stubs, trunks: saved.trunks }
   }

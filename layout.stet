@@ -323,7 +323,7 @@ fn Layout.place_dot(edit self, id: Id, visits: Visits) -> Dot {
     else @lanes.find_where(slot => slot is some(line) and line.ends_at(id, visits))
     else @free_lane()
     else @lightest_lane()
-    else 0
+    else 0  // No lane is free or has a side line, so there's just one, and the main line has it.
 
   if @lanes[lane].take() is some(line) and line.reaches(id, visits) {
     return Dot { lane, color: line.color }

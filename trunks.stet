@@ -63,6 +63,8 @@ pub fn Trunk.new(links: [Link<Id>]) -> Trunk<Id> {
     left[link.target] = max(link.importance, left.get(link.target) else link.importance)
   }
 
+  // The ranking is read from its end, and the sort is stable. So reversing first makes links that
+  // tie come out in their row's order.
   var ranked = left.map((target, importance) => Link { target, importance })
   ranked.reverse()
   ranked.sort_by(link => link.importance)
@@ -178,6 +180,7 @@ pub fn are_possible<Id: Key + Owned + Copy>(trunks: Trunks<Id>, layout: Layout<I
     })
 }
 
+// This is checked against `suit`, so keep the two apart.
 fn fit_line<Id: Key + Owned + Copy>(trunks: Trunks<Id>, line: Line<Id>) -> Bool {
   match line.goal {
     :row(_) => line.color == main_color or not trunks.has(line.weight.row)
