@@ -136,7 +136,11 @@ pub fn Gutter.add(edit self, row: Row<Id>) -> DrawnRow<Id> {
   claim @layout.row_count == (old @layout).row_count + 1
 
   // Only a line that leads to this row touches its dot.
-  claim every segment in result.segments { (old self).respects_dot(segment, row.id, result.dot) }
+  claim every segment in result.segments {
+    (old self).respects_dot(segment, row.id, result.dot)
+  } by {
+    cases segment  // This shortens the search.
+  }
 
   // A line or a stub that leads to this row runs into its dot, and a line to another row goes on.
   claim segments.has_each_owed_stub(result.segments, old @stubs, row.id)

@@ -1,6 +1,6 @@
 // Works out a row's segments from the lanes above and below it. Whatever has no lane below is cut.
 
-part segments_terms
+part proofs/segments, segments_terms
 
 import ./branch_lanes { Row, Segment }
 import ./layout { Dot, Goal, Line, Opening, Visits, has_goal, lane_to, leads_to, reaches }
@@ -19,6 +19,7 @@ pub data Plan<Id: Key + Owned + Copy> {
   trunks: read Trunks<Id>,
 }
 
+// This is inline so that its sum is proved where the dot is known to be in the gutter.
 pub inline fn Plan.width(self) -> Size { max(@dot.lane + 1, max(@above.size, @below.size)) }
 
 // Draws the stubs that arrive, the lines from above, the row's links and its trunk, in that order.
@@ -105,7 +106,9 @@ fn Plan.line_segment(self, from: Size, line: Line<Id>, edit stubs: Stubs<Id>) ->
   proved require @can_be_drawn() and from < @above.size and @above[from] == line
   proved require not line.ends_at(@row.id, @visits)
   claim result.top_lane(@dot.lane) == from and not result.meets_dot() and @calls_for(result)
-  claim @keeps_stubs_right(result, old stubs, stubs)
+  claim @keeps_stubs_right(result, old stubs, stubs) by {
+    stubs_stay_right(self, result, old stubs, stubs)
+  }
 
   if from != @dot.lane and @lane_below(from, line.goal) is some(to) {
     return :passes(from, to, line.color)
@@ -134,7 +137,9 @@ fn Plan.link_segment(self, index: Size, target: Id, edit stubs: Stubs<Id>) -> Se
   proved require @can_be_drawn() and index < @single_link_count()
   proved require @row.links[index].target == target
   claim result.link() == index and @calls_for(result)
-  claim @keeps_stubs_right(result, old stubs, stubs)
+  claim @keeps_stubs_right(result, old stubs, stubs) by {
+    stubs_stay_right(self, result, old stubs, stubs)
+  }
 
   if lane_to(@below, target) is some(to) and @below[to] is some(line) {
     :leaves(index, to, if index == 0 { @dot.color } else { line.color })
@@ -147,7 +152,9 @@ fn Plan.link_segment(self, index: Size, target: Id, edit stubs: Stubs<Id>) -> Se
 fn Plan.trunk_segment(self, trunk: Opening, edit stubs: Stubs<Id>) -> Segment<Id> {
   proved require @can_be_drawn() and @opening == trunk
   claim result.link() == trunk.first_link and @calls_for(result)
-  claim @keeps_stubs_right(result, old stubs, stubs)
+  claim @keeps_stubs_right(result, old stubs, stubs) by {
+    stubs_stay_right(self, result, old stubs, stubs)
+  }
 
   start = trunk.start()
   if @below.find_where(slot => slot?.goal == :trunk(start)) is some(to)
@@ -159,7 +166,8 @@ fn Plan.trunk_segment(self, trunk: Opening, edit stubs: Stubs<Id>) -> Segment<Id
   }
 }
 
-// Gives a trunk's stub its label, and returns that with the targets that are owed it.
+// Gives a trunk's stub its label, and returns that with the targets that are owed it. This is
+// inline so that its lookup is proved from what its callers know.
 inline fn Plan.cut_trunk(self, start: Size, edit stubs: Stubs<Id>) -> (Size, List<Id>) {
   targets = @trunks[start].targets()
   (stubs.open_trunk(targets), targets)
