@@ -16,9 +16,12 @@ type Mark =
 const character_width = 6.4
 const longest_hidden_stretch = 12.0
 
-pub fn expect_legible(svg: Str) {
-  (header, body) = svg.cut('>')
-  groups = (body else "").split_text("translate(").list()[1..]
+// The SVG of each of a picture's rows, which starts with how far the row is moved to the right.
+pub fn row_groups(svg: Str) -> List<Str> { copy svg.split_text("translate(").list()[1..] }
+
+pub fn expect_clear_labels(svg: Str) {
+  header = svg.cut('>').0
+  groups = row_groups(svg)
   rows = groups.map(group => group.split('<').filter_map(mark_of))
   for marks in rows {
     for at, mark in marks {

@@ -1,21 +1,27 @@
 import branch_lanes { DrawnRow, Gutter, LaneLimit, Row, Segment }
 import json
 import random
-import /tests/helpers { rows_of }
-import ./legible { expect_legible }
+import /tests/helpers { load, rows_of }
+import ./legible { expect_clear_labels, row_groups }
 
 // Draws the rows with labels that count up from `first_label`.
-fn expect_readable_labels(rows: [Row<Text>], max_lanes: LaneLimit, first_label: Int = 1) {
+fn draw_rows(
+  rows: [Row<Text>],
+  max_lanes: LaneLimit,
+  first_label: Int = 1,
+) -> List<DrawnRow<Text>> {
   saved = json.encode(Gutter<Text>.new(max_lanes))
-  var gutter =
-    json.decode<Gutter<Text>>(saved.replace(`"last_label":0`, "\"last_label\":{first_label - 1}"))
-  expect_readable(gutter.add_page(rows))
+  var gutter = load(saved.replace(`"last_label":0`, "\"last_label\":{first_label - 1}"))
+  gutter.add_page(rows)
 }
 
-fn expect_readable(rows: [DrawnRow<Text>]) {
-  drawing = picture(rows, rows.map(_ => "")).text()
-  expect_legible(drawing)
-  for at, group in drawing.split_text("translate(").list()[1..] {
+fn svg_of(rows: [DrawnRow<Text>]) -> Text { picture(rows, rows.map(_ => "")).text() }
+
+// The picture has just the taps and labels that the rows have, and nothing is in a label's way.
+fn expect_complete_and_clear(rows: [DrawnRow<Text>]) {
+  drawing = svg_of(rows)
+  expect_clear_labels(drawing)
+  for at, group in row_groups(drawing) {
     // Only a tap has a Q in its path.
     expect group.count(" Q") == rows[at].segments.count(segment => segment is :taps(_, _))
 
@@ -49,37 +55,30 @@ test "stubs that arrive together can be read, beside taps and cut trunks" {
 
   (skipped, labels) = each((0, ">7,11,12<"), (2, ">12<"))
   row = DrawnRow { dot: each(0, 2), color: 2, width: 3, segments: copy segments[skipped..] }
-  expect_readable([row])
-  expect [labels, ">13<", ">14<"].all(label => picture([row], [""]).text().count(label) == 1)
+  expect_complete_and_clear([row])
+  expect [labels, ">13<", ">14<"].all(label => svg_of([row]).count(label) == 1)
 }
 
 test "a stub that arrives can be read beside a line that's cut" {
-  expect_readable_labels([Row<Text>("a", ["x", "y", "b"]), Row<Text>("b", ["p", "q"])], 2)
+  expect_complete_and_clear(
+    draw_rows([Row<Text>("a", ["x", "y", "b"]), Row<Text>("b", ["p", "q"])], 2)
+  )
 }
 
 test "the labels of many cut links are all in the picture" {
-  expect_readable_labels([Row<Text>("a", ["b", "c", "d", "e", "f"])], 1)
-}
-
-// Draws these rows in two lanes, once labels 1 to 10 have been used.
-fn after_ten_labels(text: Str) -> Text {
-  ids = List.filled_by(12, at => "r{at}")
-  var gutter = Gutter<Text>.new(2)
-  _ = gutter.add_page(rows_of("post>{ids.join(",")} {ids.join(" ")}"))
-  drawn = gutter.add_page(rows_of(text))
-  picture(drawn, drawn.map(_ => "")).text()
+  expect_complete_and_clear(draw_rows([Row<Text>("a", ["b", "c", "d", "e", "f"])], 1))
 }
 
 test "no line runs through the labels of cut links" {
-  drawing = after_ten_labels("a>z!,b! b>c!,d,e c d e z")
+  drawing = svg_of(draw_rows(rows_of("a>z!,b! b>c!,d,e c d e z"), 2, first_label: 11))
   expect drawing.contains(">11,12<")
-  expect_legible(drawing)
+  expect_clear_labels(drawing)
 }
 
 test "the arrow of a stub that arrives is clear of the label of a line that's cut" {
-  drawing = after_ten_labels("a>z!,b!,y b y>c!!,d!! c d z")
+  drawing = svg_of(draw_rows(rows_of("a>z!,b!,y b y>c!!,d!! c d z"), 2, first_label: 11))
   expect drawing.count(">11<") == 2 and drawing.count(">12<") == 2
-  expect_legible(drawing)
+  expect_clear_labels(drawing)
 }
 
 // With few ids and lanes, stubs often meet in one row.
@@ -95,7 +94,8 @@ test "every label can be read" (
     Row<Text>("{id}", targets.map(target => "{target}"), shares_trunk)
   })
 
-  expect_readable_labels(rows, max_lanes, first_label: if has_long_labels { 1000 } else { 1 })
+  first_label = if has_long_labels { 1000 } else { 1 }
+  expect_complete_and_clear(draw_rows(rows, max_lanes, first_label))
 }
 
 test "every label can be read in a long list, in which some rows have many" {
@@ -107,7 +107,7 @@ test "every label can be read in a long list, in which some rows have many" {
     Row<Text>("{id}", targets, shares_trunk: rng.below(3) == 0)
   })
 
-  expect_readable_labels(rows, max_lanes, first_label)
+  expect_complete_and_clear(draw_rows(rows, max_lanes, first_label))
 }
 
 test "a post with very many replies is painted in time" {
