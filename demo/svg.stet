@@ -9,7 +9,11 @@ import markup
 const lane_width = 48  // An arrow and a label of four digits fit between two lanes.
 const row_height = 60
 const margin = 40
+const min_label_margin = 4
+const caption_gap = 8
 const caption_width = 190
+const dot_radius = 5
+const tap_corner = 6
 const digit_width = 7
 const label_height = 12
 const palette: List<Text> = ["#d1495b", "#00798c", "#e08e0b", "#6a4c93", "#3f8f29", "#b5179e"]
@@ -20,6 +24,26 @@ const cut_label_level = top + 8
 const raised_tap_level = -8
 const curve_top = label_height / 2 + 1
 const bottom = row_height / 2
+
+// A label is this far from its arrow's head or tail. The offsets below follow from these gaps, so
+// an arrow can change its size and stay clear of its label.
+const head_gap = 3
+const tail_gap = 2
+
+// A line that's cut ends in an arrow that slants this far across and down. Its label is to the
+// right.
+const slant = 10
+const slanted_head_size = 6
+const cut_label_offset = slant + head_gap
+
+// These offsets are from the dot's center. On its left, an arrow leads from the labels that arrive
+// to just short of the dot. On its right, one leads to the labels of the links that are cut.
+const arriving_arrow_length = 8
+const arriving_head_offset = dot_radius + 2
+const arriving_tail_offset = arriving_head_offset + arriving_arrow_length
+const dot_label_offset = arriving_tail_offset + tail_gap
+const leaving_head_offset = dot_label_offset - head_gap
+const level_head_size = 4
 
 // One or more labels, which start or end at `x` and are centered on `level`.
 data Tag { text: Text, x: Int, level: Int, ends_at_x: Bool = false }
@@ -37,17 +61,19 @@ pub fn picture(rows: [DrawnRow<Text>], captions: [Text]) -> Html {
   tags = rows.map(tags_of)
 
   // Labels that don't fit in the margin move everything over.
-  indent = max(0, 4 - (tags.flat_map(own => own.map(tag => tag.left())).min() else margin))
-  var groups = List<Html>(), width = gutter_end + 8 + caption_width
+  indent =
+    max(0, min_label_margin - (tags.flat_map(own => own.map(tag => tag.left())).min() else margin))
+  var groups = List<Html>(), width = gutter_end + caption_gap + caption_width
   for index, row in rows {
     // Those that reach past the gutter move just their own row's caption.
-    caption_x = max(gutter_end, tags[index].map(tag => tag.left() + tag.width()).max() else 0) + 8
+    caption_x =
+      max(gutter_end, tags[index].map(tag => tag.left() + tag.width()).max() else 0) + caption_gap
     width = max(width, caption_x + caption_width)
     tap_level = if tags[index].any(tag => tag.level == 0) { raised_tap_level } else { 0 }
     groups.push("""
       <g transform="translate({indent} {index * row_height + bottom})">
       {row.segments.map(segment => shape(segment, row, tap_level))}{dot_arrows(row)}
-      <circle cx="{x_of(row.dot)}" cy="0" r="5" fill="{paint(row.color)}"/>{tags[index].map(write)}
+      <circle cx="{x_of(row.dot)}" cy="0" r="{dot_radius}" fill="{paint(row.color)}"/>{tags[index].map(write)}
       <text x="{caption_x}" y="5" font-size="14">{captions[index]}</text>
       </g>
       """)
@@ -79,22 +105,28 @@ fn shape(segment: Segment<Text>, row: DrawnRow<Text>, tap_level: Int) -> Html {
 fn dot_arrows(row: DrawnRow<Text>) -> Html {
   dot = x_of(row.dot)
   var arrows = List<Html>()
-  if not arriving_labels(row).is_empty() { arrows.push(level_arrow(dot - 15, dot - 7, row.color)) }
-  if not cut_link_labels(row).is_empty() { arrows.push(level_arrow(dot, dot + 14, row.color)) }
+  if not arriving_labels(row).is_empty() {
+    arrows.push(level_arrow(dot - arriving_tail_offset, dot - arriving_head_offset, row.color))
+  }
+
+  if not cut_link_labels(row).is_empty() {
+    arrows.push(level_arrow(dot, dot + leaving_head_offset, row.color))
+  }
+
   "{arrows}"
 }
 
 fn tags_of(row: DrawnRow<Text>) -> List<Tag> {
   dot = x_of(row.dot)
   var tags: List<Tag> = [
-    Tag { text: arriving_labels(row), x: dot - 17, level: 0, ends_at_x: true },
-    Tag { text: cut_link_labels(row), x: dot + 17, level: 0 },
+    Tag { text: arriving_labels(row), x: dot - dot_label_offset, level: 0, ends_at_x: true },
+    Tag { text: cut_link_labels(row), x: dot + dot_label_offset, level: 0 },
   ]
 
   tags.retain(tag => not tag.text.is_empty())
   for segment in row.segments {
     if segment is :cut_line(from, label, _, _) | :cut_trunk(from, label, _, _) {
-      tags.push(Tag { text: "{label}", x: x_of(from) + 13, level: cut_label_level })
+      tags.push(Tag { text: "{label}", x: x_of(from) + cut_label_offset, level: cut_label_level })
     }
   }
 
@@ -133,20 +165,21 @@ fn line(path: Str, color: Size) -> Html {
 
 // Down from the top edge, across at `level`, and into the dot.
 fn tap(from: Int, dot: Int, level: Int, color: Size) -> Html {
-  step = 6 * (dot - from).sign()
-  corner = "V{level - 6} Q{from} {level} {from + step} {level}"
+  step = tap_corner * (dot - from).sign()
+  corner = "V{level - tap_corner} Q{from} {level} {from + step} {level}"
   line("M{from} {top} {corner} H{dot - step} L{dot} 0", color)
 }
 
 // From the top edge, down to the right.
 fn slanted_arrow(from: Int, color: Size) -> Html {
-  (x, y) = (from + 10, top + 10)
-  line("M{from} {top} L{x} {y} M{x - 6} {y} H{x} V{y - 6}", color)
+  (x, y) = (from + slant, top + slant)
+  line("M{from} {top} L{x} {y} M{x - slanted_head_size} {y} H{x} V{y - slanted_head_size}", color)
 }
 
 // At the dot's level, to the right.
 fn level_arrow(from: Int, to: Int, color: Size) -> Html {
-  line("M{from} 0 H{to} M{to - 4} -4 L{to} 0 L{to - 4} 4", color)
+  back = to - level_head_size
+  line("M{from} 0 H{to} M{back} {-level_head_size} L{to} 0 L{back} {level_head_size}", color)
 }
 
 // A white backing hides the lines that pass behind, so this has to be painted after them.
