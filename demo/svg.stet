@@ -54,36 +54,58 @@ fn Tag.left(self) -> Int {
   if @ends_at_x { @x - @width() } else { @x }
 }
 
+fn Tag.right(self) -> Int { @left() + @width() }
+
+// Where things go. `indent` moves every row to the right, and `width` includes it.
+data Measures { indent: Int, width: Int, rows: List<RowMeasures> }
+data RowMeasures { tags: List<Tag>, tap_level: Int, caption_x: Int }
+
 pub fn picture(rows: [DrawnRow<Text>], captions: [Text]) -> Html {
   require rows.size == captions.size
 
-  gutter_end = x_of(rows.map(row => row.width).max() else 0)
-  tags = rows.map(tags_of)
-
-  // Labels that don't fit in the margin move everything over.
-  indent =
-    max(0, min_label_margin - (tags.flat_map(own => own.map(tag => tag.left())).min() else margin))
-  var groups = List<Html>(), width = gutter_end + caption_gap + caption_width
+  measures = measure(rows)
+  var groups = List<Html>()
   for index, row in rows {
-    // Those that reach past the gutter move just their own row's caption.
-    caption_x =
-      max(gutter_end, tags[index].map(tag => tag.left() + tag.width()).max() else 0) + caption_gap
-    width = max(width, caption_x + caption_width)
-    tap_level = if tags[index].any(tag => tag.level == 0) { raised_tap_level } else { 0 }
     groups.push("""
-      <g transform="translate({indent} {index * row_height + bottom})">
-      {row.segments.map(segment => shape(segment, row, tap_level))}{dot_arrows(row)}
-      <circle cx="{x_of(row.dot)}" cy="0" r="{dot_radius}" fill="{paint(row.color)}"/>{tags[index].map(write)}
-      <text x="{caption_x}" y="5" font-size="14">{captions[index]}</text>
+      <g transform="translate({measures.indent} {index * row_height + bottom})">
+      {paint_row(row, captions[index], measures.rows[index])}
       </g>
       """)
   }
 
   """
-    <svg xmlns="http://www.w3.org/2000/svg" width="{indent + width}" height="{rows.size * row_height}" font-family="sans-serif">
+    <svg xmlns="http://www.w3.org/2000/svg" width="{measures.width}" height="{rows.size * row_height}" font-family="sans-serif">
     <rect width="100%" height="100%" fill="white"/>
     {groups}
     </svg>
+    """
+}
+
+fn measure(rows: [DrawnRow<Text>]) -> Measures {
+  gutter_end = x_of(rows.map(row => row.width).max() else 0)
+  measured = rows.map(row => measure_row(row, gutter_end))
+
+  // Labels that don't fit in the margin move everything over.
+  leftmost = measured.flat_map(row => row.tags.map(tag => tag.left())).min() else margin
+  indent = max(0, min_label_margin - leftmost)
+  last_caption_x = measured.map(row => row.caption_x).max() else (gutter_end + caption_gap)
+  Measures { indent, width: indent + last_caption_x + caption_width, rows: measured }
+}
+
+fn measure_row(row: DrawnRow<Text>, gutter_end: Int) -> RowMeasures {
+  tags = tags_of(row)
+
+  // Taps go over the labels beside the dot, and labels that reach past the gutter move the caption.
+  tap_level = if tags.any(tag => tag.level == 0) { raised_tap_level } else { 0 }
+  caption_x = max(gutter_end, tags.map(tag => tag.right()).max() else 0) + caption_gap
+  RowMeasures { tags, tap_level, caption_x }
+}
+
+fn paint_row(row: DrawnRow<Text>, caption: Str, measures: RowMeasures) -> Html {
+  """
+    {row.segments.map(segment => shape(segment, row, measures.tap_level))}{dot_arrows(row)}
+    <circle cx="{x_of(row.dot)}" cy="0" r="{dot_radius}" fill="{hex_color(row.color)}"/>{measures.tags.map(write)}
+    <text x="{measures.caption_x}" y="5" font-size="14">{caption}</text>
     """
 }
 
@@ -149,7 +171,7 @@ fn arriving_labels(row: DrawnRow<Text>) -> Text {
 
 fn x_of(lane: Int) -> Int { margin + lane * lane_width }
 
-fn paint(color: Size) -> Str {
+fn hex_color(color: Size) -> Str {
   if color == main_color { "#222222" } else { palette[color % palette.size] }
 }
 
@@ -160,7 +182,7 @@ fn curve(from: Int, to: Int) -> Text {
 }
 
 fn line(path: Str, color: Size) -> Html {
-  "<path d='{path}' fill='none' stroke='{paint(color)}' stroke-width='2'/>"
+  "<path d='{path}' fill='none' stroke='{hex_color(color)}' stroke-width='2'/>"
 }
 
 // Down from the top edge, across at `level`, and into the dot.
