@@ -23,7 +23,8 @@ pub data Plan<Id: Key + Owned + Copy> {
 pub inline fn Plan.width(self) -> Size { max(@dot.lane + 1, max(@above.size, @below.size)) }
 
 // Draws the stubs that arrive, the lines from above, the row's links and its trunk, in that order.
-pub fn Plan.draw(self, edit stubs: Stubs<Id>) -> List<Segment<Id>> {
+// This and `draw_arriving_stubs` are inline because that saves about 2% of a row's work.
+pub inline fn Plan.draw(self, edit stubs: Stubs<Id>) -> List<Segment<Id>> {
   proved require @can_be_drawn() and stubs.arrived.is_empty()
   claim @is_followed_by(result)
   claim @has_right_stubs(result, old stubs, stubs) and stubs.arrived.is_empty()
@@ -62,7 +63,7 @@ pub fn Plan.draw(self, edit stubs: Stubs<Id>) -> List<Segment<Id>> {
 fn Plan.single_link_count(self) -> Size { @opening?.first_link else @row.links.size }
 
 // Starts a row's segments with the stubs that it's owed.
-fn draw_arriving_stubs<Id: Key + Owned + Copy>(
+inline fn draw_arriving_stubs<Id: Key + Owned + Copy>(
   id: Id,
   edit segments: List<Segment<Id>>,
   edit stubs: Stubs<Id>,
