@@ -44,8 +44,8 @@ These are the ones that neither SPEC.md nor README.md gives.
 
 ### Colors
 
-- A row that no line or trunk arrives at starts a new color, unless it's on the main line. Taps and
-  stubs give a dot no color.
+- A dot off the main line has the color of the line or trunk that arrives at it, or else a new one.
+  Taps and stubs give it no color.
 - A link that joins a line has the line's color, unless it's the row's first.
 - A trunk and its taps have the color of the dot that it starts at, or a new one if that dot is on
   the main line.

@@ -1,15 +1,36 @@
 # branch_lanes
 
-A Stet package that draws the links among a list's rows in a narrow gutter of lanes, as for a
-threaded discussion, job dependencies or a document's history. It opens, joins and shifts lanes,
-keeps a main line straight, and cuts the least important links into pairs of stubs when it runs out
-of room. It returns segments, which you paint however you like.
+This Stet package draws the links among a list's rows in a narrow strip beside the list. It suits
+any list whose rows point to later rows, such as a threaded discussion, job dependencies or a
+document's history. You give it the rows, all at once or a page at a time, and it returns the pieces
+of line for each row, which you paint however you like.
 
 ![A document's history in three lanes](demo/history.svg)
 
-## Using it
+These are the words for what the picture shows:
 
-Add this folder to your project with `stet add DIR me/branch_lanes`. Then:
+- The **gutter** is the strip beside the list. It's made of columns called **lanes**, which are
+  counted from 0, and you set the most that it may have. This one has three.
+- Each row has a **dot** in one of the lanes.
+- A **link** leads from a row to a later row, its **target**. It's drawn as a **line** that runs
+  down the lanes from one dot to the other.
+- When there's no lane for a link, it's **cut** into a pair of short arrows called **stubs**. One
+  shows where the link breaks off, and the other arrives at its target. Both have the same number,
+  their **label**.
+- The **main line**, which is black here, is a chain of rows that's kept straight in lane 0. If you
+  want one, you name its first row, and it follows each row's first link from there.
+- A **segment** is a stub, or the piece of a line that's within one row.
+
+## Getting started
+
+In an empty folder, make a program and add the package to it. DIR is the folder that has this file.
+
+```sh
+stet new . tool empty
+stet add DIR me/branch_lanes
+```
+
+Replace src/main.stet with this program, which draws four jobs in two pages:
 
 ```stet
 import me/branch_lanes { Gutter, Link, Row, Segment }
@@ -46,7 +67,7 @@ fn describe(segment: Segment<Text>) -> Text {
 }
 ```
 
-It prints:
+Then `stet run` prints a line for each row:
 
 ```text
 dot in lane 0: link to lane 0, stub 1 to docs, link to lane 1
@@ -55,15 +76,19 @@ dot in lane 1: stub 1 arrives, line from lane 0 to 0
 dot in lane 0: line arrives
 ```
 
+There's no third lane, so the link to "docs" is cut, and the more important one to "test" is kept.
+
 Rows go in display order. A link leads to the next later row that has its target's id, and an id can
 be of any type that a Map's key can. Your program's first release takes half a minute or more, since
 Stet proves part of the package again for your type of id.
+
+These are the main calls:
 
 | Call | What it does |
 |-|-|
 | `Gutter<Id>.new(max_lanes, main, restart_labels_after)` | Starts a drawing. `max_lanes` is 1 or more, and the others are optional. |
 | `gutter.add(row)`, `gutter.add_page(rows)` | Draws the next row or page. What has been drawn never changes. |
-| `gutter.missing_targets()` | The ids that were linked to, or given as `main`, and haven't come. Check it after the last page. |
+| `gutter.missing_targets()` | Returns the ids that were linked to, or given as `main`, and haven't come. Check it after the last page. |
 | `draw(rows, max_lanes, main, restart_labels_after)` | Draws a whole list, and fails if a link or `main` leads to no row. |
 
 The Gutter is the state for the next page. It's an ordinary value, so you can keep a copy for each
@@ -73,17 +98,45 @@ with those, however many links were open earlier.
 
 ## Threads
 
-Mark a row with `shares_trunk`, and all its links go on one line, its trunk, which taps each target
-as it passes. A post with any number of replies then needs just two lanes.
+Mark a row with `shares_trunk`, and all its links go on one line, its **trunk**. As the trunk passes
+each target, one short line called a **tap** joins it to that row's dot. A post with any number of
+replies then needs just two lanes. This is a whole program too:
 
 ```stet
-data Post { id: Text, depth: Size, text: Text, replies: List<Text> = [] }
+import me/branch_lanes { Link, Row, draw }
+
+data Post { id: Text, depth: Size, replies: List<Text> = [] }
 
 fn row_of(post: Post) -> Row<Text> {
   links = post.replies.map(target => Link<Text> { target, importance: -post.depth })
   Row { id: post.id, links, shares_trunk: true }
 }
+
+fn main() {
+  posts = [
+    Post { id: "question", depth: 0, replies: ["yes", "no", "maybe"] },
+    Post { id: "yes", depth: 1 },
+    Post { id: "no", depth: 1 },
+    Post { id: "maybe", depth: 1 },
+  ]
+
+  for index, row in draw(posts.map(row_of), 2) {
+    taps = row.segments.count(segment => segment is :taps(_, _))
+    Console.print("{posts[index].id}: dot in lane {row.dot}, taps: {taps}")
+  }
+}
 ```
+
+The trunk runs down lane 0 and ends in the last reply's dot, so the program prints:
+
+```text
+question: dot in lane 0, taps: 0
+yes: dot in lane 1, taps: 1
+no: dot in lane 1, taps: 1
+maybe: dot in lane 0, taps: 0
+```
+
+demo/thread.stet draws a longer thread in the same way:
 
 ![A thread in three lanes](demo/thread.svg)
 
@@ -93,24 +146,43 @@ each target that it had left.
 
 On a row of the main line, the first link carries that line, and the others make the trunk. A row
 whose trunk would have fewer than two different targets is drawn as if it weren't marked. A trunk
-never joins another line, and nothing joins it.
+never joins another line, and nothing joins it, even when it has one target left.
 
 ## Short labels
 
 Stubs' labels count up from 1. To keep them short in a long list, give the number after which they
-start over, which is 1 or more. With either of these, they go from 1 to 99, and then from 1 again:
+start over to `draw` or `Gutter.new`. It's 1 or more, and 99 suits a real list. This whole program
+uses 2:
 
 ```stet
-var gutter = Gutter<Text>.new(3, restart_labels_after: 99)
-drawn = draw(rows, 3, restart_labels_after: 99)
+import me/branch_lanes { Row, draw }
+
+fn main() {
+  // There's just one lane, so each x's dot cuts the link from a to b.
+  trio: List<Row<Text>> = [Row("a", ["b"]), Row("x", []), Row("b", [])]
+  for row in draw(trio + trio + trio, 1, restart_labels_after: 2) {
+    for segment in row.segments {
+      if segment is :resumes(label) { Console.print("stub {label} arrives") }
+    }
+  }
+}
 ```
 
-That changes only the numbers on stubs, and the order of those that arrive at a row. The setting and
+It prints:
+
+```text
+stub 1 arrives
+stub 2 arrives
+stub 1 arrives
+```
+
+The setting changes only the numbers on stubs, and the order of those that arrive at a row. It and
 the place in the count are saved with the state.
 
-A label is in use through the whole row at which it last arrives. The count skips one that's still
-in use, so that no stub seems to lead to the wrong row. If all 99 are in use at once, a new stub
-gets the lowest free number above 99, so your renderer should still allow for a longer label.
+A label is in use from its first stub through the whole row at which it last arrives. The count
+skips one that's still in use, so that no stub seems to lead to the wrong row. If every number up to
+the setting is in use, a new stub gets the lowest free one above it, so your renderer should still
+allow for a longer label.
 
 ## Painting a row
 
@@ -134,8 +206,14 @@ A trunk `passes` a row as any line does. At a target it `taps`, or `arrives` if 
 lane. If it has targets left, it also `passes` that row or is cut there.
 
 A color is a number that stays the same along a branch, and is `main_color` for the main line.
-demo/svg.stet is a renderer to start from. `stet build demo/main.stet -o tmp/demo` builds the demo,
-and `tmp/demo 3` and `tmp/demo thread 3` print the pictures above, for a limit of 3 lanes.
+demo/svg.stet is a renderer that you can copy, and the sizes to adjust are at its top. In this
+package's folder, these commands build the demo and print the pictures above, in three lanes:
+
+```sh
+stet build demo/main.stet -o tmp/demo
+tmp/demo 3
+tmp/demo thread 3
+```
 
 That renderer keeps labels of up to four digits readable, however many a row has. No line or arrow
 shows through one, and none overlaps another. A row's list of labels may hide a short stretch of a
@@ -154,6 +232,8 @@ to be cut while that lane is empty. Stubs take no lane.
 A trunk is as old as its row, and as important as the best link that it has left. A link stops
 counting at the top of the row that it reaches.
 
+## Speed
+
 On one core, a million rows with two links each take about 1.4 seconds in 8 lanes. The time for a
 row grows with its links times the lanes in use. A marked post with 200,000 replies takes under a
 second, cut or not. Saving or loading the state takes time for each link that's still open. Labels
@@ -162,9 +242,25 @@ doubles it.
 
 ## What's proved
 
-These rules are proved for ids that are Text, and for calls that return. Unless a rule says
-otherwise, it holds for any rows and any Gutter, new or loaded, whether or not labels start over.
-proved.stet has the rules that span rows.
+Stet proves the promises that you rely on most:
+
+1. You can follow every link to its target, along a line or through a matching pair of stubs,
+   provided that the target comes. Starting from a new Gutter, nothing that's drawn leads to a row
+   that wasn't linked.
+2. The gutter never has more lanes than you allow.
+3. No line passes through the dot of a row that it doesn't lead to.
+4. With two lanes or more, the main line runs straight down lane 0.
+5. You get the same drawing however you split the rows into pages, if you keep the Gutter in memory.
+   Getting the same drawing after saving it as JSON is only tested.
+
+The proofs are for ids that are Text, and for calls that return. They end at the segments, so the
+sample renderer is only tested. In this package's folder, `stet prove --thorough` checks the proofs,
+and `stet test --thorough --scripts` runs the tests.
+
+### The proved rules in full
+
+Unless a rule says otherwise, it holds for any rows and any Gutter, new or loaded, whether or not
+labels start over. proved.stet has the rules that span rows.
 
 Links and lanes:
 
@@ -224,12 +320,14 @@ Pages and whole lists:
   Otherwise it returns what a new Gutter draws for those rows, with no line or stub left open.
 - No rows can make the package use an index that's out of range.
 
-These are checked at run time:
+### What is checked at run time
 
 - A `max_lanes` or a `restart_labels_after` below 1 panics, so check one that comes from your user.
 - Counts of rows, colors and labels are checked for overflow.
 - A state that's loaded is refused if it breaks one of the rules for it in NOTES.md. That can't show
   that it's the state you saved: one with an altered target or a lost stub is believed.
+
+### What is only tested
 
 The rest is only tested, by examples, and on generated lists by a reader that follows the drawing
 and a plain model of the layout:

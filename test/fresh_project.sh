@@ -6,9 +6,9 @@ package=$PWD
 work=$(mktemp -d)
 trap 'rm -rf "$work"' EXIT
 
-cd "$work"
-stet new app tool empty
-cd app
+mkdir "$work/app"
+cd "$work/app"
+stet new . tool empty
 stet add "$package" me/branch_lanes
 
 # Releases the program that's on standard input, and checks that it prints $1.

@@ -1,10 +1,18 @@
 #!/bin/sh
-# README.md's first example can be released, and prints what README.md shows.
+# Each of README.md's programs prints what README.md shows, and the first can be released.
 . test/fresh_project.sh
 
-first_block() {
-  awk -v start='```'"$1" 'inside && $0 == "```" { exit } inside; $0 == start { inside = 1 }' \
+# Prints one of README.md's blocks. Takes its language, and its number among those, from 1.
+block() {
+  awk -v start='```'"$1" -v wanted="$2" \
+    'inside && $0 == "```" { exit } inside; $0 == start && ++seen == wanted { inside = 1 }' \
     "$package/README.md"
 }
 
-first_block stet | expect_release "$(first_block text)"
+block stet 1 | expect_release "$(block text 1)"
+
+for number in $(seq "$(grep -c '^```stet$' "$package/README.md")"); do
+  block stet "$number" > src/main.stet
+  stet run > "$work/printed"
+  block text "$number" | diff - "$work/printed"
+done

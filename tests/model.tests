@@ -1,5 +1,5 @@
-// A slow, plain version of the layout, written from NOTES.md. It says exactly which lane each line
-// gets and which line is cut. It leaves colors to reader.tests, and makes them all 0.
+// A slow, plain version of the layout, written from README.md and NOTES.md. It says exactly which
+// lane each line gets and which line is cut. It leaves colors to reader.tests, and makes them 0.
 
 import branch_lanes { DrawnRow, Link, Row, Segment }
 
