@@ -5,6 +5,9 @@ part of layout
 pub data SavedLine<Id: Key + Owned + Copy> { target: Id, color: Size, weight: Weight }
 pub data SavedTrunk { color: Size, weight: Weight }
 
+// A trunk's start isn't saved by itself, since a trunk is as old as its row.
+fn SavedTrunk.start(self) -> Size { @weight.row }
+
 fn saved_line<Id: Key + Owned + Copy>(slot: Line<Id>?) -> SavedLine<Id>? {
   line = try slot
   :row(target) = line.goal else return none
@@ -42,7 +45,7 @@ fn Saved.lines(self) -> List<Line<Id>?>? {
   for lane, slot in @lanes {
     if @trunks is some(trunks) and trunks[lane] is some(trunk) {
       if slot is not none { return none }
-      lines.push(Line { goal: :trunk(trunk.weight.row), color: trunk.color, weight: trunk.weight })
+      lines.push(Line { goal: :trunk(trunk.start()), color: trunk.color, weight: trunk.weight })
     } else if slot is some(line) {
       lines.push(Line { goal: :row(line.target), color: line.color, weight: line.weight })
     } else {
