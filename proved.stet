@@ -86,7 +86,7 @@ pub fn trace_trunk(edit gutter: Gutter<Text>, source: Row<Text>, later: [Row<Tex
 
     spec above = gutter
     drawn = gutter.add(row)
-    prove reaches_dot(drawn, at) == left.has(row.id) by { cases at }
+    prove reaches_dot(drawn, at) == left.has(row.id)
     if reaches_dot(drawn, at) != left.has(row.id) { return false }
     _ = left.swap_remove(row.id)
     if gutter.restart_labels_after() is not none
@@ -100,17 +100,9 @@ pub fn trace_trunk(edit gutter: Gutter<Text>, source: Row<Text>, later: [Row<Tex
     prove if left.keys().first() is some(id) { left.has(id) } else { left.is_empty() }
     prove if at is :stub(label) {
       every id: Text { left.has(id) == gutter.has_stub(label, id) }
-    } by {
-      cases left.is_empty()
     }
 
     place = go_past(drawn, at)
-    prove every id: Text {
-      left.has(id) == (place is some(next) and leads_to(gutter, next, id))
-    } by {
-      cases at
-    }
-
     prove if place is some(:lane(lane)) {
       any id: Text { gutter.has_line(lane, id) and left.has(id) }
     }

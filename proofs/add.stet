@@ -368,7 +368,7 @@ proof fn weights_are_real<Id: Key + Owned + Copy>(step: Step<Id>) {
   require step.has_visited() and step.has_opened() and step.has_kept() and step.has_no_stray_line()
   claim step.after.has_weights_from(step.before, step.row)
 
-  trunk_has_links(step)
+  trunk_has_links(step)  // A new trunk has its weights from the row's links.
 }
 
 // What the segments lead to is open below the row.
